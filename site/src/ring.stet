@@ -1,0 +1,105 @@
+// The floor of the circus ring: a row of numbered spots, and the props that stand on them.
+import ./props { Force, Prop }
+
+pub const spot_count = 10
+
+pub type Spot = Int where 1 <= it <= spot_count
+
+// One prop on one spot, which is what a reader adds to a panel.
+pub data Detail { prop: Prop, spot: Spot }
+
+// A force on its way out from a spot.
+pub data Nudge { force: Force, from: Spot, reach: Int }
+
+pub type Ring { pub readonly spots: Map<Prop, Spot> }
+  // No two props ever share a spot.
+  claim every prop, spot in @spots {
+    every other, other_spot in @spots { prop == other or spot != other_spot }
+  }
+
+pub fn distance(a: Spot, b: Spot) -> Int { (a - b).abs() }
+
+pub fn Detail.nudge(self) -> Nudge {
+  Nudge { force: @prop.gives, from: @spot, reach: @prop.reach }
+}
+
+pub fn Ring.empty() -> Ring {
+  claim result.spots.size == 0
+
+  Ring { spots: Map() }
+}
+
+// Returns a ring with these details, leaving out any that doesn't fit beside the earlier ones.
+pub fn Ring.of(details: [Detail]) -> Ring {
+  var ring = Ring.empty()
+  for detail in details {
+    if ring.has_room_for(detail) { ring.add(detail) }
+  }
+
+  ring
+}
+
+pub fn Ring.has(self, prop: Prop) -> Bool { @spots.has(prop) }
+
+pub fn Ring.shows(self, detail: Detail) -> Bool { @spots.get(detail.prop) == detail.spot }
+
+pub fn Ring.is_free(self, spot: Spot) -> Bool { @spots.all((_, taken) => taken != spot) }
+
+pub fn Ring.prop_at(self, spot: Spot) -> Prop? {
+  Prop.all.first_where(prop => @spots.get(prop) == spot)
+}
+
+// Lists what's in the ring from left to right.
+pub fn Ring.details(self) -> List<Detail> {
+  claim every detail in result { @shows(detail) }
+  claim every prop, spot in @spots { result.has(Detail { prop, spot }) }
+
+  @spots.map((prop, spot) => Detail { prop, spot }).sorted_by(detail => detail.spot)
+}
+
+pub fn Ring.has_room_for(self, detail: Detail) -> Bool {
+  not @has(detail.prop) and @is_free(detail.spot)
+}
+
+pub fn Ring.add(edit self, detail: Detail) {
+  require @has_room_for(detail)
+  claim @shows(detail)
+  claim every prop: Prop {
+    prop == detail.prop or @spots.get(prop) == (old @spots).get(prop)
+  }
+
+  @spots[detail.prop] = detail.spot
+}
+
+// Says whether a nudge gets as far as a spot. A push stops at the first prop in its way, apart from
+// the `sender`, which is the prop that gave it.
+pub fn Ring.carries(self, nudge: Nudge, to: Spot, sender: Prop?) -> Bool {
+  (low, high) = (min(nudge.from, to), max(nudge.from, to))
+  is_blocked = @spots.any((prop, spot) => prop != sender and spot != to and low <= spot <= high)
+  distance(nudge.from, to) <= nudge.reach and not (nudge.force == :push and is_blocked)
+}
+
+// Returns the ring after a prop has acted on the spot `toward`. A prop that travels stops on the
+// free spot that's nearest to there, and of two that are as near, on the one nearer to its start.
+pub fn Ring.after_acting(self, prop: Prop, toward: Spot) -> Ring {
+  claim every other: Prop { result.has(other) == @has(other) }
+  claim every other: Prop {
+    (other == prop and prop.travels) or result.spots.get(other) == @spots.get(other)
+  }
+
+  start = @spots.get(prop) else return self
+  if not prop.travels { return self }
+
+  var stop = start
+  for spot in 1..=spot_count {
+    invariant stop == start or @is_free(stop)
+
+    is_nearer = (distance(spot, toward), distance(spot, start))
+      < (distance(stop, toward), distance(stop, start))
+    if @is_free(spot) and is_nearer { stop = spot }
+  }
+
+  var spots = @spots
+  spots[prop] = stop
+  Ring { spots }
+}
