@@ -1,0 +1,107 @@
+// An accident is a chain of props, each set off by the one before. Only this file can make one, and
+// the claims on the type hold for all of them, so no search can come up with a chain that cheats.
+import ./props { Prop }
+import ./ring { Detail, Nudge, Ring }
+
+// One prop being set off, and the ring as it stands at that moment.
+pub data Link { detail: Detail, ring: Ring }
+
+pub type Accident {
+  pub readonly earlier: Ring,
+  pub readonly start: Nudge,
+  pub readonly links: List<Link>,
+}
+  // Each prop was shown in the earlier panel, and is still on that spot when its turn comes.
+  claim every link in @links { @earlier.shows(link.detail) and link.ring.shows(link.detail) }
+  // No prop takes two turns.
+  claim every later in 0..@links.size {
+    every sooner in 0..later { @links[sooner].detail.prop != @links[later].detail.prop }
+  }
+  // Each link follows from the one before, and the first from the stumble.
+  claim if @links.size > 0 { opens(@earlier, @start, @links[0]) }
+  claim every i in 1..@links.size { follows(@links[i - 1], @links[i]) }
+
+spec fn opens(earlier: Ring, start: Nudge, first: Link) -> Bool {
+  first.detail.prop.is_set_off_by(start.force)
+    and earlier.carries(start, first.detail.spot, none)
+    and identical(first.ring, earlier)
+}
+
+spec fn follows(cause: Link, effect: Link) -> Bool {
+  (prop, target) = (cause.detail.prop, effect.detail)
+  nudge = Nudge { force: prop.gives, from: cause.detail.spot, reach: prop.reach }
+  target.prop.is_set_off_by(prop.gives)
+    and cause.ring.carries(nudge, target.spot, prop)
+    and identical(effect.ring, cause.ring.after_acting(prop, target.spot))
+}
+
+// Returns the accident in which he has stumbled, and nothing else has happened yet.
+pub fn Accident.new(take earlier: Ring, start: Nudge) -> Accident {
+  Accident { earlier, start, links: [] }
+}
+
+// Lists the props in the order that they're set off. Two accidents are the same chain if these are
+// equal, wherever the props stand.
+pub fn Accident.chain(self) -> List<Prop> { @links.map(link => link.detail.prop) }
+
+// Returns the force that's looking for something to set off next.
+pub fn Accident.nudge(self) -> Nudge { @links.last()?.detail.nudge() else @start }
+
+// Returns the ring as it stands when the last prop is set off.
+pub fn Accident.ring(self) -> Ring { @links.last()?.ring else @earlier }
+
+pub fn Accident.last_prop(self) -> Prop? { @links.last()?.detail.prop }
+
+pub fn Accident.can_set_off(self, detail: Detail) -> Bool {
+  @earlier.shows(detail)
+    and @ring().shows(detail)
+    and @links.all(link => link.detail.prop != detail.prop)
+    and detail.prop.is_set_off_by(@nudge().force)
+    and @ring().carries(@nudge(), detail.spot, @last_prop())
+}
+
+pub fn Accident.then(self, detail: Detail) -> Accident {
+  require @can_set_off(detail)
+
+  ring = match @last_prop() {
+    some(prop) => @ring().after_acting(prop, detail.spot)
+    none => @earlier
+  }
+
+  Accident { ..self, links: @links + [Link { detail, ring }] }
+}
+
+// Lists every way for the accident to go one link further.
+pub fn Accident.sequels(self) -> List<Accident> {
+  claim every sequel in result { sequel.begins_like(self) }
+  claim every detail: Detail {
+    if @can_set_off(detail) { result.has(@then(detail)) }
+  }
+
+  @earlier.details().filter(detail => @can_set_off(detail)).map(detail => @then(detail))
+}
+
+pub spec fn Accident.begins_like(self, other: Accident) -> Bool {
+  identical(@earlier, other.earlier) and @start == other.start
+}
+
+// Lists every accident that a stumble could lead to, the shortest first.
+pub fn every_accident(earlier: Ring, start: Nudge) -> List<Accident> {
+  claim every accident in result { accident.begins_like(Accident(earlier, start)) }
+
+  // None is missed: the list has the stumble itself, and all the sequels of whatever it has.
+  claim result.has(Accident(earlier, start))
+  claim every accident in result {
+    every sequel in accident.sequels() { result.has(sequel) }
+  }
+
+  var found: List<Accident> = [Accident(earlier, start)]
+  var explored = 0
+  while explored < found.size {
+    sequels = found[explored].sequels()
+    found.append(sequels)
+    explored += 1
+  }
+
+  found
+}
