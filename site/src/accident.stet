@@ -20,6 +20,16 @@ pub type Accident {
   // Each link follows from the one before, and the first from the stumble.
   claim if @links.size > 0 { opens(@earlier, @start, @links[0]) }
   claim every i in 1..@links.size { follows(@links[i - 1], @links[i]) }
+  // Nothing appears or vanishes along the way, and only a traveler that was set off moves.
+  claim if @links.last() is some(last) { is_left_over(last.ring, @earlier, @links) }
+
+pub spec fn is_left_over(ring: Ring, earlier: Ring, links: [Link]) -> Bool {
+  every prop: Prop {
+    has_traveled = prop.travels and links.any(link => link.detail.prop == prop)
+    ring.has(prop) == earlier.has(prop)
+      and (has_traveled or ring.spots.get(prop) == earlier.spots.get(prop))
+  }
+}
 
 spec fn opens(earlier: Ring, start: Nudge, first: Link) -> Bool {
   first.detail.prop.is_set_off_by(start.force)
