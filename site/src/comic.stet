@@ -1,0 +1,115 @@
+// A comic is the pages that have been drawn so far. The brief's rules are claims on its type, so
+// they hold whatever a handler does, and whatever was in a link or in storage.
+import ./accident { Accident, every_accident, is_left_over }
+import ./props { Prop }
+import ./rescue { Stumble, Verdict, best_accident, is_rescue, judge, leftovers }
+import ./ring { Detail, Ring }
+import ./story { Ending, Scene, Show, ending }
+
+// What the reader has in front of them before they add a detail.
+pub data Setup { scene: Scene, stumble: Stumble, ring: Ring, spent: List<List<Prop>> }
+
+pub type Page {
+  pub readonly setup: Setup,
+  pub readonly detail: Detail,
+  pub readonly accident: Accident,
+  pub readonly verdict: Verdict,
+  pub readonly leftovers: Ring,
+}
+  // The earlier panel is the ring as it was, with exactly one detail added.
+  claim @setup.ring.has_room_for(@detail)
+  claim every prop: Prop {
+    @accident.earlier.spots.get(prop)
+      == if prop == @detail.prop { some(@detail.spot) } else { @setup.ring.spots.get(prop) }
+  }
+  // He's saved by a rescue, and lands in the net only if there's no rescue to be found.
+  claim @accident.start == @setup.stumble.start
+  claim (@verdict == :saved) == is_rescue(@accident, @setup.stumble, @setup.spent)
+  claim every other in every_accident(@accident.earlier, @accident.start) {
+    @verdict == :saved or not is_rescue(other, @setup.stumble, @setup.spent)
+  }
+  claim is_left_over(@leftovers, @accident.earlier, @accident.links)
+
+pub type Comic { pub readonly show: Show, pub readonly pages: List<Page> }
+  // The same chain never saves him twice.
+  claim every later in 0..@pages.size {
+    every sooner in 0..later { not is_same_rescue(@pages[sooner], @pages[later]) }
+  }
+  // Each page begins with the last one's leftovers, on the branch that the last one took.
+  claim every i in 1..@pages.size { is_next(@pages[i - 1], @pages[i]) }
+
+spec fn is_same_rescue(a: Page, b: Page) -> Bool {
+  a.verdict == :saved and b.verdict == :saved and a.accident.chain() == b.accident.chain()
+}
+
+spec fn is_next(page: Page, next: Page) -> Bool {
+  identical(next.setup.ring, page.leftovers)
+    and next.setup.scene.page == page.setup.scene.page + 1
+    and next.setup.scene.is_after_net == (page.verdict != :saved)
+}
+
+// Works out the page that a detail leads to. Returns none if there's no room for it.
+pub fn Setup.page_with(self, detail: Detail) -> Page? {
+  claim match result {
+    some(page) => identical(page.setup, self) and page.detail == detail
+    none => not @ring.has_room_for(detail)
+  }
+
+  if not @ring.has_room_for(detail) { return none }
+  var earlier = @ring
+  earlier.add(detail)
+  accident = best_accident(earlier, @stumble, @spent)
+  verdict = judge(accident, @stumble, @spent)
+  Page { setup: self, detail, accident, verdict, leftovers: leftovers(accident, @stumble) }
+}
+
+pub fn Page.is_saved(self) -> Bool { @verdict == :saved }
+
+pub fn Comic.new(show: Show) -> Comic { Comic { show, pages: [] } }
+
+// Draws a comic again from its details, as far as the first that doesn't fit.
+pub fn Comic.of(show: Show, details: [Detail]) -> Comic {
+  var comic = Comic(show)
+  for detail in details {
+    if not comic.add(detail) { break }
+  }
+
+  comic
+}
+
+pub fn Comic.details(self) -> List<Detail> { @pages.map(page => page.detail) }
+
+// Lists the chains that have saved him.
+pub fn Comic.rescues(self) -> List<List<Prop>> {
+  claim every page in @pages { page.verdict != :saved or result.has(page.accident.chain()) }
+
+  @pages.filter(page => page.is_saved()).map(page => page.accident.chain())
+}
+
+// Returns what the next page starts from, or none if the story is over.
+pub fn Comic.setup(self) -> Setup? {
+  (scene, ring) = match @pages.last() {
+    some(last) => (try last.setup.scene.next(last.is_saved()), last.leftovers)
+    none => (Scene.bulb, @show.ring())
+  }
+
+  spent = @rescues()
+  Setup { scene, stumble: scene.stumble(spent.size), ring, spent }
+}
+
+// Draws the next page. Returns false if the story is over, or there's no room for the detail.
+pub fn Comic.add(edit self, detail: Detail) -> Bool {
+  claim result == ((old self).setup() is some(setup) and setup.ring.has_room_for(detail))
+  claim @pages.size == old @pages.size + (if result { 1 } else { 0 })
+  claim every i in 0..old @pages.size { identical(@pages[i], (old @pages)[i]) }
+
+  page = @setup()?.page_with(detail) else return false
+  @pages.push(page)
+  true
+}
+
+// Returns none until the last page has been drawn.
+pub fn Comic.ending(self) -> Ending? {
+  last = try @pages.last()
+  if @setup() is none { ending(@rescues().size, last.is_saved()) } else { none }
+}
