@@ -1,0 +1,39 @@
+.prop-box {
+  display: grid;
+  gap: 10px;
+  padding: 12px;
+  border: var(--rule);
+  border-radius: 14px;
+  background: var(--paper);
+  box-shadow: 5px 5px 0 var(--ink);
+}
+
+header { display: flex; align-items: center; gap: 10px; font-size: 0.85rem }
+h2 { margin: 0 auto 0 0; font-size: 1.1rem; font-weight: 800 }
+
+.cards { display: grid; grid-template-columns: 1fr 1fr; gap: 6px }
+
+.prop-card {
+  display: grid;
+  grid-template-columns: 60px 1fr;
+  align-content: center;
+  align-items: center;
+  gap: 1px 5px;
+  padding: 4px;
+  border: 2px solid var(--ink);
+  border-radius: 10px;
+  background: white;
+  text-align: left;
+  line-height: 1.2;
+  white-space: nowrap;
+  transition: rotate 120ms, background 120ms;
+}
+
+.prop-card canvas { grid-row: span 3 }
+.prop-card strong { font-size: 0.84rem }
+.prop-card small { font-size: 0.74rem; color: var(--pencil) }
+.prop-card:hover { rotate: -1.5deg }
+.prop-card[aria-pressed="true"] { background: var(--gold); box-shadow: 3px 3px 0 var(--ink); rotate: -1.5deg }
+.prop-card[aria-pressed="true"] small { color: inherit }
+
+.properties { min-height: 4.2em; margin: 0; font-size: 0.9rem; line-height: 1.35 }

@@ -1,0 +1,56 @@
+// The cards that the reader chooses a prop from.
+import browser
+import ../art/figures { Figure, draw_figure }
+import ../art/pen { Pen }
+import ../art/point { Point }
+import ../rules/props { Force, Prop }
+import ../words { capitalized, properties }
+import ./chips { ForceName, Recipe }
+
+pub view PropBox() {
+  var chosen: Prop? = none
+
+  <aside class="prop-box" aria-label="The prop box">
+    <header>
+      <h2>"Prop box"</h2>
+      for force in Force.all { <ForceName force={force}/> }
+    </header>
+    <div class="cards">
+      for prop in Prop.all {
+        <button
+          class="plain prop-card"
+          aria-label={capitalized(prop.noun)}
+          aria-pressed={@chosen == prop}
+          on.click={@chosen = prop}
+        >
+          <Portrait prop={prop}/>
+          <strong>{capitalized(prop.noun)}</strong>
+          <Recipe prop={prop}/>
+          <small>"Reach {prop.reach} · {if prop.travels { "moves" } else { "stays" }}"</small>
+        </button>
+      }
+    </div>
+    <p class="properties">
+      if @chosen is some(prop) {
+        {properties(prop)}
+      } else {
+        "A card shows what sets the prop off ▸ and what it gives to the next one."
+      }
+    </p>
+  </aside>
+}
+
+fn paint_portrait(canvas: HTMLCanvasElement, prop: Prop) {
+  pen = Pen.on(canvas, Point(0, -53), 118) else return
+  draw_figure(pen, Figure { prop })
+}
+
+pub view Portrait(prop: Prop) {
+  <canvas
+    key={prop}
+    width="160"
+    height="160"
+    aria-hidden="true"
+    on.mount={paint_portrait(element, prop)}
+  ></canvas>
+}
