@@ -14,7 +14,7 @@
   --font-heading: var(--font-sans);
 }
 
-body {
+html {
   color: var(--ink);
   background: radial-gradient(#ecd3a2 1.2px, transparent 1.6px) 0 0 / 10px 10px, #f9e9c4;
 }
@@ -42,3 +42,35 @@ canvas { display: block; width: 100% }
 .force-name { color: var(--force); font-weight: 700; white-space: nowrap }
 .force-name .force { margin-right: 0.2em; vertical-align: middle }
 .recipe, .causes { display: inline-flex; align-items: center; gap: 0.1em; line-height: 1 }
+
+/* The frame. */
+body { color: inherit; background: none }
+.app { max-width: 1400px; margin: 0 auto; padding: 10px 20px 40px; color: var(--ink); background: none }
+.masthead { display: flex; flex-wrap: wrap; align-items: center; gap: 8px 24px; margin-bottom: 10px }
+
+.masthead h1 { margin: 0; font-size: 1rem; font-weight: 800; line-height: 1; rotate: -2deg }
+
+.masthead em {
+  display: block;
+  color: var(--red);
+  font-size: 2.1rem;
+  font-style: normal;
+  font-weight: 900;
+  text-shadow: 2px 2px 0 var(--gold);
+}
+
+.desk { display: grid; grid-template-columns: minmax(0, 1fr) 384px; align-items: start; gap: 20px }
+
+/* A page of the comic. */
+.sheet { display: grid; grid-template-columns: minmax(0, 1fr); gap: 10px; margin: 0 }
+.panel { margin: 0; overflow: hidden; border: var(--rule); border-radius: 4px; background: white }
+
+.caption {
+  margin: 0;
+  padding: 5px 12px;
+  border-bottom: 2px solid var(--ink);
+  color: inherit;
+  background: var(--caption);
+  font-size: 1rem;
+  text-align: left;
+}

@@ -1,0 +1,64 @@
+// A shot is everything that one picture shows, as plain data.
+import browser
+import ../rules/comic { Setup }
+import ../rules/ring { Detail, Ring, spot_count }
+import ./figures { Figure, draw_figure }
+import ./layout { direction, on_floor, on_wire, spot_x, tent_height, tent_width }
+import ./pen { Pen }
+import ./people { Clown, draw_clown, draw_ringmaster }
+import ./point { Point }
+import ./tent { draw_lamp, draw_net, draw_tent, draw_wire }
+
+// The camera sees `width` units across, around `center`.
+pub data Camera {
+  center: Point = Point { x: tent_width / 2.0, y: tent_height / 2.0 },
+  width: F64 = tent_width,
+}
+
+pub data Shot {
+  camera: Camera = Camera {},
+  // This keeps tails wagging and the crowd moving.
+  seconds: F64 = 0.0,
+  clown: Clown,
+  figures: List<Figure>,
+  is_ringmaster_left: Bool,
+}
+
+// The ringmaster keeps to the far platform, which leaves room for both of them to speak.
+pub fn is_ringmaster_left(setup: Setup) -> Bool { setup.scene.starts_at > spot_count / 2 }
+
+// A prop that's left alone faces the middle of the ring.
+pub fn resting(detail: Detail, seconds: F64) -> Figure {
+  facing = direction(spot_x(detail.spot), tent_width / 2.0)
+  wiggle = (seconds * 2.0 + F64(Int(detail.prop))).sin()
+  Figure { prop: detail.prop, at: on_floor(detail.spot), facing, wiggle }
+}
+
+// Returns the earlier panel, in which nothing has happened yet.
+pub fn earlier_shot(setup: Setup, ring: Ring, seconds: F64) -> Shot {
+  (start, end) = (on_wire(setup.scene.starts_at), on_wire(setup.scene.falls_at))
+  sway = (seconds * 1.7).sin()
+  Shot {
+    seconds,
+    clown: Clown {
+      at: start.raised(-8),
+      facing: direction(start.x, end.x),
+      tilt: sway * 0.05,
+      flail: sway,
+    },
+    figures: ring.details().map(detail => resting(detail, seconds)),
+    is_ringmaster_left: is_ringmaster_left(setup),
+  }
+}
+
+pub fn paint(canvas: HTMLCanvasElement, shot: Shot) {
+  pen = Pen.on(canvas, shot.camera.center, shot.camera.width) else return
+  draw_tent(pen, shot.seconds, 0)
+  draw_net(pen, 0, 0)
+  draw_lamp(pen, false)
+  draw_wire(pen, shot.clown.at)
+  (x, facing) = if shot.is_ringmaster_left { (36.0, 1.0) } else { (tent_width - 36.0, -1.0) }
+  pen.at(Point(x, on_wire(1).y), () => draw_ringmaster(pen), facing: facing)
+  draw_clown(pen, shot.clown)
+  for figure in shot.figures { draw_figure(pen, figure) }
+}

@@ -1,0 +1,21 @@
+import browser
+import ../art/shots { Shot, paint }
+
+// A canvas that shows a shot, and is painted again whenever that changes.
+pub view Picture(shot: Shot, width: Int, height: Int, label: Str) {
+  var canvas: HTMLCanvasElement? = none
+
+  task repaint {
+    restart on shot, @canvas
+
+    if @canvas is some(canvas) { paint(canvas, shot) }
+  }
+
+  <canvas
+    width={width}
+    height={height}
+    role="img"
+    aria-label={label}
+    on.mount={@canvas = element}
+  ></canvas>
+}
