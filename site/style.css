@@ -74,3 +74,13 @@ body { color: inherit; background: none }
   font-size: 1rem;
   text-align: left;
 }
+
+button:not(.plain) {
+  border: 2px solid var(--ink);
+  border-radius: 10px;
+  box-shadow: 2px 2px 0 var(--ink);
+  font-weight: 700;
+}
+
+button:not(.plain):active { translate: 2px 2px; box-shadow: none }
+button.primary { min-height: 2.6rem; font-size: 1.05rem }

@@ -1,21 +1,16 @@
-import ./art/shots { earlier_shot }
-import ./rules/comic { Comic }
-import ./views/panels { EarlierPanel }
+import ./studio
+import ./views/planning { Planning }
 import ./views/prop_box { PropBox }
-import ./words { ring_description }
+import ./views/reading { Reading }
 
 view Page() {
   <div class="app light">
     <header class="masthead"><h1>"Saved by the " <em>"Background"</em></h1></header>
     <main class="desk">
-      if Comic(:monday).setup() is some(setup) {
-        <article class="sheet">
-          <EarlierPanel
-            scene={setup.scene}
-            shot={earlier_shot(setup, setup.ring, 0)}
-            label={ring_description(setup.ring)}
-          ></EarlierPanel>
-        </article>
+      if studio.open_page is some(page) and studio.reading is some(index) {
+        <Reading key={index} page={page} index={index}/>
+      } else if studio.setup is some(setup) {
+        <Planning setup={setup}/>
       }
       <PropBox/>
     </main>

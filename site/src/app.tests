@@ -1,13 +1,80 @@
-import test_tabs { css, open_tab }
+import test_tabs { BrowserTab, css, open_tab }
 
-test "a card states its prop's properties" with test_tabs {
+with test_tabs
+
+fn ring_shown(tab: BrowserTab) -> Text { tab.name_of(css(".earlier canvas")) }
+
+fn status(tab: BrowserTab) -> List<Text> { tab.texts(css(".controls [role=status]")) }
+
+fn play(tab: BrowserTab, card: Str, spot: Int) {
+  tab.click(card)
+  tab.click("Spot {spot}")
+  tab.click("Let him stumble!")
+}
+
+test "a card states its prop's properties" {
   tab = open_tab("/")
   tab.click("Mop")
   expect tab.texts(css(".prop-card[aria-pressed=true] small")) == ["Reach 2 · stays"]
   expect tab.has_text(css(".properties"), "If the mop is pushed or bounced on, it topples")
 }
 
-test "the first panel shows the night's clutter" with test_tabs {
+test "a prop and a spot can be picked in either order, and only one detail is ever added" {
   tab = open_tab("/")
-  expect tab.name_of(css(".earlier canvas")) == "In the ring: cat on spot 4, drum on spot 6."
+  expect ring_shown(tab) == "In the ring: cat on spot 4, drum on spot 6."
+  tab.click("Spot 2")
+  expect status(tab) == ["Now pick a prop for spot 2."] and tab.is_disabled("Let him stumble!")
+  tab.click("Goat")
+  expect ring_shown(tab) == "In the ring: goat on spot 2, cat on spot 4, drum on spot 6."
+  tab.click("Mop")
+  tab.click("Spot 9")
+  expect ring_shown(tab) == "In the ring: cat on spot 4, drum on spot 6, mop on spot 9."
+  expect tab.is_enabled("Let him stumble!")
+}
+
+test "a prop that's in the ring can be read about, but not moved or stood on" {
+  tab = open_tab("/")
+  tab.click("Cat, in the ring")
+  expect status(tab) == ["First, pick one prop from the box."]
+  expect tab.has_text(css(".properties"), "If the cat is")
+  tab.click("Goat")
+  tab.click("Spot 6, drum")
+  expect status(tab) == ["Now pick a spot for the goat."] and tab.is_disabled("Let him stumble!")
+  expect tab.has_text(css(".properties"), "If the drum is")
+}
+
+test "a rescue is told link by link, and the next page has its leftovers" {
+  tab = open_tab("/")
+  play(tab, "Mouse", 2)
+  expect tab.texts(css(".strip p")) == [
+    "The noise frightens the mouse, and it scurries off squeaking.",
+    "The mouse frightens the cat, and it leaps.",
+    "The cat bounces him back onto the wire!",
+  ]
+
+  tab.click("Turn the page")
+  expect ring_shown(tab) == "In the ring: mouse on spot 3, cat on spot 5, drum on spot 6."
+  expect tab.is_visible("He is far too polite to put the teacups down.")
+  expect tab.texts(css(".facts li")) == [
+    "That gives a bounce up to 2 spots from spot 4.",
+    "Chain 3 props or more, each setting off the next.",
+    "The last must bounce him back up at spot 8.",
+  ]
+}
+
+test "with no chain, the story takes the net's branch" {
+  tab = open_tab("/")
+  play(tab, "Mop", 10)
+  expect tab.has_text(css(".closing"), "Everyone thinks he’s the high diver.")
+  tab.click("Turn the page")
+  expect tab.is_visible("They have sent him back up, with a duck in case of splashes.")
+}
+
+test "trying another detail puts the ring back as it was" {
+  tab = open_tab("/")
+  play(tab, "Mouse", 2)
+  tab.click("Try another detail")
+  expect ring_shown(tab) == "In the ring: mouse on spot 2, cat on spot 4, drum on spot 6."
+  tab.click("Parrot")
+  expect ring_shown(tab) == "In the ring: parrot on spot 2, cat on spot 4, drum on spot 6."
 }

@@ -1,7 +1,9 @@
 // Puts the rules into sentences. These are built from the table of props, so they can't drift from
 // what the props do.
-import ./rules/props { Prop }
-import ./rules/ring { Ring }
+import ./rules/comic { Page }
+import ./rules/props { Force, Prop }
+import ./rules/ring { Ring, distance }
+import ./rules/story { Slip }
 
 table deed(prop: Prop) -> Str {
   :goat     => "charges"
@@ -16,6 +18,19 @@ table deed(prop: Prop) -> Str {
   :ball     => "boings"
   :elephant => "spouts"
   :jack     => "springs out"
+}
+
+table verb(force: Force) -> Str {
+  :push   => "pushes"
+  :fright => "frightens"
+  :bounce => "bounces on"
+}
+
+table culprit(slip: Slip) -> Str {
+  :noise => "The noise"
+  :hat   => "His hat"
+  :shoe  => "His shoe"
+  :tape  => "His tape measure"
 }
 
 pub fn capitalized(text: Str) -> Text { text[..1].upper_ascii() + text[1..] }
@@ -33,4 +48,34 @@ pub fn ring_description(ring: Ring) -> Text {
   "In the ring: "
     + ring.details().map(detail => "{detail.prop.noun} on spot {detail.spot}").join(", ")
     + "."
+}
+
+// Returns a sentence for each link of the page's accident.
+pub fn link_captions(page: Page) -> List<Text> {
+  slip = page.setup.scene.slip
+  var captions = List<Text>(), cause = "{culprit(slip)} {verb(slip.force)}"
+  for prop in page.accident.chain() {
+    captions.push("{cause} the {prop.noun}, and it {deed(prop)}.")
+    cause = "The {prop.noun} {verb(prop.gives)}"
+  }
+
+  captions
+}
+
+// Says how he's saved, or why he isn't.
+pub fn outcome(page: Page) -> Text {
+  stumble = page.setup.stumble
+  last = page.accident.links.last()?.detail
+    else return "{culprit(page.setup.scene.slip)} sets nothing off."
+
+  (noun, length) = (last.prop.noun, page.accident.links.size)
+  match page.verdict {
+    :saved => "The {noun} bounces him back onto the wire!"
+    :repeated => "This very chain has saved him before, and no accident works twice."
+    :too_short =>
+      "That’s only {length.with_noun("prop", "props")}, and this stumble takes {stumble.need}."
+    :fizzled if last.prop.gives == :bounce => "The {noun} can reach {last.prop.reach} spots, but he falls {distance(last.spot, stumble.falls_at)} away."
+    :fizzled =>
+      "The {noun}’s {last.prop.gives.name} sets nothing off, and only a bounce can save him."
+  }
 }

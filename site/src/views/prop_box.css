@@ -36,4 +36,20 @@ h2 { margin: 0 auto 0 0; font-size: 1.1rem; font-weight: 800 }
 .prop-card[aria-pressed="true"] { background: var(--gold); box-shadow: 3px 3px 0 var(--ink); rotate: -1.5deg }
 .prop-card[aria-pressed="true"] small { color: inherit }
 
+.prop-card.in-ring { position: relative; border-style: dashed; border-color: var(--pencil); background: none }
+.in-ring canvas { opacity: 0.4 }
+
+.in-ring::after {
+  content: "in the ring";
+  position: absolute;
+  top: 38%;
+  left: 2px;
+  padding: 1px 4px;
+  border-radius: 4px;
+  color: white;
+  background: var(--ink);
+  font-size: 0.68rem;
+  rotate: -12deg;
+}
+
 .properties { min-height: 4.2em; margin: 0; font-size: 0.9rem; line-height: 1.35 }

@@ -4,40 +4,44 @@ import ../art/figures { Figure, draw_figure }
 import ../art/pen { Pen }
 import ../art/point { Point }
 import ../rules/props { Force, Prop }
+import ../studio
 import ../words { capitalized, properties }
 import ./chips { ForceName, Recipe }
 
 pub view PropBox() {
-  var chosen: Prop? = none
-
   <aside class="prop-box" aria-label="The prop box">
     <header>
       <h2>"Prop box"</h2>
       for force in Force.all { <ForceName force={force}/> }
     </header>
     <div class="cards">
-      for prop in Prop.all {
-        <button
-          class="plain prop-card"
-          aria-label={capitalized(prop.noun)}
-          aria-pressed={@chosen == prop}
-          on.click={@chosen = prop}
-        >
-          <Portrait prop={prop}/>
-          <strong>{capitalized(prop.noun)}</strong>
-          <Recipe prop={prop}/>
-          <small>"Reach {prop.reach} · {if prop.travels { "moves" } else { "stays" }}"</small>
-        </button>
-      }
+      for prop in Prop.all { <Card prop={prop}/> }
     </div>
     <p class="properties">
-      if @chosen is some(prop) {
+      if studio.inspected is some(prop) {
         {properties(prop)}
       } else {
         "A card shows what sets the prop off ▸ and what it gives to the next one."
       }
     </p>
   </aside>
+}
+
+view Card(prop: Prop) {
+  live is_in_ring = studio.setup?.ring.has(prop) else false
+
+  <button
+    class="plain prop-card"
+    class.in-ring={@is_in_ring}
+    aria-label="{capitalized(prop.noun)}{if @is_in_ring { ", in the ring" } else { "" }}"
+    aria-pressed={studio.held == prop}
+    on.click={studio.pick_prop(prop)}
+  >
+    <Portrait prop={prop}/>
+    <strong>{capitalized(prop.noun)}</strong>
+    <Recipe prop={prop}/>
+    <small>"Reach {prop.reach} · {if prop.travels { "moves" } else { "stays" }}"</small>
+  </button>
 }
 
 fn paint_portrait(canvas: HTMLCanvasElement, prop: Prop) {

@@ -1,0 +1,62 @@
+// The page's state: the comic so far, and the detail that the reader is thinking of adding.
+import ./rules/comic { Comic }
+import ./rules/props { Prop }
+import ./rules/ring { Detail, Ring, Spot }
+
+pub var comic = Comic(:monday)
+
+// This is the index of the drawn page that's open. It's none while the next one is being planned.
+pub var reading: Int? = none
+
+// The two halves of a detail, which can be chosen in either order.
+pub var held: Prop? = none
+pub var spot: Spot? = none
+
+// This is the prop whose properties are spelled out. It may already be in the ring.
+pub var inspected: Prop? = none
+
+pub live setup = @comic.setup()
+pub live open_page = @comic.pages.get(@reading else -1)
+pub live is_planning = @open_page is none and @setup is not none
+pub live draft = draft_of(@held, @spot)
+
+// This is the earlier panel as the reader has it now, with their draft in it.
+pub live draft_ring = Ring.of((@setup?.ring.details() else []) + (@draft.map(it => [it]) else []))
+
+fn draft_of(prop: Prop?, place: Spot?) -> Detail? { Detail { prop: try prop, spot: try place } }
+
+pub fn pick_prop(prop: Prop) {
+  @inspected = prop
+  if @is_planning and @setup?.ring.has(prop) == false { @held = prop }
+}
+
+pub fn pick_spot(place: Spot) {
+  ring = @setup?.ring else return
+  if ring.is_free(place) { @spot = place }
+  @inspected = ring.prop_at(place) else @held
+}
+
+fn set_draft(detail: Detail?) {
+  (@held, @spot, @inspected) = (detail?.prop, detail?.spot, detail?.prop)
+}
+
+pub fn draw_page() {
+  detail = @draft else return
+  if not @comic.add(detail) { return }
+  set_draft(none)
+  @reading = @comic.pages.size - 1
+}
+
+// An index past the drawn pages opens the one that's being planned.
+pub fn turn_to(index: Int) {
+  @reading = if index < @comic.pages.size { index } else { none }
+}
+
+// Rubs out the last page, and hands its detail back to be changed.
+pub fn redo_page() {
+  var details = @comic.details()
+  last = details.pop() else return
+  @comic = Comic.of(@comic.show, details)
+  @reading = none
+  set_draft(last)
+}

@@ -1,0 +1,35 @@
+/* These line up with the spots in art/layout.stet: ten of 104 units, in a tent 1200 wide. */
+.spots { position: absolute; inset: 66% 6.667% 0; display: grid; grid-template-columns: repeat(10, minmax(0, 1fr)) }
+
+.spot {
+  display: flex;
+  flex-direction: column;
+  align-items: center;
+  justify-content: end;
+  gap: 1px;
+  min-height: 0;
+  padding: 0 0 2px;
+  border: 2px dashed transparent;
+  border-radius: 12px 12px 0 0;
+  background: none;
+  font-size: 1.6cqw;
+  line-height: 1.1;
+  cursor: pointer;
+}
+
+.spot:hover { background: rgb(255 255 255 / 0.22) }
+.inviting .free, .free[aria-pressed="true"] { border-color: var(--ink); background: rgb(255 255 255 / 0.4) }
+.inviting .free { margin-inline: 4px; border-color: rgb(43 27 47 / 0.45) }
+.inviting .free:hover { background: rgb(255 255 255 / 0.7) }
+.digit { font-size: max(1em, 11px); font-weight: 800 }
+.tag { display: flex }
+
+.forecast { display: flex; flex-wrap: wrap; align-items: center; gap: 8px 16px; padding: 8px 14px }
+.facts { flex: 1 1 22rem }
+h2 { margin: 0 0 3px; font-size: 1rem; font-weight: 800; letter-spacing: 0 }
+h2 span { font-weight: 400 }
+ol { margin: 0; padding-left: 1.3em; font-size: 0.95rem; line-height: 1.5 }
+li { margin: 0 }
+
+.controls { display: grid; flex: 0 1 19rem; gap: 6px; margin-left: auto }
+.controls p { margin: 0; font-size: 0.9rem; font-weight: 700; text-align: center }
