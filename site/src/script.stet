@@ -42,7 +42,7 @@ pub fn lines(scene: Scene) -> Lines {
       caption: "They have sent him back up, with a duck in case of splashes.",
       ringmaster: "The Daring Wattini will dive again!",
       clown: "That wasn’t a dive.",
-      stumble: "The duck’s string snags his tape measure.",
+      stumble: "The duck’s beak snags his tape measure.",
       noise: "ZZZIP!",
       if_saved: "So he’s a wire walker after all! That calls for a cake.",
       if_netted: "Another perfect dive! He has earned a goldfish.",
@@ -52,7 +52,7 @@ pub fn lines(scene: Scene) -> Lines {
       caption: "The cake was meant for a wedding. The wedding is in row three.",
       ringmaster: "Four whole tiers, and no hands!",
       clown: "I am using a hand.",
-      stumble: "He wonders how tall it is, and out shoots his tape measure.",
+      stumble: "He wonders how tall the cake is, and out shoots his tape measure.",
       noise: "ZZZIP!",
       if_saved: "The bride’s granny wants a closer look, and won’t leave her chair.",
       if_netted: "A splendid dive! Next time he must do it with a bathtub.",

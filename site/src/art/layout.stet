@@ -17,7 +17,8 @@ pub fn spot_x(spot: Spot) -> F64 {
 
 pub fn on_floor(spot: Spot) -> Point { Point(spot_x(spot), floor_y) }
 
-pub fn on_wire(spot: Spot) -> Point { Point(spot_x(spot), wire_y) }
+// The wire sags a little under him.
+pub fn on_wire(spot: Spot) -> Point { Point(spot_x(spot), wire_y + 8.0) }
 
 // Returns 1 for right and -1 for left.
 pub fn direction(from: F64, to: F64) -> F64 {

@@ -2,10 +2,12 @@
 import browser
 import ../rules/comic { Setup }
 import ../rules/ring { Detail, Ring, spot_count }
+import ../rules/story { Scene }
 import ./figures { Figure, draw_figure }
-import ./layout { direction, on_floor, on_wire, spot_x, tent_height, tent_width }
+import ./layout { direction, on_floor, on_wire, spot_x, tent_height, tent_width, wire_y }
+import ./loads { draw_load }
 import ./pen { Pen }
-import ./people { Clown, draw_clown, draw_ringmaster }
+import ./people { Clown, clown_height, draw_clown, draw_ringmaster }
 import ./point { Point }
 import ./tent { draw_lamp, draw_net, draw_tent, draw_wire }
 
@@ -15,11 +17,14 @@ pub data Camera {
   width: F64 = tent_width,
 }
 
+pub data Load { scene: Scene, at: Point, facing: F64, tilt: F64 = 0.0 }
+
 pub data Shot {
   camera: Camera = Camera {},
   // This keeps tails wagging and the crowd moving.
   seconds: F64 = 0.0,
   clown: Clown,
+  load: Load,
   figures: List<Figure>,
   is_ringmaster_left: Bool,
 }
@@ -34,18 +39,25 @@ pub fn resting(detail: Detail, seconds: F64) -> Figure {
   Figure { prop: detail.prop, at: on_floor(detail.spot), facing, wiggle }
 }
 
+pub fn carried(scene: Scene, clown: Clown) -> Load {
+  lean = 80.0 * clown.tilt.sin() - 24.0 * clown.facing
+  Load {
+    scene,
+    at: clown.at + Point(lean, -clown_height),
+    facing: clown.facing,
+    tilt: clown.tilt * 0.4,
+  }
+}
+
 // Returns the earlier panel, in which nothing has happened yet.
 pub fn earlier_shot(setup: Setup, ring: Ring, seconds: F64) -> Shot {
   (start, end) = (on_wire(setup.scene.starts_at), on_wire(setup.scene.falls_at))
   sway = (seconds * 1.7).sin()
+  clown = Clown { at: start, facing: direction(start.x, end.x), tilt: sway * 0.05, flail: sway }
   Shot {
     seconds,
-    clown: Clown {
-      at: start.raised(-8),
-      facing: direction(start.x, end.x),
-      tilt: sway * 0.05,
-      flail: sway,
-    },
+    clown,
+    load: carried(setup.scene, clown),
     figures: ring.details().map(detail => resting(detail, seconds)),
     is_ringmaster_left: is_ringmaster_left(setup),
   }
@@ -58,7 +70,9 @@ pub fn paint(canvas: HTMLCanvasElement, shot: Shot) {
   draw_lamp(pen, false)
   draw_wire(pen, shot.clown.at)
   (x, facing) = if shot.is_ringmaster_left { (36.0, 1.0) } else { (tent_width - 36.0, -1.0) }
-  pen.at(Point(x, on_wire(1).y), () => draw_ringmaster(pen), facing: facing)
+  pen.at(Point(x, wire_y), () => draw_ringmaster(pen), facing: facing)
+  load = shot.load
+  pen.at(load.at, () => draw_load(pen, load.scene), tilt: load.tilt, facing: load.facing)
   draw_clown(pen, shot.clown)
   for figure in shot.figures { draw_figure(pen, figure) }
 }
