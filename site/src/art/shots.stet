@@ -3,6 +3,7 @@ import browser
 import ../rules/comic { Setup }
 import ../rules/ring { Detail, Ring, spot_count }
 import ../rules/story { Scene }
+import ./effects { Effect, draw_effect }
 import ./figures { Figure, draw_figure }
 import ./layout { direction, on_floor, on_wire, spot_x, tent_height, tent_width, wire_y }
 import ./loads { draw_load }
@@ -24,8 +25,12 @@ pub data Shot {
   // This keeps tails wagging and the crowd moving.
   seconds: F64 = 0.0,
   clown: Clown,
+  is_on_wire: Bool = true,
   load: Load,
   figures: List<Figure>,
+  effects: List<Effect> = [],
+  net_dip: F64 = 0.0,
+  is_cheering: Bool = false,
   is_ringmaster_left: Bool,
 }
 
@@ -65,14 +70,15 @@ pub fn earlier_shot(setup: Setup, ring: Ring, seconds: F64) -> Shot {
 
 pub fn paint(canvas: HTMLCanvasElement, shot: Shot) {
   pen = Pen.on(canvas, shot.camera.center, shot.camera.width) else return
-  draw_tent(pen, shot.seconds, 0)
-  draw_net(pen, 0, 0)
+  draw_tent(pen, shot.seconds, if shot.is_cheering { 14.0 } else { 0.0 })
+  draw_net(pen, shot.clown.at.x, shot.net_dip)
   draw_lamp(pen, false)
-  draw_wire(pen, shot.clown.at)
+  draw_wire(pen, if shot.is_on_wire { shot.clown.at } else { none })
   (x, facing) = if shot.is_ringmaster_left { (36.0, 1.0) } else { (tent_width - 36.0, -1.0) }
   pen.at(Point(x, wire_y), () => draw_ringmaster(pen), facing: facing)
   load = shot.load
   pen.at(load.at, () => draw_load(pen, load.scene), tilt: load.tilt, facing: load.facing)
   draw_clown(pen, shot.clown)
   for figure in shot.figures { draw_figure(pen, figure) }
+  for effect in shot.effects { draw_effect(pen, effect) }
 }
