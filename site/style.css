@@ -19,6 +19,10 @@ html {
   background: radial-gradient(#ecd3a2 1.2px, transparent 1.6px) 0 0 / 10px 10px, #f9e9c4;
 }
 
+@media (prefers-reduced-motion: no-preference) {
+  html { scroll-behavior: smooth }
+}
+
 canvas { display: block; width: 100% }
 
 /* The three forces. art/colors.stet has the same colors. */
@@ -82,5 +86,18 @@ button:not(.plain) {
   font-weight: 700;
 }
 
+button:not(.plain, .primary) { color: var(--ink); background: white }
+button:not(.plain, .primary):hover { background: var(--caption) }
 button:not(.plain):active { translate: 2px 2px; box-shadow: none }
 button.primary { min-height: 2.6rem; font-size: 1.05rem }
+
+/* What sits beside the page. */
+.side { position: sticky; top: 8px; display: grid; grid-template-columns: minmax(0, 1fr); gap: 16px }
+
+.box {
+  padding: 12px;
+  border: var(--rule);
+  border-radius: 14px;
+  background: var(--paper);
+  box-shadow: 5px 5px 0 var(--ink);
+}

@@ -1,10 +1,9 @@
 import ./studio
 import ./views/planning { Planning }
-import ./views/prop_box { PropBox }
 import ./views/reading { Reading }
 
 view Page() {
-  <div class="app light">
+  <div id="top" class="app light">
     <header class="masthead"><h1>"Saved by the " <em>"Background"</em></h1></header>
     <main class="desk">
       if studio.open_page is some(page) and studio.reading is some(index) {
@@ -12,7 +11,6 @@ view Page() {
       } else if studio.setup is some(setup) {
         <Planning setup={setup}/>
       }
-      <PropBox/>
     </main>
   </div>
 }

@@ -1,4 +1,4 @@
-import test_tabs { BrowserTab, css, open_tab }
+import test_tabs { BrowserTab, css, open_blank_tab, open_tab, wait }
 
 with test_tabs
 
@@ -6,11 +6,18 @@ fn ring_shown(tab: BrowserTab) -> Text { tab.name_of(css(".earlier canvas")) }
 
 fn status(tab: BrowserTab) -> List<Text> { tab.texts(css(".controls [role=status]")) }
 
-fn play(tab: BrowserTab, card: Str, spot: Int) {
+fn start_film(tab: BrowserTab, card: Str, spot: Int) {
   tab.click(card)
   tab.click("Spot {spot}")
   tab.click("Let him stumble!")
 }
+
+fn play(tab: BrowserTab, card: Str, spot: Int) {
+  start_film(tab, card, spot)
+  tab.click("Skip to the end")
+}
+
+fn headline(tab: BrowserTab) -> List<Text> { tab.texts(css(".film .caption")) }
 
 test "a card states its prop's properties" {
   tab = open_tab("/")
@@ -47,6 +54,7 @@ test "a rescue is told link by link, and the next page has its leftovers" {
   tab = open_tab("/")
   play(tab, "Mouse", 2)
   expect tab.texts(css(".strip p")) == [
+    "The dust up here tickles his nose.",
     "The noise frightens the mouse, and it scurries off squeaking.",
     "The mouse frightens the cat, and it leaps.",
     "The cat bounces him back onto the wire!",
@@ -77,4 +85,27 @@ test "trying another detail puts the ring back as it was" {
   expect ring_shown(tab) == "In the ring: mouse on spot 2, cat on spot 4, drum on spot 6."
   tab.click("Parrot")
   expect ring_shown(tab) == "In the ring: parrot on spot 2, cat on spot 4, drum on spot 6."
+}
+
+test "the film draws a panel for each link as it happens, and keeps the ending for last" {
+  tab = open_tab("/")
+  tab.set_frame_rate(5)
+  start_film(tab, "Mouse", 2)
+  expect headline(tab) == ["The dust up here tickles his nose."]
+  wait(3s)
+  expect headline(tab) == ["The mouse frightens the cat, and it leaps."]
+  expect tab.count(css(".strip li:not(.waiting)")) == 3 and not tab.is_visible("Turn the page")
+  wait(3s)
+  expect headline(tab) == ["Saved by the background!"]
+  expect tab.count(css(".strip li:not(.waiting)")) == 4 and tab.is_focused("Turn the page")
+  tab.click("Watch again")
+  expect headline(tab) == ["The dust up here tickles his nose."]
+}
+
+test "someone who asks for less motion gets the finished page at once" {
+  tab = open_blank_tab()
+  tab.set_reduced_motion(true)
+  tab.visit("/")
+  start_film(tab, "Mop", 10)
+  expect headline(tab) == ["Into the net!"]
 }

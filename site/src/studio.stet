@@ -1,4 +1,5 @@
 // The page's state: the comic so far, and the detail that the reader is thinking of adding.
+import ./projector
 import ./rules/comic { Comic }
 import ./rules/props { Prop }
 import ./rules/ring { Detail, Ring, Spot }
@@ -45,10 +46,26 @@ pub fn draw_page() {
   if not @comic.add(detail) { return }
   set_draft(none)
   @reading = @comic.pages.size - 1
+  if not projector.prefers_stillness() { watch() }
+  show("film")
+}
+
+pub fn watch() {
+  if @open_page is some(page) { projector.play(page) }
+  show("film")
+}
+
+action show(id: Text) {
+  restart if running
+
+  await next_draw()
+  Window.scroll_to(id)
 }
 
 // An index past the drawn pages opens the one that's being planned.
 pub fn turn_to(index: Int) {
+  projector.stop()
+  show("top")
   @reading = if index < @comic.pages.size { index } else { none }
 }
 
@@ -57,6 +74,6 @@ pub fn redo_page() {
   var details = @comic.details()
   last = details.pop() else return
   @comic = Comic.of(@comic.show, details)
-  @reading = none
+  turn_to(details.size)
   set_draft(last)
 }

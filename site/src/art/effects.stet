@@ -4,7 +4,7 @@ import ../rules/props { Force }
 import ./colors { blue, force_color, gold, green, red, white }
 import ./layout { tent_width }
 import ./pen { Pen, oval_path, path_through }
-import ./people { draw_hat, draw_shoe }
+import ./people { Clown, draw_clown, draw_hat, draw_shoe }
 import ./point { Arc, Point }
 
 pub type Effect =
@@ -15,6 +15,7 @@ pub type Effect =
   | shoe(at: Point, spin: F64)
   | tape(path: List<Point>)
   | arrow(force: Force, arc: Arc, label: Text)
+  | ghost(clown: Clown)
   | confetti(age: F64)
 
 pub fn draw_effect(pen: Pen, effect: Effect) {
@@ -30,6 +31,7 @@ pub fn draw_effect(pen: Pen, effect: Effect) {
       pen.dashes(path_through(path), 2, red)
     }
     :arrow(force, arc, label) => arrow(pen, force, arc, label)
+    :ghost(clown) => pen.faded(0.3, () => draw_clown(pen, clown))
     :confetti(age) => confetti(pen, age)
   }
 }
@@ -84,9 +86,9 @@ fn arrow(pen: Pen, force: Force, arc: Arc, label: Str) {
 
 fn confetti(pen: Pen, age: F64) {
   for i in 0..70 {
-    x = F64(i * 379 % 101) / 100.0 * tent_width
-    y = age * (150.0 + F64(i * 53 % 170)) - F64(i * 31 % 140) - 20.0
-    color = [red, gold, green, blue][i % 4]
+    x = F64(i * 62 % 101) / 100.0 * tent_width
+    y = age * (150.0 + F64(i * i * 53 % 170)) - F64(i * 31 % 140) - 20.0
+    color = [red, gold, green, blue][i * i / 3 % 4]
     pen.at(Point(x, y), () => pen.patch("M-6 -3 h12 v6 h-12z", color), tilt: age * 6.0 + F64(i))
   }
 }

@@ -1,4 +1,5 @@
 // Turns a page of the comic into a shot of any moment in its accident.
+import ../art/arrows { trace_of }
 import ../art/effects { Effect }
 import ../art/layout { direction, net_y, on_floor, on_wire, spot_x, tent_width, wire_y }
 import ../art/point { Arc, Point }
@@ -7,7 +8,9 @@ import ../rules/comic { Page }
 import ../rules/props { Prop }
 import ../script { lines }
 import ./fall { back_on_wire, clown_at, hits_net, load_at, net_dip }
-import ./timing { falling_beat, impact, launch, out_and_back, progress, seconds_per_beat }
+import ./timing {
+  falling_beat, impact, last_moment, launch, out_and_back, progress, seconds_per_beat,
+}
 import ./turns { Turn, strike_on, turns }
 
 table cry(prop: Prop) -> Str {
@@ -39,6 +42,7 @@ pub fn frame(page: Page, time: F64) -> Shot {
     figures.push(figure)
   }
 
+  if time >= last_moment(page) { effects = [Effect.ghost(clown_at(page, 0))] + trace_of(page) }
   fallen_for = time - falling_beat(page)
   is_back = page.is_saved() and fallen_for >= back_on_wire
   Shot {

@@ -2,7 +2,6 @@ import random
 import ../rules/comic { Comic }
 import ../rules/ring { Detail }
 import ../rules/story { Show }
-import ./timing { last_moment }
 
 fn random_pages(show: Show, seed: u32) -> List<Page> {
   var comic = Comic(show), rng = random.new(seed)

@@ -1,7 +1,8 @@
 import browser
 import ../art/shots { Shot, paint }
 
-// A canvas that shows a shot, and is painted again whenever that changes.
+// A canvas that shows a shot, and is painted again whenever that changes. One with no label is left
+// to its caption to describe.
 pub view Picture(shot: Shot, width: Int, height: Int, label: Str) {
   var canvas: HTMLCanvasElement? = none
 
@@ -16,6 +17,7 @@ pub view Picture(shot: Shot, width: Int, height: Int, label: Str) {
     height={height}
     role="img"
     aria-label={label}
+    aria-hidden={label.is_empty()}
     on.mount={@canvas = element}
   ></canvas>
 }

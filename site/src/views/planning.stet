@@ -1,12 +1,14 @@
 // The page that the reader is planning: the earlier panel to add to, and the stumble to come.
 import ../art/shots { earlier_shot }
 import ../rules/comic { Setup }
+import ../rules/props { Prop }
 import ../rules/ring { Spot, spot_count }
 import ../script { lines }
 import ../studio
 import ../words { ring_description }
 import ./chips { ForceName, Recipe }
 import ./panels { EarlierPanel }
+import ./prop_box { PropBox }
 
 pub view Planning(setup: Setup) {
   <article class="sheet">
@@ -24,6 +26,7 @@ pub view Planning(setup: Setup) {
       <Controls/>
     </section>
   </article>
+  <div class="side"><PropBox title="Prop box" props={Prop.all}/></div>
 }
 
 view SpotButton(spot: Spot) {

@@ -1,12 +1,4 @@
-.prop-box {
-  display: grid;
-  gap: 10px;
-  padding: 12px;
-  border: var(--rule);
-  border-radius: 14px;
-  background: var(--paper);
-  box-shadow: 5px 5px 0 var(--ink);
-}
+.prop-box { display: grid; grid-template-columns: minmax(0, 1fr); gap: 10px }
 
 header { display: flex; align-items: center; gap: 10px; font-size: 0.85rem }
 h2 { margin: 0 auto 0 0; font-size: 1.1rem; font-weight: 800 }

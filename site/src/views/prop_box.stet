@@ -8,14 +8,14 @@ import ../studio
 import ../words { capitalized, properties }
 import ./chips { ForceName, Recipe }
 
-pub view PropBox() {
-  <aside class="prop-box" aria-label="The prop box">
+pub view PropBox(title: Str, props: [Prop]) {
+  <aside class="box prop-box" aria-label={title}>
     <header>
-      <h2>"Prop box"</h2>
+      <h2>{title}</h2>
       for force in Force.all { <ForceName force={force}/> }
     </header>
     <div class="cards">
-      for prop in Prop.all { <Card prop={prop}/> }
+      for prop in props { <Card prop={prop}/> }
     </div>
     <p class="properties">
       if studio.inspected is some(prop) {
@@ -28,13 +28,13 @@ pub view PropBox() {
 }
 
 view Card(prop: Prop) {
-  live is_in_ring = studio.setup?.ring.has(prop) else false
+  live is_in_ring = studio.is_planning and studio.setup?.ring.has(prop) == true
 
   <button
     class="plain prop-card"
     class.in-ring={@is_in_ring}
     aria-label="{capitalized(prop.noun)}{if @is_in_ring { ", in the ring" } else { "" }}"
-    aria-pressed={studio.held == prop}
+    aria-pressed={studio.is_planning and studio.held == prop}
     on.click={studio.pick_prop(prop)}
   >
     <Portrait prop={prop}/>

@@ -1,0 +1,56 @@
+// The arrows that show one thing setting off another.
+import ../rules/comic { Page }
+import ../rules/props { Force }
+import ../rules/ring { Nudge, Spot }
+import ./effects { Effect }
+import ./layout { direction, on_floor, on_wire }
+import ./point { Arc, Point }
+
+pub fn arrow_from_wire(start: Nudge, to: Spot, label: Str = "") -> Effect {
+  arc = Arc { from: on_wire(start.from).raised(-14), to: on_floor(to).raised(108) }
+  :arrow(start.force, arc, label)
+}
+
+// A push keeps to the floor, and a bounce goes higher than a fright.
+pub fn arrow_between(force: Force, from: Spot, to: Spot, label: Str = "") -> Effect {
+  (start, end) = (on_floor(from), on_floor(to))
+  span = (end.x - start.x).abs()
+  (inset, height, lift) = match force {
+    :push => (26.0, 16.0, 0.0)
+    :fright => (18.0, 96.0, 8.0 + span * 0.08)
+    :bounce => (10.0, 104.0, 40.0 + span * 0.12)
+  }
+
+  step = Point(direction(start.x, end.x) * inset, 0)
+  :arrow(
+    force,
+    Arc { from: start.raised(height) + step, to: end.raised(height) - step, lift },
+    label,
+  )
+}
+
+pub fn arrow_to_wire(from: Spot, to: Spot, label: Str = "") -> Effect {
+  :arrow(
+    :bounce,
+    Arc { from: on_floor(from).raised(108), to: on_wire(to).raised(-22), lift: 14 },
+    label,
+  )
+}
+
+// Traces a page's whole accident, with its links numbered in order.
+pub fn trace_of(page: Page) -> List<Effect> {
+  links = page.accident.links.map(link => link.detail)
+  var arrows = List.filled_by(links.size, i => {
+    if i == 0 {
+      return arrow_from_wire(page.accident.start, links[0].spot, label: "1")
+    }
+
+    arrow_between(links[i - 1].prop.gives, links[i - 1].spot, links[i].spot, label: "{i + 1}")
+  })
+
+  if page.is_saved() and links.last() is some(last) {
+    arrows.push(arrow_to_wire(last.spot, page.setup.stumble.falls_at))
+  }
+
+  arrows
+}

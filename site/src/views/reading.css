@@ -1,0 +1,40 @@
+.film { scroll-margin-top: 8px }
+.film .caption { font-weight: 700 }
+.film.saved .caption { color: white; background: #077d6b }
+
+.strip { display: flex; flex-wrap: wrap; gap: 10px; margin: 0; padding: 0; list-style: none }
+
+.strip li {
+  position: relative;
+  flex: 1 1 calc(100% / var(--across) - 10px);
+  min-width: 0;
+  margin: 0;
+  background: var(--caption);
+  transition: scale 200ms cubic-bezier(0.3, 1.8, 0.6, 1);
+  break-inside: avoid;
+}
+
+/* A panel keeps its place while it waits, so that the page doesn't jump as the film plays. */
+.strip .waiting { visibility: hidden; scale: 0.85 }
+.strip p { margin: 0; padding: 5px 8px; border-top: 2px solid var(--ink); font-size: 0.86rem; line-height: 1.25 }
+
+.link-number {
+  position: absolute;
+  top: 0;
+  left: 0;
+  padding: 0 8px 2px 6px;
+  border-radius: 0 0 10px;
+  color: white;
+  background: var(--ink);
+  font-weight: 800;
+}
+
+.closing { display: flex; flex-wrap: wrap; align-content: space-between; gap: 8px; min-height: 11rem }
+.closing p { flex: 1 1 100%; margin: 0; font-size: 1.05rem; font-weight: 700; line-height: 1.3 }
+.closing button { flex: 1 1 auto }
+.closing .primary { flex-basis: 100% }
+
+@media screen and (max-width: 640px) {
+  .strip li { flex-basis: 40% }
+  .closing { min-height: 0 }
+}
