@@ -88,6 +88,7 @@ button:not(.plain) {
 
 button:not(.plain, .primary) { color: var(--ink); background: white }
 button:not(.plain, .primary):hover { background: var(--caption) }
+button:not(.plain, .primary)[aria-pressed="true"] { background: var(--gold) }
 button:not(.plain):active { translate: 2px 2px; box-shadow: none }
 button.primary { min-height: 2.6rem; font-size: 1.05rem }
 

@@ -42,7 +42,7 @@ test "a prop and a spot can be picked in either order, and only one detail is ev
 test "a prop that's in the ring can be read about, but not moved or stood on" {
   tab = open_tab("/")
   tab.click("Cat, in the ring")
-  expect status(tab) == ["First, pick one prop from the box."]
+  expect status(tab) == ["Save him with one harmless detail. Pick a prop!"]
   expect tab.has_text(css(".properties"), "If the cat is")
   tab.click("Goat")
   tab.click("Spot 6, drum")
@@ -108,4 +108,28 @@ test "someone who asks for less motion gets the finished page at once" {
   tab.visit("/")
   start_film(tab, "Mop", 10)
   expect headline(tab) == ["Into the net!"]
+}
+
+test "a hint gives away a prop, and then its spot, and they do save him" {
+  tab = open_tab("/")
+  tab.click("Mop")
+  tab.click("Hint")
+  expect status(tab) == ["Psst… try the goat. But where?"] and tab.is_disabled("Let him stumble!")
+  tab.click("Hint")
+  expect status(tab) == ["Psst… the goat would work on spot 1."]
+  tab.click("Let him stumble!")
+  tab.click("Skip to the end")
+  expect headline(tab) == ["Saved by the background!"]
+}
+
+test "a peek follows the draft, and draws no page" {
+  tab = open_tab("/")
+  tab.click("Peek")
+  tab.click("Mouse")
+  tab.click("Spot 2")
+  expect status(tab) == ["The cat bounces him back onto the wire!"]
+  tab.click("Mop")
+  expect status(tab) == ["That’s only 1 prop, and this stumble takes 2."]
+  tab.click("Peek")
+  expect status(tab) == ["The mop is on spot 2."]
 }

@@ -1,5 +1,6 @@
 // The page's state: the comic so far, and the detail that the reader is thinking of adding.
 import ./projector
+import ./rules/advice { hint }
 import ./rules/comic { Comic }
 import ./rules/props { Prop }
 import ./rules/ring { Detail, Ring, Spot }
@@ -16,10 +17,21 @@ pub var spot: Spot? = none
 // This is the prop whose properties are spelled out. It may already be in the ring.
 pub var inspected: Prop? = none
 
+// This is what the last press of Hint had to say, until the reader changes something.
+pub var tip: Text? = none
+pub var is_peeking = false
+
 pub live setup = @comic.setup()
 pub live open_page = @comic.pages.get(@reading else -1)
 pub live is_planning = @open_page is none and @setup is not none
 pub live draft = draft_of(@held, @spot)
+
+// This is the page that the draft would lead to, if the reader has asked to see it.
+pub live peeked = if @is_peeking and @draft is some(detail) {
+  @setup?.page_with(detail)
+} else {
+  none
+}
 
 // This is the earlier panel as the reader has it now, with their draft in it.
 pub live draft_ring = Ring.of((@setup?.ring.details() else []) + (@draft.map(it => [it]) else []))
@@ -28,17 +40,18 @@ fn draft_of(prop: Prop?, place: Spot?) -> Detail? { Detail { prop: try prop, spo
 
 pub fn pick_prop(prop: Prop) {
   @inspected = prop
-  if @is_planning and @setup?.ring.has(prop) == false { @held = prop }
+  if @is_planning and @setup?.ring.has(prop) == false { (@held, @tip) = (prop, none) }
 }
 
 pub fn pick_spot(place: Spot) {
   ring = @setup?.ring else return
-  if ring.is_free(place) { @spot = place }
+  if ring.is_free(place) { (@spot, @tip) = (place, none) }
   @inspected = ring.prop_at(place) else @held
 }
 
 fn set_draft(detail: Detail?) {
   (@held, @spot, @inspected) = (detail?.prop, detail?.spot, detail?.prop)
+  @tip = none
 }
 
 pub fn draw_page() {
@@ -76,4 +89,21 @@ pub fn redo_page() {
   @comic = Comic.of(@comic.show, details)
   turn_to(details.size)
   set_draft(last)
+}
+
+pub fn toggle_peek() { @is_peeking = not @is_peeking }
+
+// A hint gives away half of a detail: a spot for the prop in hand if it has one that works, and
+// otherwise a prop.
+pub fn ask_for_hint() {
+  current = @setup else return
+  if @held is some(prop) and hint(current, [prop]) is some(detail) {
+    set_draft(detail)
+    @tip = "Psst… the {prop.noun} would work on spot {detail.spot}."
+  } else if hint(current, Prop.all) is some(detail) {
+    (@held, @spot, @inspected) = (detail.prop, none, detail.prop)
+    @tip = "Psst… try the {detail.prop.noun}. But where?"
+  } else {
+    @tip = "Nothing can save him this time. Plant something for later!"
+  }
 }

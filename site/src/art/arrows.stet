@@ -21,20 +21,16 @@ pub fn arrow_between(force: Force, from: Spot, to: Spot, label: Str = "") -> Eff
     :bounce => (10.0, 104.0, 40.0 + span * 0.12)
   }
 
+  // An arrow that goes left is drawn higher, to keep it clear of one that comes back.
+  above = height + if to < from { 20.0 } else { 0.0 }
   step = Point(direction(start.x, end.x) * inset, 0)
-  :arrow(
-    force,
-    Arc { from: start.raised(height) + step, to: end.raised(height) - step, lift },
-    label,
-  )
+  :arrow(force, Arc { from: start.raised(above) + step, to: end.raised(above) - step, lift }, label)
 }
 
-pub fn arrow_to_wire(from: Spot, to: Spot, label: Str = "") -> Effect {
-  :arrow(
-    :bounce,
-    Arc { from: on_floor(from).raised(108), to: on_wire(to).raised(-22), lift: 14 },
-    label,
-  )
+// The arrow ends at his feet, which are `below` the wire if he has fallen.
+pub fn arrow_to_wire(from: Spot, to: Spot, below: F64 = 22.0) -> Effect {
+  arc = Arc { from: on_floor(from).raised(108), to: on_wire(to).raised(-below), lift: 14 }
+  :arrow(:bounce, arc, "")
 }
 
 // Traces a page's whole accident, with its links numbered in order.

@@ -15,6 +15,7 @@ pub type Effect =
   | shoe(at: Point, spin: F64)
   | tape(path: List<Point>)
   | arrow(force: Force, arc: Arc, label: Text)
+  | glow(at: Point, force: Force)
   | ghost(clown: Clown)
   | confetti(age: F64)
 
@@ -31,7 +32,9 @@ pub fn draw_effect(pen: Pen, effect: Effect) {
       pen.dashes(path_through(path), 2, red)
     }
     :arrow(force, arc, label) => arrow(pen, force, arc, label)
-    :ghost(clown) => pen.faded(0.3, () => draw_clown(pen, clown))
+    :glow(at, force) =>
+      pen.faded(0.5, () => pen.patch(oval_path(at.x, at.y, 47, 12), force_color(force)))
+    :ghost(clown) => pen.faded(0.38, () => draw_clown(pen, clown))
     :confetti(age) => confetti(pen, age)
   }
 }

@@ -210,7 +210,7 @@ fn jack(pen: Pen, wiggle: F64, stretch: [Point]) {
   coil = if stretch.is_empty() {
     List.filled_by(5, i => Point(0, -42).toward(head, F64(i) / 4.0))
   } else {
-    stretch
+    copy stretch
   }
 
   pen.limb(

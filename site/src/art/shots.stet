@@ -28,6 +28,8 @@ pub data Shot {
   is_on_wire: Bool = true,
   load: Load,
   figures: List<Figure>,
+  // The marks go behind the props, and the effects in front.
+  marks: List<Effect> = [],
   effects: List<Effect> = [],
   net_dip: F64 = 0.0,
   is_cheering: Bool = false,
@@ -79,6 +81,7 @@ pub fn paint(canvas: HTMLCanvasElement, shot: Shot) {
   load = shot.load
   pen.at(load.at, () => draw_load(pen, load.scene), tilt: load.tilt, facing: load.facing)
   draw_clown(pen, shot.clown)
+  for mark in shot.marks { draw_effect(pen, mark) }
   for figure in shot.figures { draw_figure(pen, figure) }
   for effect in shot.effects { draw_effect(pen, effect) }
 }

@@ -31,9 +31,12 @@ pub type Page {
   claim is_left_over(@leftovers, @accident.earlier, @accident.links)
 
 pub type Comic { pub readonly show: Show, pub readonly pages: List<Page> }
-  // The same chain never saves him twice.
+  // The same chain never saves him twice, since the last page remembers all that have.
   claim every later in 0..@pages.size {
     every sooner in 0..later { not is_same_rescue(@pages[sooner], @pages[later]) }
+  }
+  claim every page in @pages {
+    page.verdict != :saved or @pages[@pages.size - 1].spent_after().has(page.accident.chain())
   }
   // Each page begins with the last one's leftovers, on the branch that the last one took.
   claim every i in 1..@pages.size { is_next(@pages[i - 1], @pages[i]) }
@@ -65,6 +68,17 @@ pub fn Setup.page_with(self, detail: Detail) -> Page? {
 
 pub fn Page.is_saved(self) -> Bool { @verdict == :saved }
 
+fn Page.spent_after(self) -> List<List<Prop>> {
+  if @is_saved() { @setup.spent + [@accident.chain()] } else { @setup.spent }
+}
+
+// Returns none after the last page.
+pub fn Page.next_setup(self) -> Setup? {
+  scene = try @setup.scene.next(@is_saved())
+  spent = @spent_after()
+  Setup { scene, stumble: scene.stumble(spent.size), ring: @leftovers, spent }
+}
+
 pub fn Comic.new(show: Show) -> Comic { Comic { show, pages: [] } }
 
 // Draws a comic again from its details, as far as the first that doesn't fit.
@@ -80,21 +94,12 @@ pub fn Comic.of(show: Show, details: [Detail]) -> Comic {
 pub fn Comic.details(self) -> List<Detail> { @pages.map(page => page.detail) }
 
 // Lists the chains that have saved him.
-pub fn Comic.rescues(self) -> List<List<Prop>> {
-  claim every page in @pages { page.verdict != :saved or result.has(page.accident.chain()) }
-
-  @pages.filter(page => page.is_saved()).map(page => page.accident.chain())
-}
+pub fn Comic.rescues(self) -> List<List<Prop>> { @pages.last()?.spent_after() else [] }
 
 // Returns what the next page starts from, or none if the story is over.
 pub fn Comic.setup(self) -> Setup? {
-  (scene, ring) = match @pages.last() {
-    some(last) => (try last.setup.scene.next(last.is_saved()), last.leftovers)
-    none => (Scene.bulb, @show.ring())
-  }
-
-  spent = @rescues()
-  Setup { scene, stumble: scene.stumble(spent.size), ring, spent }
+  if @pages.last() is some(last) { return last.next_setup() }
+  Setup { scene: :bulb, stumble: Scene.bulb.stumble(0), ring: @show.ring(), spent: [] }
 }
 
 // Draws the next page. Returns false if the story is over, or there's no room for the detail.

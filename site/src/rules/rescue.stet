@@ -1,7 +1,7 @@
 // Decides whether an accident saves the clown, and picks the one that the page will draw.
 import ./accident { Accident, every_accident, is_left_over }
 import ./props { Prop }
-import ./ring { Nudge, Ring, Spot, distance }
+import ./ring { Detail, Nudge, Ring, Spot, distance }
 
 // He sets something off, staggers along the wire, and tips over at `falls_at`. It takes a chain of
 // at least `need` props to knock him back up.
@@ -11,9 +11,12 @@ pub data Stumble { start: Nudge, falls_at: Spot, need: Int }
 pub type Verdict = fizzled | too_short | repeated | saved
 
 // Only a prop's bounce goes as high as the wire.
-pub fn reaches_him(accident: Accident, stumble: Stumble) -> Bool {
-  last = accident.links.last()?.detail else return false
-  last.prop.gives == :bounce and distance(last.spot, stumble.falls_at) <= last.prop.reach
+pub fn can_catch(detail: Detail, falls_at: Spot) -> Bool {
+  detail.prop.gives == :bounce and distance(detail.spot, falls_at) <= detail.prop.reach
+}
+
+fn reaches_him(accident: Accident, stumble: Stumble) -> Bool {
+  accident.links.last() is some(last) and can_catch(last.detail, stumble.falls_at)
 }
 
 // `spent` has the chains that have saved him before.

@@ -1,6 +1,6 @@
 import random
 import ./props { Force }
-import ./ring { Detail, ring_of }
+import ./ring { ring_of }
 
 fn sneeze(falls_at: Spot, need: Int) -> Stumble {
   Stumble { start: Nudge { force: :fright, from: 1, reach: 2 }, falls_at, need }

@@ -17,12 +17,12 @@
   cursor: pointer;
 }
 
-.spot:hover { background: rgb(255 255 255 / 0.22) }
+.spot:hover { border-color: rgb(43 27 47 / 0.3) }
 .inviting .free, .free[aria-pressed="true"] { border-color: var(--ink); background: rgb(255 255 255 / 0.4) }
 .inviting .free { margin-inline: 4px; border-color: rgb(43 27 47 / 0.45) }
 .inviting .free:hover { background: rgb(255 255 255 / 0.7) }
 .digit { font-size: max(1em, 11px); font-weight: 800 }
-.tag { display: flex }
+.tag { display: flex; font-size: 0.84em }
 
 .forecast { display: flex; flex-wrap: wrap; align-items: center; gap: 8px 16px; padding: 8px 14px }
 .facts { flex: 1 1 22rem }
@@ -31,5 +31,15 @@ h2 span { font-weight: 400 }
 ol { margin: 0; padding-left: 1.3em; font-size: 0.95rem; line-height: 1.5 }
 li { margin: 0 }
 
-.controls { display: grid; flex: 0 1 19rem; gap: 6px; margin-left: auto }
-.controls p { margin: 0; font-size: 0.9rem; font-weight: 700; text-align: center }
+.controls { display: grid; flex: 0 1 23.5rem; grid-template-columns: auto auto 1fr; align-items: center; gap: 4px 8px; margin-left: auto }
+
+.controls p {
+  display: grid;
+  grid-column: 1 / -1;
+  align-items: center;
+  min-height: 2.4em;
+  margin: 0;
+  font-weight: 700;
+  line-height: 1.2;
+  text-align: center;
+}

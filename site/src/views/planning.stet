@@ -1,20 +1,41 @@
 // The page that the reader is planning: the earlier panel to add to, and the stumble to come.
-import ../art/shots { earlier_shot }
+import icons { Icon }
+import ../art/arrows { trace_of }
+import ../art/pencil { fall_marks, link_marks, reach_marks }
+import ../art/shots { Shot, earlier_shot }
+import ../projector
 import ../rules/comic { Setup }
 import ../rules/props { Prop }
 import ../rules/ring { Spot, spot_count }
 import ../script { lines }
 import ../studio
-import ../words { ring_description }
+import ../words { outcome, ring_description }
 import ./chips { ForceName, Recipe }
 import ./panels { EarlierPanel }
 import ./prop_box { PropBox }
 
 pub view Planning(setup: Setup) {
+  var seconds = 0.0
+  live marks = fall_marks(setup) + reach_marks(setup, studio.draft_ring, studio.inspected)
+  live arrows =
+    studio.peeked.map(trace_of) else link_marks(setup, studio.draft_ring, studio.inspected)
+
+  // A slow rate is enough for a sway, and is kind to a battery.
+  task sway {
+    while not projector.prefers_stillness() {
+      await sleep(60ms)
+      @seconds = (await Window.next_frame()) / 1000.0
+    }
+  }
+
   <article class="sheet">
     <EarlierPanel
       scene={setup.scene}
-      shot={earlier_shot(setup, studio.draft_ring, 0)}
+      shot={Shot {
+        ..earlier_shot(setup, studio.draft_ring, @seconds),
+        marks: @marks,
+        effects: @arrows,
+      }}
       label={ring_description(studio.draft_ring)}
     >
       <div class="spots" class.inviting={studio.held is not none and studio.spot is none}>
@@ -72,8 +93,11 @@ view Forecast(setup: Setup) {
 }
 
 fn instruction() -> Text {
+  if studio.tip is some(tip) { return tip }
+  if studio.peeked is some(page) { return outcome(page) }
   match (studio.held, studio.spot) {
-    (none, none) => "First, pick one prop from the box."
+    (none, none) if studio.is_peeking => "Add a prop, and you’ll see what it would do."
+    (none, none) => "Save him with one harmless detail. Pick a prop!"
     (some(prop), none) => "Now pick a spot for the {prop.noun}."
     (none, some(spot)) => "Now pick a prop for spot {spot}."
     (some(prop), some(spot)) => "The {prop.noun} is on spot {spot}."
@@ -83,6 +107,10 @@ fn instruction() -> Text {
 view Controls() {
   <div class="controls">
     <p role="status">{instruction()}</p>
+    <button on.click={studio.ask_for_hint()}><Icon name={icons.lightbulb}/>"Hint"</button>
+    <button aria-pressed={studio.is_peeking} on.click={studio.toggle_peek()}>
+      <Icon name={icons.eye}/>"Peek"
+    </button>
     <button class="primary" disabled={studio.draft is none} on.click={studio.draw_page()}>
       "Let him stumble!"
     </button>

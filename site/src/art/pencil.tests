@@ -1,0 +1,33 @@
+import ../rules/comic { Comic }
+import ../rules/props { Force }
+import ../rules/ring { ring_of }
+
+fn first_page() -> Setup {
+  Comic(:monday).setup() else panic("a new comic has a first page")
+}
+
+fn spot_under(point: Point) -> Int { ((point.x - 28.0) / 104.0).round().to_int_clamped() }
+
+fn arrows(marks: [Effect]) -> List<(Force, Int, Int)> {
+  marks.filter_map(mark => {
+    :arrow(force, arc, _) = mark else return none
+    (force, spot_under(arc.from), spot_under(arc.to))
+  })
+}
+
+fn glowing(marks: [Effect]) -> List<Int> {
+  marks.filter_map(mark => if mark is :glow(at, _) { spot_under(at) } else { none })
+}
+
+test "arrows lead from the stumble, to the fall, and to and from the inspected prop" {
+  ring = ring_of([(:cat, 4), (:drum, 6), (:parrot, 10)])
+  expect arrows(link_marks(first_page(), ring, none)) == [(:fright, 2, 4), (:bounce, 4, 6)]
+  expect arrows(link_marks(first_page(), ring, :parrot))
+    == [(:fright, 2, 4), (:bounce, 4, 6), (:fright, 6, 10)]
+}
+
+test "the spots in reach glow, and a push's glow stops at the first prop" {
+  ring = ring_of([(:cat, 4), (:goat, 5)])
+  expect glowing(reach_marks(first_page(), ring, none)) == [1, 2, 3, 4]
+  expect glowing(reach_marks(first_page(), ring, :goat)) == [4, 6, 7, 8]
+}

@@ -1,0 +1,52 @@
+// Helps the reader to plan: what sets off what, what's coming, and which detail would work.
+import ./comic { Setup }
+import ./props { Prop }
+import ./ring { Detail, Nudge, Ring, spot_count }
+
+// Lists the props that a nudge could set off, as the ring stands now.
+pub fn targets(ring: Ring, nudge: Nudge, sender: Prop?) -> List<Detail> {
+  ring.details().filter(detail => {
+    detail.prop != sender
+      and detail.prop.is_set_off_by(nudge.force)
+      and ring.carries(nudge, detail.spot, sender)
+  })
+}
+
+// Returns a detail that saves him, using one of these props. It prefers one that leaves a way to
+// save him on the next page too.
+pub fn hint(setup: Setup, props: [Prop]) -> Detail? {
+  claim match result {
+    some(detail) => props.has(detail.prop) and saves(setup, detail)
+    none => every detail: Detail { not (props.has(detail.prop) and saves(setup, detail)) }
+  }
+
+  working = details_of(props).filter(detail => saves(setup, detail))
+  working.first_where(detail => leaves_a_way(setup, detail)) else working.first()
+}
+
+fn saves(setup: Setup, detail: Detail) -> Bool { setup.page_with(detail)?.verdict == :saved }
+
+fn leaves_a_way(setup: Setup, detail: Detail) -> Bool {
+  next = setup.page_with(detail)?.next_setup() else return true
+  details_of(Prop.all).any(other => saves(next, other))
+}
+
+fn details_of(props: [Prop]) -> List<Detail> {
+  claim every detail: Detail { result.has(detail) == props.has(detail.prop) }
+
+  var details = List<Detail>()
+  for i, prop in props {
+    invariant every detail: Detail { details.has(detail) == props[..i].has(detail.prop) }
+
+    for spot in 1..=spot_count {
+      invariant every detail: Detail {
+        details.has(detail)
+          == (props[..i].has(detail.prop) or (detail.prop == prop and detail.spot < spot))
+      }
+
+      details.push(Detail { prop, spot })
+    }
+  }
+
+  details
+}
