@@ -133,3 +133,41 @@ test "a peek follows the draft, and draws no page" {
   tab.click("Peek")
   expect status(tab) == ["The mop is on spot 2."]
 }
+
+fn tickets(tab: BrowserTab) -> List<Text> {
+  List.filled_by(6, i => tab.name_of(css("nav li:nth-child({i + 1}) button")))
+}
+
+test "the program shows how each page went, and what the rest will need" {
+  tab = open_tab("/")
+  play(tab, "Mouse", 2)
+  tab.click("Turn the page")
+  start_film(tab, "Mop", 1)
+  expect tickets(tab)[1]
+    == "Page 2, Tea for Nine: a bounce from spot 4, a fall at spot 8, and 3 props"
+  tab.click("Skip to the end")
+  expect tickets(tab) == [
+    "Page 1, The Wrong Ladder: Saved by 2",
+    "Page 2, Tea for Nine: In the net",
+    "Page 3, Out of His Depth: a bounce from spot 7, a fall at spot 4, and 3 props",
+    "Page 4, The Best Seat in the House: a fright from spot 3, a fall at spot 7, and 4 props",
+    "Page 5, A Grand Piano: a fright from spot 8, a fall at spot 4, and 5 props",
+    "Page 6, Bringing the House Down: a bounce from spot 5, a fall at spot 9, and 6 props",
+  ]
+}
+
+test "an old page can be read again but not changed, and the draft waits meanwhile" {
+  tab = open_tab("/")
+  play(tab, "Mouse", 2)
+  tab.click("Turn the page")
+  play(tab, "Mop", 1)
+  expect tab.is_visible("Try another detail")
+  tab.click("Turn the page")
+  tab.click("Goat")
+  tab.click(css("nav li:nth-child(1) button"))
+  expect ring_shown(tab) == "In the ring: mouse on spot 2, cat on spot 4, drum on spot 6."
+  expect not tab.is_visible("Try another detail")
+  tab.click("Mouse")
+  tab.click(css("nav li:nth-child(3) button"))
+  expect status(tab) == ["Now pick a spot for the goat."]
+}

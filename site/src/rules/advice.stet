@@ -1,7 +1,9 @@
 // Helps the reader to plan: what sets off what, what's coming, and which detail would work.
 import ./comic { Setup }
 import ./props { Prop }
+import ./rescue { Stumble }
 import ./ring { Detail, Nudge, Ring, spot_count }
+import ./story { Scene }
 
 // Lists the props that a nudge could set off, as the ring stands now.
 pub fn targets(ring: Ring, nudge: Nudge, sender: Prop?) -> List<Detail> {
@@ -10,6 +12,17 @@ pub fn targets(ring: Ring, nudge: Nudge, sender: Prop?) -> List<Detail> {
       and detail.prop.is_set_off_by(nudge.force)
       and ring.carries(nudge, detail.spot, sender)
   })
+}
+
+// Lists this page's disaster and the later ones, as they'll be if he's saved every time.
+pub fn forecast(setup: Setup) -> List<(Scene, Stumble)> {
+  var coming = List<(Scene, Stumble)>(), next: Scene? = setup.scene
+  while next is some(scene) {
+    coming.push((scene, scene.stumble(setup.spent.size + coming.size)))
+    next = scene.next(true)
+  }
+
+  coming
 }
 
 // Returns a detail that saves him, using one of these props. It prefers one that leaves a way to

@@ -1,0 +1,35 @@
+nav { flex: 1 1 44rem }
+ol { display: grid; grid-template-columns: repeat(6, minmax(0, 1fr)); gap: 6px; margin: 0; padding: 0; list-style: none }
+li { margin: 0 }
+
+.ticket {
+  display: grid;
+  grid-template-columns: 42px 1fr;
+  align-content: center;
+  align-items: center;
+  gap: 1px 4px;
+  width: 100%;
+  height: 100%;
+  padding: 3px 4px;
+  border: 2px solid var(--ink);
+  border-radius: 8px;
+  background: #ffd9cc;
+  font-size: 0.8rem;
+  line-height: 1.2;
+  text-align: left;
+  white-space: nowrap;
+}
+
+.ticket canvas { grid-row: span 2 }
+.ticket small { color: inherit; font-size: 0.95em }
+.saved { background: #c4efe0 }
+.coming { background: white }
+.coming[aria-disabled="true"] { border: 2px dashed var(--pencil); background: var(--paper); opacity: 1; cursor: help }
+.ticket[aria-current="true"] { box-shadow: 0 0 0 3px var(--gold), 0 0 0 5px var(--ink) }
+
+@media (max-width: 800px) {
+  nav { order: 1 }
+  .ticket { grid-template-columns: 1fr; justify-items: center; padding: 2px 0; font-size: 0.68rem }
+  .ticket canvas { width: 30px }
+  .ticket small { font-size: 0.88em }
+}
