@@ -102,3 +102,13 @@ button.primary { min-height: 2.6rem; font-size: 1.05rem }
   background: var(--paper);
   box-shadow: 5px 5px 0 var(--ink);
 }
+
+dialog.box { width: min(36rem, 100vw - 24px); max-width: none; padding: 20px; color: var(--ink) }
+
+@media print {
+  html { background: none }
+  .masthead, button { display: none }
+  .app { padding: 0 }
+  .desk { display: block }
+  .side { display: none }
+}

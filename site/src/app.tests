@@ -171,3 +171,46 @@ test "an old page can be read again but not changed, and the draft waits meanwhi
   tab.click(css("nav li:nth-child(3) button"))
   expect status(tab) == ["Now pick a spot for the goat."]
 }
+
+test "six rescues end with the bulb lit, and the whole comic can be read" {
+  tab = open_tab("/")
+  for (card, spot) in [
+    ("Goat", 1), ("Beach ball", 7), ("Elephant", 2), ("Jack-in-the-box", 3), ("Mop", 5),
+    ("Barrel", 9),
+  ] {
+    play(tab, card, spot)
+    tab.click("Turn the page")
+  }
+
+  expect tab.is_visible("A Star Is Born")
+  expect tab.texts(css(".score")) == [
+    "6 rescues and 0 falls into the net.",
+    "Your longest chain: drum → elephant → mop → goat → jack-in-the-box → beach ball → barrel → cat.",
+  ]
+
+  tab.click("Read your whole comic")
+  expect tab.texts(css(".book h3")) == [
+    "1. The Wrong Ladder",
+    "2. Tea for Nine",
+    "3. A Piece of Cake",
+    "4. The Best Seat in the House",
+    "5. A Grand Piano",
+    "6. Bringing the House Down",
+  ]
+
+  tab.click("Back")
+  tab.click("Play Tuesday’s show")
+  expect ring_shown(tab) == "In the ring: balloon on spot 2, elephant on spot 4."
+}
+
+test "a new comic stops the film and drops the old one, unless it's kept" {
+  tab = open_tab("/")
+  start_film(tab, "Mouse", 2)
+  tab.click("New comic")
+  tab.click("Keep this comic")
+  expect tab.is_visible("Skip to the end")
+  tab.click("New comic")
+  tab.click("Friday")
+  expect ring_shown(tab) == "In the ring: goat on spot 3, beach ball on spot 8."
+  expect status(tab) == ["Save him with one harmless detail. Pick a prop!"]
+}

@@ -1,5 +1,5 @@
 // The words of each scene.
-import ./rules/story { Scene }
+import ./rules/story { Ending, Scene }
 
 pub data Lines {
   title: Text,
@@ -126,6 +126,29 @@ pub fn lines(scene: Scene) -> Lines {
       noise: "AWOOOO!",
       if_saved: "And there, right by his nose, is the bulb.",
       if_netted: "The new bulb flies out of his hand, and up, and up…",
+    }
+  }
+}
+
+pub data Farewell { title: Text, caption: Text }
+
+pub fn farewell(ending: Ending) -> Farewell {
+  match ending {
+    :star => Farewell {
+      title: "A Star Is Born",
+      caption: "He never once touched the net. The circus offers him top billing for life, and he hands them a bill for one light bulb.",
+    }
+    :job_done => Farewell {
+      title: "A Job Well Done",
+      caption: "There were ups, and there were downs, but the bulb is changed. Nobody had noticed that it was out.",
+    }
+    :lucky_drop => Farewell {
+      title: "A Lucky Drop",
+      caption: "…and spins itself neatly into the socket. From the net, Mr. Watts says that it’s how he always does it.",
+    }
+    :net_tester => Farewell {
+      title: "Nothing but Net",
+      caption: "…and down again. The light stays out, and the circus hires him as Chief Net Tester. He sleeps very well in the dark.",
     }
   }
 }

@@ -4,11 +4,14 @@ import ./rules/advice { hint }
 import ./rules/comic { Comic }
 import ./rules/props { Prop }
 import ./rules/ring { Detail, Ring, Spot }
+import ./rules/story { Show }
 
 pub var comic = Comic(:monday)
 
 // This is the index of the drawn page that's open. It's none while the next one is being planned.
 pub var reading: Int? = none
+
+pub var is_book_open = false
 
 // The two halves of a detail, which can be chosen in either order.
 pub var held: Prop? = none
@@ -60,15 +63,15 @@ pub fn draw_page() {
   set_draft(none)
   @reading = @comic.pages.size - 1
   if not projector.prefers_stillness() { watch() }
-  show("film")
+  scroll_to("film")
 }
 
 pub fn watch() {
   if @open_page is some(page) { projector.play(page) }
-  show("film")
+  scroll_to("film")
 }
 
-action show(id: Text) {
+action scroll_to(id: Text) {
   restart if running
 
   await next_draw()
@@ -78,8 +81,20 @@ action show(id: Text) {
 // An index past the drawn pages opens the one that's being planned.
 pub fn turn_to(index: Int) {
   projector.stop()
-  show("top")
+  @is_book_open = false
+  scroll_to("top")
   @reading = if index < @comic.pages.size { index } else { none }
+}
+
+pub fn open_book() {
+  turn_to(@comic.pages.size)
+  @is_book_open = true
+}
+
+pub fn start(show: Show) {
+  @comic = Comic(show)
+  set_draft(none)
+  turn_to(0)
 }
 
 // Rubs out the last page, and hands its detail back to be changed.

@@ -1,6 +1,6 @@
 // Puts the rules into sentences. These are built from the table of props, so they can't drift from
 // what the props do.
-import ./rules/comic { Page }
+import ./rules/comic { Comic, Page }
 import ./rules/props { Force, Prop }
 import ./rules/ring { Ring, distance }
 import ./rules/story { Slip }
@@ -78,4 +78,15 @@ pub fn outcome(page: Page) -> Text {
     :fizzled =>
       "The {noun}’s {last.prop.gives.name} sets nothing off, and only a bounce can save him."
   }
+}
+
+pub fn score(comic: Comic) -> Text {
+  rescues = comic.rescues().size
+  falls = comic.pages.size - rescues
+  "{rescues.with_noun("rescue", "rescues")} and {falls.with_noun("fall", "falls")} into the net."
+}
+
+pub fn longest_rescue(comic: Comic) -> Text? {
+  chain = try comic.rescues().max_by(it => it.size)
+  "Your longest chain: {chain.map(prop => prop.noun).join(" → ")}."
 }

@@ -33,6 +33,7 @@ pub data Shot {
   effects: List<Effect> = [],
   net_dip: F64 = 0.0,
   is_cheering: Bool = false,
+  is_lit: Bool = false,
   is_ringmaster_left: Bool,
 }
 
@@ -74,7 +75,7 @@ pub fn paint(canvas: HTMLCanvasElement, shot: Shot) {
   pen = Pen.on(canvas, shot.camera.center, shot.camera.width) else return
   draw_tent(pen, shot.seconds, if shot.is_cheering { 14.0 } else { 0.0 })
   draw_net(pen, shot.clown.at.x, shot.net_dip)
-  draw_lamp(pen, false)
+  draw_lamp(pen, shot.is_lit)
   draw_wire(pen, if shot.is_on_wire { shot.clown.at } else { none })
   (x, facing) = if shot.is_ringmaster_left { (36.0, 1.0) } else { (tent_width - 36.0, -1.0) }
   pen.at(Point(x, wire_y), () => draw_ringmaster(pen), facing: facing)

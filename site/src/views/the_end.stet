@@ -1,0 +1,63 @@
+// The end of the story, and the whole comic from cover to cover.
+import icons { Icon }
+import ../film/finale { finale }
+import ../film/timing { last_moment }
+import ../rules/comic { Comic }
+import ../rules/story { Ending }
+import ../script { farewell, lines }
+import ../studio
+import ../words { longest_rescue, score }
+import ./panels { WidePicture }
+import ./reading { DrawnPanels, closing_line }
+
+pub view TheEnd(comic: Comic, ending: Ending) {
+  <article class="sheet"><FinalPanel comic={comic} ending={ending}/></article>
+  <div class="side">
+    <section class="box summary" aria-label="How it went">
+      <h2>"The End"</h2>
+      <p class="score">{score(comic)}</p>
+      if longest_rescue(comic) is some(sentence) { <p class="score">{sentence}</p> }
+      if ending != :star {
+        <p>"This is one of four endings. Can you keep him out of the net altogether?"</p>
+      }
+      <button class="primary" autofocus on.click={studio.open_book()}>
+        "Read your whole comic"
+      </button>
+      <button on.click={studio.start(comic.show.next())}>
+        "Play {comic.show.next().title}’s show"
+      </button>
+    </section>
+  </div>
+}
+
+view FinalPanel(comic: Comic, ending: Ending) {
+  last = comic.pages.last() else return
+
+  <figure class="panel finale">
+    <h2>{farewell(ending).title}</h2>
+    <WidePicture
+      shot={finale(last, ending)}
+      label={if ending == :net_tester { "The bulb is still dark." } else { "The new bulb shines." }}
+    />
+    <figcaption class="caption">{farewell(ending).caption}</figcaption>
+  </figure>
+}
+
+// The children are buttons, which go beside Print.
+pub view Book(comic: Comic, children: view()) {
+  <div class="book">
+    <header class="box">
+      <hgroup><h2>"{comic.show.title}’s show"</h2><p>{score(comic)}</p></hgroup>
+      <button on.click={Window.print()}><Icon name={icons.printer}/>"Print"</button>
+      children()
+    </header>
+    for page in comic.pages key page.setup.scene {
+      <article class="sheet">
+        <h3>"{page.setup.scene.page}. {lines(page.setup.scene).title}"</h3>
+        <DrawnPanels page={page} time={last_moment(page)}/>
+        <p class="panel caption">{closing_line(page)}</p>
+      </article>
+    }
+    if comic.ending() is some(ending) { <FinalPanel comic={comic} ending={ending}/> }
+  </div>
+}
