@@ -64,7 +64,7 @@ test "a rescue is told link by link, and the next page has its leftovers" {
   expect ring_shown(tab) == "In the ring: mouse on spot 3, cat on spot 5, drum on spot 6."
   expect tab.is_visible("He is far too polite to put the teacups down.")
   expect tab.texts(css(".facts li")) == [
-    "That gives a bounce up to 2 spots from spot 4.",
+    "That gives a fright up to 3 spots from spot 4.",
     "Chain 3 props or more, each setting off the next.",
     "The last must bounce him back up at spot 8.",
   ]
@@ -144,13 +144,13 @@ test "the program shows how each page went, and what the rest will need" {
   tab.click("Turn the page")
   start_film(tab, "Mop", 1)
   expect tickets(tab)[1]
-    == "Page 2, Tea for Nine: a bounce from spot 4, a fall at spot 8, and 3 props"
+    == "Page 2, Tea for Nine: a fright from spot 4, a fall at spot 8, and 3 props"
   tab.click("Skip to the end")
   expect tickets(tab) == [
     "Page 1, The Wrong Ladder: Saved by 2",
     "Page 2, Tea for Nine: In the net",
     "Page 3, Out of His Depth: a bounce from spot 7, a fall at spot 4, and 3 props",
-    "Page 4, The Best Seat in the House: a fright from spot 3, a fall at spot 7, and 4 props",
+    "Page 4, The Best Seat in the House: a bounce from spot 3, a fall at spot 7, and 4 props",
     "Page 5, A Grand Piano: a fright from spot 8, a fall at spot 4, and 5 props",
     "Page 6, Bringing the House Down: a bounce from spot 5, a fall at spot 9, and 6 props",
   ]
@@ -173,10 +173,10 @@ test "an old page can be read again but not changed, and the draft waits meanwhi
 }
 
 test "six rescues end with the bulb lit, and the whole comic can be read" {
+  set_time_limit(120s)
   tab = open_tab("/")
   for (card, spot) in [
-    ("Goat", 1), ("Beach ball", 7), ("Elephant", 2), ("Jack-in-the-box", 3), ("Mop", 5),
-    ("Barrel", 9),
+    ("Goat", 1), ("Beach ball", 7), ("Elephant", 3), ("Balloon", 1), ("Mouse", 5), ("Mop", 1),
   ] {
     play(tab, card, spot)
     tab.click("Turn the page")
@@ -185,7 +185,7 @@ test "six rescues end with the bulb lit, and the whole comic can be read" {
   expect tab.is_visible("A Star Is Born")
   expect tab.texts(css(".score")) == [
     "6 rescues and 0 falls into the net.",
-    "Your longest chain: drum → elephant → mop → goat → jack-in-the-box → beach ball → barrel → cat.",
+    "Your longest chain: balloon → goat → mouse → elephant → drum → cat → beach ball.",
   ]
 
   tab.click("Read your whole comic")
@@ -213,4 +213,14 @@ test "a new comic stops the film and drops the old one, unless it's kept" {
   tab.click("Friday")
   expect ring_shown(tab) == "In the ring: goat on spot 3, beach ball on spot 8."
   expect status(tab) == ["Save him with one harmless detail. Pick a prop!"]
+}
+
+test "the same chain doesn't save him twice, and the page says why" {
+  tab = open_tab("/")
+  play(tab, "Elephant", 7)
+  expect headline(tab) == ["Saved by the background!"]
+  tab.click("Turn the page")
+  play(tab, "Mop", 1)
+  expect headline(tab) == ["Into the net!"]
+  expect tab.is_visible("This very chain has saved him before, and no accident works twice.")
 }

@@ -32,8 +32,8 @@ pub fn lines(scene: Scene) -> Lines {
       caption: "He is far too polite to put the teacups down.",
       ringmaster: "The Great Wattini will now serve tea!",
       clown: "It’s Watts. From Maintenance.",
-      stumble: "He nods to the crowd, and off comes his hat.",
-      noise: "OOPS!",
+      stumble: "His hand shakes, and all nine cups rattle.",
+      noise: "CLATTER!",
       if_saved: "Not a drop is spilled. Tea, of course, calls for cake.",
       if_netted: "What a dive! They swap the teacups for a goldfish.",
     }
@@ -72,8 +72,8 @@ pub fn lines(scene: Scene) -> Lines {
       caption: "Granny has brought her armchair, and her knitting.",
       ringmaster: "Is there nothing he can’t carry?",
       clown: "Could you reach that bulb, madam?",
-      stumble: "She feeds him a fizzy sweet.",
-      noise: "HIC!",
+      stumble: "Her knitting needle hooks his hat off.",
+      noise: "OOPS!",
       if_saved: "Granny enjoyed that, but feels that it needs music.",
       if_netted: "Granny hasn’t had such fun in years. She lends him her boat.",
     }

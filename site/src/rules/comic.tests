@@ -56,3 +56,11 @@ test ending {
   1, false => :lucky_drop
   0, false => :net_tester
 }
+
+test "a chain that would work again doesn't, even though its props have moved" {
+  comic = comic_of(:monday, [(:elephant, 7), (:mop, 1)])
+  expect comic.pages.map(page => page.accident.chain())
+    == [[:cat, :drum, :elephant], [:cat, :drum, :elephant]]
+  expect comic.pages.map(page => page.verdict) == [:saved, :repeated]
+  expect comic.setup()?.scene == :goldfish
+}

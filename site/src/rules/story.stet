@@ -10,7 +10,7 @@ pub const page_count = 6
 pub table Show | title: Str  | clutter: List<Detail> {
   monday       | "Monday"    | [Detail { prop: :cat, spot: 4 }, Detail { prop: :drum, spot: 6 }]
   tuesday      | "Tuesday"   | [Detail { prop: :balloon, spot: 2 }, Detail { prop: :elephant, spot: 4 }]
-  wednesday    | "Wednesday" | [Detail { prop: :cat, spot: 4 }, Detail { prop: :mop, spot: 6 }]
+  wednesday    | "Wednesday" | [Detail { prop: :elephant, spot: 4 }, Detail { prop: :mop, spot: 6 }]
   thursday     | "Thursday"  | [Detail { prop: :elephant, spot: 3 }, Detail { prop: :jack, spot: 7 }]
   friday       | "Friday"    | [Detail { prop: :goat, spot: 3 }, Detail { prop: :ball, spot: 8 }]
 }
@@ -25,14 +25,15 @@ pub table Slip | force: Force {
 
 // A scene is named for what he's carrying. After a rescue, the circus takes him for a wire walker
 // and hands him a tea party. After the net, it takes him for a high diver and hands him the sea.
+// The second stumble is much like the first on purpose, to tempt a reader to use a chain twice.
 pub table Scene | page: Int | is_after_net: Bool | slip: Slip | starts_at: Spot | reach: Int
     | falls_at: Spot {
   bulb     | 1 | false | :noise | 2 | 2 | 6
-  teacups  | 2 | false | :hat   | 4 | 2 | 8
+  teacups  | 2 | false | :noise | 4 | 3 | 8
   duck     | 2 | true  | :tape  | 3 | 3 | 7
   cake     | 3 | false | :tape  | 8 | 3 | 3
   goldfish | 3 | true  | :shoe  | 7 | 3 | 4
-  armchair | 4 | false | :noise | 3 | 3 | 7
+  armchair | 4 | false | :hat   | 3 | 3 | 7
   bathtub  | 4 | true  | :hat   | 4 | 3 | 8
   piano    | 5 | false | :noise | 8 | 3 | 4
   boat     | 5 | true  | :tape  | 7 | 3 | 3
