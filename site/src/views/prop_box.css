@@ -24,7 +24,7 @@ h2 { margin: 0 auto 0 0; font-size: 1.1rem; font-weight: 800 }
 .prop-card canvas { grid-row: span 3 }
 .prop-card strong { font-size: 0.84rem }
 .prop-card small { font-size: 0.74rem; color: var(--pencil) }
-.prop-card:hover { rotate: -1.5deg }
+.prop-card:hover { background: var(--caption) }
 .prop-card[aria-pressed="true"] { background: var(--gold); box-shadow: 3px 3px 0 var(--ink); rotate: -1.5deg }
 .prop-card[aria-pressed="true"] small { color: inherit }
 
