@@ -2,22 +2,22 @@ import test_tabs { BrowserTab, css, open_blank_tab, open_tab, wait }
 
 with test_tabs
 
-fn ring_shown(tab: BrowserTab) -> Text { tab.name_of(css(".earlier canvas")) }
+pub fn ring_shown(tab: BrowserTab) -> Text { tab.name_of(css(".earlier canvas")) }
 
-fn status(tab: BrowserTab) -> List<Text> { tab.texts(css(".controls [role=status]")) }
+pub fn status(tab: BrowserTab) -> List<Text> { tab.texts(css(".controls [role=status]")) }
 
-fn start_film(tab: BrowserTab, card: Str, spot: Int) {
+pub fn start_film(tab: BrowserTab, card: Str, spot: Int) {
   tab.click(card)
   tab.click("Spot {spot}")
   tab.click("Let him stumble!")
 }
 
-fn play(tab: BrowserTab, card: Str, spot: Int) {
+pub fn play(tab: BrowserTab, card: Str, spot: Int) {
   start_film(tab, card, spot)
   tab.click("Skip to the end")
 }
 
-fn headline(tab: BrowserTab) -> List<Text> { tab.texts(css(".film .caption")) }
+pub fn headline(tab: BrowserTab) -> List<Text> { tab.texts(css(".film .caption")) }
 
 test "a card states its prop's properties" {
   tab = open_tab("/")

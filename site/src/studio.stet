@@ -1,12 +1,17 @@
 // The page's state: the comic so far, and the detail that the reader is thinking of adding.
+import storage
 import ./projector
 import ./rules/advice { hint }
+import ./rules/codes { from_code, to_code }
 import ./rules/comic { Comic }
 import ./rules/props { Prop }
 import ./rules/ring { Detail, Ring, Spot }
 import ./rules/story { Show }
 
-pub var comic = Comic(:monday)
+// Another tab may go on with the same comic, and then this one catches up.
+live saved = storage.slot("comic", "", on.outside_change: catch_up())
+
+pub live comic = from_code(@saved.value) else Comic(:monday)
 
 // This is the index of the drawn page that's open. It's none while the next one is being planned.
 pub var reading: Int? = none
@@ -59,7 +64,9 @@ fn set_draft(detail: Detail?) {
 
 pub fn draw_page() {
   detail = @draft else return
-  if not @comic.add(detail) { return }
+  var longer = copy @comic
+  if not longer.add(detail) { return }
+  @saved.set(to_code(longer))
   set_draft(none)
   @reading = @comic.pages.size - 1
   if not projector.prefers_stillness() { watch() }
@@ -92,16 +99,20 @@ pub fn open_book() {
 }
 
 pub fn start(show: Show) {
-  @comic = Comic(show)
+  @saved.set(to_code(Comic(show)))
+  catch_up()
+}
+
+fn catch_up() {
   set_draft(none)
-  turn_to(0)
+  turn_to(@comic.pages.size)
 }
 
 // Rubs out the last page, and hands its detail back to be changed.
 pub fn redo_page() {
   var details = @comic.details()
   last = details.pop() else return
-  @comic = Comic.of(@comic.show, details)
+  @saved.set(to_code(Comic.of(@comic.show, details)))
   turn_to(details.size)
   set_draft(last)
 }

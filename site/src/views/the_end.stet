@@ -9,6 +9,7 @@ import ../studio
 import ../words { longest_rescue, score }
 import ./panels { WidePicture }
 import ./reading { DrawnPanels, closing_line }
+import ./sharing { ShareButton }
 
 pub view TheEnd(comic: Comic, ending: Ending) {
   <article class="sheet"><FinalPanel comic={comic} ending={ending}/></article>
@@ -23,6 +24,7 @@ pub view TheEnd(comic: Comic, ending: Ending) {
       <button class="primary" autofocus on.click={studio.open_book()}>
         "Read your whole comic"
       </button>
+      <ShareButton comic={comic}/>
       <button on.click={studio.start(comic.show.next())}>
         "Play {comic.show.next().title}’s show"
       </button>

@@ -1,0 +1,31 @@
+// Writes a comic as a short code, such as "monday.goat1.ball7", for storage and for links. A code
+// holds only the reader's choices, and the pages are worked out afresh, so it can't forge a rescue.
+import ./comic { Comic }
+import ./props { Prop }
+import ./ring { Detail, Spot }
+import ./story { Show }
+
+pub fn to_code(comic: Comic) -> Text {
+  comic.show.name + comic.details().map(detail => ".{detail.prop.name}{detail.spot}").join("")
+}
+
+// Returns none unless all of the code makes sense.
+pub fn from_code(code: Str) -> Comic? {
+  parts = code.split('.').list()
+  var comic = Comic(try Show.from_name(try parts.first()))
+  for part in parts[1..] {
+    if not comic.add(try parse_detail(part)) { return none }
+  }
+
+  comic
+}
+
+fn parse_detail(text: Str) -> Detail? {
+  for prop in Prop.all {
+    if text.strip_prefix(prop.name)?.parse_digits(10) is some(number) {
+      return Detail { prop, spot: try Spot.of(number) }
+    }
+  }
+
+  none
+}

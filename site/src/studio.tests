@@ -1,0 +1,61 @@
+// These test what's kept: across a reload, between tabs, and in a link.
+import test_tabs { css, open_tab, role }
+import ./app { headline, play, ring_shown, start_film }
+
+with test_tabs
+
+const perfect = "monday.goat1.ball7.elephant3.balloon1.mouse5.mop1"
+
+test "a reload in the middle of a film keeps the page, and goes on from its leftovers" {
+  tab = open_tab("/")
+  start_film(tab, "Mouse", 2)
+  tab.reload()
+  expect ring_shown(tab) == "In the ring: mouse on spot 3, cat on spot 5, drum on spot 6."
+}
+
+test "a second tab drops its draft when the first draws a page, and they share one comic" {
+  (first, second) = (open_tab("/"), open_tab("/"))
+  second.click("Mouse")
+  second.click("Spot 3")
+  play(first, "Mouse", 2)
+  expect ring_shown(second) == "In the ring: mouse on spot 3, cat on spot 5, drum on spot 6."
+  expect second.is_disabled("Let him stumble!")
+  play(second, "Mop", 1)
+  expect first.stored(:local, "comic") == `"monday.mouse2.mop1"`
+  expect first.is_visible("The goldfish is called Gerald. Gerald does not like heights.")
+}
+
+test "the story goes on when nothing can be saved" {
+  tab = open_tab("/")
+  tab.set_storage_full(true)
+  play(tab, "Mouse", 2)
+  expect headline(tab) == ["Saved by the background!"]
+}
+
+test "a damaged save starts a new comic" {
+  tab = open_tab("/")
+  tab.store(:local, "comic", `"friday.goat3"`)
+  tab.reload()
+  expect ring_shown(tab) == "In the ring: cat on spot 4, drum on spot 6."
+}
+
+test "a link shows a friend the whole comic, and leaves their own alone" {
+  set_time_limit(120s)
+  author = open_tab("/")
+  author.store(:local, "comic", "\"{perfect}\"")
+  author.click("Copy a link for a friend")
+  expect author.copied()?.ends_with("/?comic={perfect}") == true
+    and author.is_visible("Link copied!")
+
+  friend = open_tab("/", browser: "friend")
+  play(friend, "Mouse", 2)
+  friend.visit("/?comic={perfect}")
+  expect friend.count(css(".book h3")) == 6 and friend.is_visible("A Star Is Born")
+  friend.click("Make your own")
+  expect ring_shown(friend) == "In the ring: mouse on spot 3, cat on spot 5, drum on spot 6."
+}
+
+test "a broken link says so" {
+  tab = open_tab("/?comic=monday.goa")
+  expect tab.has_text(role(:alert), "This link doesn’t lead to a comic.")
+}
