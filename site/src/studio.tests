@@ -59,3 +59,11 @@ test "a broken link says so" {
   tab = open_tab("/?comic=monday.goa")
   expect tab.has_text(role(:alert), "This link doesn’t lead to a comic.")
 }
+
+test "muting lasts through a reload" {
+  tab = open_tab("/")
+  expect tab.attribute("Mute", "aria-pressed") == "false"
+  tab.click("Mute")
+  tab.reload()
+  expect tab.attribute("Mute", "aria-pressed") == "true"
+}

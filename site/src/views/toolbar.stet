@@ -1,6 +1,7 @@
 // The buttons in the corner, and the dialogs that they open.
 import icons { Icon }
 import widgets/dialog
+import ../band
 import ../rules/story { Show }
 import ../studio
 import ./chips { ForceName }
@@ -12,6 +13,15 @@ pub view Toolbar() {
   var open: Sheet? = none
 
   <div class="tools">
+    <button
+      class="icon"
+      aria-label="Mute"
+      data-tip={if band.is_muted { "Turn sound on" } else { "Turn sound off" }}
+      aria-pressed={band.is_muted}
+      on.click={band.toggle()}
+    >
+      if band.is_muted { <Icon name={icons.volume_x}/> } else { <Icon name={icons.volume_2}/> }
+    </button>
     <button class="icon" aria-label="How to play" data-tip="How to play" on.click={@open = :help}>
       <Icon name={icons.circle_help}/>
     </button>
