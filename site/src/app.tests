@@ -224,3 +224,12 @@ test "the same chain doesn't save him twice, and the page says why" {
   expect headline(tab) == ["Into the net!"]
   expect tab.is_visible("This very chain has saved him before, and no accident works twice.")
 }
+
+test "a card can be dragged to a free spot, but not onto another prop" {
+  tab = open_tab("/")
+  tab.resize(1366, 768)
+  tab.drag("Goat", "Spot 4, cat")
+  expect status(tab) == ["Now pick a spot for the goat."]
+  tab.drag("Parrot", "Spot 1")
+  expect ring_shown(tab) == "In the ring: parrot on spot 1, cat on spot 4, drum on spot 6."
+}

@@ -59,6 +59,8 @@ view SpotButton(spot: Spot) {
     aria-label="Spot {spot}{@prop.map(it => ", {it.noun}") else ""}"
     aria-pressed={studio.spot == spot}
     on.click={studio.pick_spot(spot)}
+    on.dragover={event.prevent_default()}
+    on.drop.prevent={studio.pick_spot(spot)}
   >
     <span class="tag">
       if @prop is some(prop) { <Recipe prop={prop}/> }

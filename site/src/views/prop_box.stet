@@ -35,7 +35,9 @@ view Card(prop: Prop) {
     class.in-ring={@is_in_ring}
     aria-label="{capitalized(prop.noun)}{if @is_in_ring { ", in the ring" } else { "" }}"
     aria-pressed={studio.is_planning and studio.held == prop}
+    draggable={if studio.is_planning and not @is_in_ring { "true" } else { "false" }}
     on.click={studio.pick_prop(prop)}
+    on.dragstart={studio.pick_prop(prop)}
   >
     <Portrait prop={prop}/>
     <strong>{capitalized(prop.noun)}</strong>
