@@ -103,6 +103,19 @@ button.primary { min-height: 2.6rem; font-size: 1.05rem }
   box-shadow: 5px 5px 0 var(--ink);
 }
 
+@media screen and (max-width: 1040px) {
+  .desk { display: flex; flex-direction: column; align-items: stretch; gap: 12px }
+  .side { display: contents }
+}
+
+@media screen and (max-width: 640px) {
+  .app { padding: 8px 8px 24px }
+  .masthead h1 { font-size: 0.8rem }
+  .masthead em { font-size: 1.5rem }
+  .caption { padding: 4px 8px; font-size: 0.88rem; line-height: 1.25 }
+  .box { padding: 8px; box-shadow: 3px 3px 0 var(--ink) }
+}
+
 dialog.box { width: min(36rem, 100vw - 24px); max-width: none; padding: 20px; color: var(--ink) }
 
 @media print {

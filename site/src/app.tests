@@ -55,8 +55,8 @@ test "a rescue is told link by link, and the next page has its leftovers" {
   play(tab, "Mouse", 2)
   expect tab.texts(css(".strip p")) == [
     "The dust up here tickles his nose.",
-    "The noise frightens the mouse, and it scurries off squeaking.",
-    "The mouse frightens the cat, and it leaps.",
+    "The noise frightens the mouse, which scurries off squeaking.",
+    "The mouse frightens the cat, which leaps.",
     "The cat bounces him back onto the wire!",
   ]
 
@@ -93,7 +93,7 @@ test "the film draws a panel for each link as it happens, and keeps the ending f
   start_film(tab, "Mouse", 2)
   expect headline(tab) == ["The dust up here tickles his nose."]
   wait(3s)
-  expect headline(tab) == ["The mouse frightens the cat, and it leaps."]
+  expect headline(tab) == ["The mouse frightens the cat, which leaps."]
   expect tab.count(css(".strip li:not(.waiting)")) == 3 and not tab.is_visible("Turn the page")
   wait(3s)
   expect headline(tab) == ["Saved by the background!"]
@@ -232,4 +232,14 @@ test "a card can be dragged to a free spot, but not onto another prop" {
   expect status(tab) == ["Now pick a spot for the goat."]
   tab.drag("Parrot", "Spot 1")
   expect ring_shown(tab) == "In the ring: parrot on spot 1, cat on spot 4, drum on spot 6."
+}
+
+test "each screen fits a phone" {
+  tab = open_tab("/")
+  tab.resize(360, 740)
+  expect not tab.overflows_horizontally(css("html"))
+  play(tab, "Elephant", 8)
+  expect not tab.overflows_horizontally(css("html"))
+  tab.visit("/?comic=monday.goat1")
+  expect not tab.overflows_horizontally(css("html"))
 }

@@ -55,7 +55,7 @@ pub fn link_captions(page: Page) -> List<Text> {
   slip = page.setup.scene.slip
   var captions = List<Text>(), cause = "{culprit(slip)} {verb(slip.force)}"
   for prop in page.accident.chain() {
-    captions.push("{cause} the {prop.noun}, and it {deed(prop)}.")
+    captions.push("{cause} the {prop.noun}, which {deed(prop)}.")
     cause = "The {prop.noun} {verb(prop.gives)}"
   }
 

@@ -8,9 +8,9 @@ fn last_page(show: Show, placed: [(Prop, Spot)]) -> Page {
 
 test "each link's caption names its cause, its force and its prop" {
   expect link_captions(last_page(:monday, [(:elephant, 8)])) == [
-    "The noise frightens the cat, and it leaps.",
-    "The cat bounces on the drum, and it booms.",
-    "The drum frightens the elephant, and it spouts.",
+    "The noise frightens the cat, which leaps.",
+    "The cat bounces on the drum, which booms.",
+    "The drum frightens the elephant, which spouts.",
   ]
 }
 

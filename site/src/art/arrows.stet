@@ -28,13 +28,13 @@ pub fn arrow_between(force: Force, from: Spot, to: Spot, label: Str = "") -> Eff
 }
 
 // The arrow ends at his feet, which are `below` the wire if he has fallen.
-pub fn arrow_to_wire(from: Spot, to: Spot, below: F64 = 22.0) -> Effect {
+pub fn arrow_to_wire(from: Spot, to: Spot, below: F64) -> Effect {
   arc = Arc { from: on_floor(from).raised(108), to: on_wire(to).raised(-below), lift: 14 }
   :arrow(:bounce, arc, "")
 }
 
 // Traces a page's whole accident, with its links numbered in order.
-pub fn trace_of(page: Page) -> List<Effect> {
+pub fn trace_of(page: Page, ends_below: F64 = 22.0) -> List<Effect> {
   links = page.accident.links.map(link => link.detail)
   var arrows = List.filled_by(links.size, i => {
     if i == 0 {
@@ -45,7 +45,7 @@ pub fn trace_of(page: Page) -> List<Effect> {
   })
 
   if page.is_saved() and links.last() is some(last) {
-    arrows.push(arrow_to_wire(last.spot, page.setup.stumble.falls_at))
+    arrows.push(arrow_to_wire(last.spot, page.setup.stumble.falls_at, ends_below))
   }
 
   arrows

@@ -10,11 +10,21 @@ import ./layout { direction, on_floor, on_wire, wire_y }
 import ./people { Clown }
 import ./point { Point }
 
+// The penciled clown's feet are this far below the wire.
+pub const ghost_drop = 114.0
+
 // Shows where he's going to fall.
 pub fn fall_marks(setup: Setup) -> List<Effect> {
   (start, edge) = (on_wire(setup.scene.starts_at), on_wire(setup.scene.falls_at))
   facing = direction(start.x, edge.x)
-  ghost = Clown { at: edge.raised(-118), facing, tilt: -0.3 * facing, mood: :alarmed, flail: 0.8 }
+  ghost = Clown {
+    at: edge.raised(-ghost_drop),
+    facing,
+    tilt: -0.3 * facing,
+    mood: :alarmed,
+    flail: 0.8,
+  }
+
   [
     :ghost(ghost),
     :word("He’ll fall here!", Point(edge.x + facing * 140.0, wire_y + 38.0), :bounce, 20),
@@ -33,7 +43,7 @@ pub fn link_marks(setup: Setup, ring: Ring, inspected: Prop?) -> List<Effect> {
     }
 
     if can_catch(sender, setup.stumble.falls_at) {
-      marks.push(arrow_to_wire(sender.spot, setup.stumble.falls_at, below: 110))
+      marks.push(arrow_to_wire(sender.spot, setup.stumble.falls_at, ghost_drop))
     }
   }
 

@@ -19,7 +19,7 @@ fn close_up(shot: Shot, center: Point, width: F64) -> Shot {
 
 pub fn stumble_still(page: Page) -> Shot {
   shot = frame(page, 0.3)
-  close_up(shot, shot.clown.at + Point(shot.clown.facing * 85.0, -120), 440)
+  close_up(shot, shot.clown.at + Point(shot.clown.facing * 65.0, -120), 490)
 }
 
 // This is when the link with this index is set off, and so when its panel appears.

@@ -43,3 +43,14 @@ li { margin: 0 }
   line-height: 1.2;
   text-align: center;
 }
+
+@media (max-width: 640px) {
+  .spots { top: 55% }
+  .spot { padding: 0; border-width: 1px; font-size: 1.85cqw }
+  .inviting .free { margin-inline: 1px }
+  .digit { font-size: 10px; line-height: 1 }
+  .forecast { gap: 0; padding: 6px 8px 8px }
+  h2, ol, .controls p { font-size: 0.85rem }
+  .controls { flex-grow: 1 }
+  .controls p { min-height: 2em }
+}

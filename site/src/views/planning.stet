@@ -1,7 +1,7 @@
 // The page that the reader is planning: the earlier panel to add to, and the stumble to come.
 import icons { Icon }
 import ../art/arrows { trace_of }
-import ../art/pencil { fall_marks, link_marks, reach_marks }
+import ../art/pencil { fall_marks, ghost_drop, link_marks, reach_marks }
 import ../art/shots { Shot, earlier_shot }
 import ../projector
 import ../rules/comic { Setup }
@@ -17,8 +17,8 @@ import ./prop_box { PropBox }
 pub view Planning(setup: Setup) {
   var seconds = 0.0
   live marks = fall_marks(setup) + reach_marks(setup, studio.draft_ring, studio.inspected)
-  live arrows =
-    studio.peeked.map(trace_of) else link_marks(setup, studio.draft_ring, studio.inspected)
+  live arrows = studio.peeked.map(page => trace_of(page, ends_below: ghost_drop))
+    else link_marks(setup, studio.draft_ring, studio.inspected)
 
   // A slow rate is enough for a sway, and is kind to a battery.
   task sway {

@@ -1,6 +1,9 @@
 nav { flex: 1 1 44rem }
 ol { display: grid; grid-template-columns: repeat(6, minmax(0, 1fr)); gap: 6px; margin: 0; padding: 0; list-style: none }
-li { margin: 0 }
+li { margin: 0; color: var(--ink) }
+
+/* The look would draw this list as breadcrumbs. */
+li::before { content: none }
 
 .ticket {
   display: grid;

@@ -3,7 +3,7 @@
 header { display: flex; align-items: center; gap: 10px; font-size: 0.85rem }
 h2 { margin: 0 auto 0 0; font-size: 1.1rem; font-weight: 800 }
 
-.cards { display: grid; grid-template-columns: 1fr 1fr; gap: 6px }
+.cards { display: grid; grid-template-columns: repeat(auto-fill, minmax(10.5rem, 1fr)); gap: 6px }
 
 .prop-card {
   display: grid;
@@ -45,3 +45,14 @@ h2 { margin: 0 auto 0 0; font-size: 1.1rem; font-weight: 800 }
 }
 
 .properties { min-height: 4.2em; margin: 0; font-size: 0.9rem; line-height: 1.35 }
+
+/* On a phone the cards are one row that scrolls, so that the panel stays in sight. */
+@media (max-width: 640px) {
+  .prop-box { gap: 4px }
+  .cards { display: flex; padding: 4px 4px 8px; overflow-x: auto }
+  .prop-card { flex: 0 0 6rem; grid-template-columns: 1fr; justify-items: center; padding: 3px 2px }
+  .prop-card canvas { width: 48px }
+  .prop-card strong { font-size: 0.74rem }
+  .prop-card small { font-size: 0.68rem }
+  .in-ring::after { top: 20%; left: 18% }
+}

@@ -5,7 +5,6 @@
 .strip { display: flex; flex-wrap: wrap; gap: 10px; margin: 0; padding: 0; list-style: none }
 
 .strip li {
-  position: relative;
   flex: 1 1 calc(100% / var(--across) - 10px);
   min-width: 0;
   margin: 0;
@@ -18,15 +17,17 @@
 .strip .waiting { visibility: hidden; scale: 0.85 }
 .strip p { margin: 0; padding: 5px 8px; border-top: 2px solid var(--ink); font-size: 0.86rem; line-height: 1.25 }
 
-.link-number {
-  position: absolute;
-  top: 0;
-  left: 0;
-  padding: 0 8px 2px 6px;
-  border-radius: 0 0 10px;
+/* This is the link's number on the large panel. */
+.strip p[data-link]::before {
+  content: attr(data-link);
+  display: inline-block;
+  width: 1.25em;
+  margin-right: 0.3em;
+  border-radius: 50%;
   color: white;
   background: var(--ink);
   font-weight: 800;
+  text-align: center;
 }
 
 .closing { display: flex; flex-wrap: wrap; align-content: space-between; gap: 8px; min-height: 11rem }
@@ -34,7 +35,12 @@
 .closing button { flex: 1 1 auto }
 .closing .primary { flex-basis: 100% }
 
+@media screen and (max-width: 1040px) {
+  .closing { position: sticky; bottom: 6px; z-index: 2; min-height: 0 }
+  .closing .primary { flex-basis: auto; order: 1 }
+}
+
 @media screen and (max-width: 640px) {
   .strip li { flex-basis: 40% }
-  .closing { min-height: 0 }
+  .closing p { font-size: 0.9rem }
 }

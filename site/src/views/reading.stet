@@ -88,7 +88,6 @@ fn panels_across(count: Int) -> Int {
 view SmallPanel(shot: Shot, caption: Str, is_shown: Bool, number: Int? = none) {
   <li class="panel" class.waiting={not is_shown}>
     <Picture shot={shot} width={520} height={390} label=""/>
-    if number is some(it) { <span class="link-number" aria-hidden="true">"{it}"</span> }
-    <p>{caption}</p>
+    <p data-link={number.map(it => "{it}")}>{caption}</p>
   </li>
 }
