@@ -63,7 +63,7 @@ body { color: inherit; background: none }
   text-shadow: 2px 2px 0 var(--gold);
 }
 
-.desk { display: grid; grid-template-columns: minmax(0, 1fr) 384px; align-items: start; gap: 20px }
+.desk { display: grid; grid-template-columns: minmax(0, 1fr) 384px; align-items: start; gap: 20px; outline: none }
 
 /* A page of the comic. */
 .sheet { display: grid; grid-template-columns: minmax(0, 1fr); gap: 10px; margin: 0 }

@@ -1,6 +1,7 @@
 // Saved by the Background. This file chooses which screen to show.
 import router
 import site
+import widgets/dialog
 import widgets/tooltips
 import ./studio
 import ./views/planning { Planning }
@@ -20,9 +21,10 @@ view Page() {
       <h1>"Saved by the " <em>"Background"</em></h1>
       if @shared_code is none { <Program/><Toolbar/> }
     </header>
-    <main class="desk">
+    <main class="desk" tabindex="-1">
       if @shared_code is some(code) { <SharedComic code={code}/> } else { <OwnComic/> }
     </main>
+    <dialog.ConfirmDialog/>
     <tooltips.Tooltips/>
   </div>
 }

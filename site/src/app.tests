@@ -200,6 +200,10 @@ test "six rescues end with the bulb lit, and the whole comic can be read" {
 
   tab.click("Back")
   tab.click("Play Tuesday’s show")
+  tab.click("Cancel")
+  expect tab.is_visible("A Star Is Born")
+  tab.click("Play Tuesday’s show")
+  tab.click("Start")
   expect ring_shown(tab) == "In the ring: balloon on spot 2, elephant on spot 4."
 }
 
@@ -242,4 +246,15 @@ test "each screen fits a phone" {
   expect not tab.overflows_horizontally(css("html"))
   tab.visit("/?comic=monday.goat1")
   expect not tab.overflows_horizontally(css("html"))
+}
+
+test "a double click draws one page, and doesn't rub it out" {
+  tab = open_tab("/")
+  tab.resize(1366, 768)
+  tab.click("Mouse")
+  tab.click("Spot 2")
+  tab.double_click("Let him stumble!")
+  tab.double_click("Skip to the end")
+  expect headline(tab) == ["Saved by the background!"]
+  expect tab.stored(:local, "comic") == `"monday.mouse2"`
 }

@@ -2,6 +2,7 @@
 import math { tau }
 import ../rules/props { Force }
 import ./colors { blue, force_color, gold, green, red, white }
+import ./figures { Figure, draw_figure }
 import ./layout { tent_width }
 import ./pen { Pen, oval_path, path_through }
 import ./people { Clown, draw_clown, draw_hat, draw_shoe }
@@ -17,6 +18,7 @@ pub type Effect =
   | arrow(force: Force, arc: Arc, label: Text)
   | glow(at: Point, force: Force)
   | ghost(clown: Clown)
+  | echo(figure: Figure)
   | confetti(age: F64)
 
 pub fn draw_effect(pen: Pen, effect: Effect) {
@@ -25,8 +27,8 @@ pub fn draw_effect(pen: Pen, effect: Effect) {
       pen.at(at, () => pen.word(text, size, force_color(force)), tilt: -0.1)
     :noise(from, radius) => noise(pen, from, radius)
     :bang(at, size) => pen.at(at, () => bang(pen), size: size)
-    :hat(at, spin) => pen.at(at, () => draw_hat(pen), tilt: spin, size: 1.3)
-    :shoe(at, spin) => pen.at(at, () => draw_shoe(pen), tilt: spin, size: 1.3)
+    :hat(at, spin) => pen.at(at, () => draw_hat(pen), tilt: spin, size: 1.6)
+    :shoe(at, spin) => pen.at(at, () => draw_shoe(pen), tilt: spin, size: 1.6)
     :tape(path) => {
       pen.limb(path_through(path), 8, gold)
       pen.dashes(path_through(path), 2, red)
@@ -35,6 +37,7 @@ pub fn draw_effect(pen: Pen, effect: Effect) {
     :glow(at, force) =>
       pen.faded(0.5, () => pen.patch(oval_path(at.x, at.y, 47, 12), force_color(force)))
     :ghost(clown) => pen.faded(0.38, () => draw_clown(pen, clown))
+    :echo(figure) => pen.faded(0.25, () => draw_figure(pen, figure))
     :confetti(age) => confetti(pen, age)
   }
 }

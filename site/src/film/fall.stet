@@ -77,7 +77,8 @@ pub fn load_at(page: Page, time: F64) -> Load {
   }
 
   side = direction(hanging.at.x, tent_width / 2.0)
-  beside_him = Point(on_wire(scene.falls_at).x + side * 205.0, net_y + 14.0)
+  beside_him =
+    Point(on_wire(scene.falls_at).x + side * (150.0 + 14.0 * F64(scene.page)), net_y + 14.0)
   part = progress(fallen_for, 1.0, 1.5)
   Load {
     ..hanging,

@@ -42,7 +42,8 @@ pub fn frame(page: Page, time: F64) -> Shot {
     figures.push(figure)
   }
 
-  if time >= last_moment(page) { effects = [Effect.ghost(clown_at(page, 0))] + trace_of(page) }
+  is_over = time >= last_moment(page)
+  if is_over { effects.append(trace_of(page)) }
   fallen_for = time - falling_beat(page)
   is_back = page.is_saved() and fallen_for >= back_on_wire
   Shot {
@@ -51,11 +52,18 @@ pub fn frame(page: Page, time: F64) -> Shot {
     is_on_wire: fallen_for < launch or is_back,
     load: load_at(page, time),
     figures,
+    marks: if is_over { starting_places(page) } else { [] },
     effects: effects + closing_effects(page, fallen_for),
     net_dip: net_dip(page, time),
     is_cheering: is_back,
     is_ringmaster_left: is_ringmaster_left(page.setup),
   }
+}
+
+// The arrows join the places where things began, so those that have left are drawn there faintly.
+fn starting_places(page: Page) -> List<Effect> {
+  left = page.accident.earlier.details().filter(detail => page.leftovers.is_free(detail.spot))
+  [Effect.ghost(clown_at(page, 0))] + left.map(detail => Effect.echo(resting(detail, 0)))
 }
 
 // A word swells quickly to its full size.
@@ -100,7 +108,7 @@ fn stumble_effects(page: Page, time: F64) -> List<Effect> {
   word_at = on_wire(scene.starts_at) + Point(clown.facing * 170.0, -105)
   word = Effect.word(lines(scene).noise, word_at, scene.slip.force, lettering_size(time) * 1.3)
   has_hit = first is not none and scene.slip != :noise
-  [slip, word] + if has_hit { bang_at(target, time) } else { [] }
+  (if has_hit { bang_at(target, time) } else { [] }) + [slip, word]
 }
 
 fn closing_effects(page: Page, fallen_for: F64) -> List<Effect> {

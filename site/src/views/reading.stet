@@ -28,8 +28,9 @@ pub view Reading(page: Page, index: Int) {
           <button on.click={studio.redo_page()}>"Try another detail"</button>
         }
       } else {
-        <p>"The crowd holds its breath…"</p>
+        // This is at the top, so that a double click doesn't land on "Try another detail".
         <button autofocus on.click={projector.stop()}>"Skip to the end"</button>
+        <p>"The crowd holds its breath…"</p>
       }
     </section>
     <PropBox

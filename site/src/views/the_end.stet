@@ -1,9 +1,10 @@
 // The end of the story, and the whole comic from cover to cover.
 import icons { Icon }
+import widgets/dialog
 import ../film/finale { finale }
 import ../film/timing { last_moment }
 import ../rules/comic { Comic }
-import ../rules/story { Ending }
+import ../rules/story { Ending, Show }
 import ../script { farewell, lines }
 import ../studio
 import ../words { longest_rescue, score }
@@ -25,11 +26,18 @@ pub view TheEnd(comic: Comic, ending: Ending) {
         "Read your whole comic"
       </button>
       <ShareButton comic={comic}/>
-      <button on.click={studio.start(comic.show.next())}>
+      <button on.click={await play_again(comic.show.next())}>
         "Play {comic.show.next().title}’s show"
       </button>
     </section>
   </div>
+}
+
+fn play_again(show: Show) {
+  detail = "This rubs out the comic that you’ve just made. To keep it, copy its link first."
+  if await dialog.confirm("Start {show.title}’s show?", detail: detail, accept: "Start") {
+    studio.start(show)
+  }
 }
 
 view FinalPanel(comic: Comic, ending: Ending) {

@@ -1,7 +1,7 @@
 .tools { display: flex; gap: 8px; margin-left: auto }
 
 h2 { margin: 0; font-weight: 800 }
-p, ul { margin: 0.7em 0 }
+p, ul { margin: 0.7em 0; color: inherit; font-size: 1rem }
 ul { padding: 0; list-style: none }
 
 .shows { display: grid; grid-template-columns: repeat(auto-fit, minmax(5.4rem, 1fr)); gap: 6px; margin-bottom: 14px }
