@@ -7,7 +7,6 @@ import ./ring { Detail, Nudge, Ring, Spot, distance }
 // at least `need` props to knock him back up.
 pub data Stumble { start: Nudge, falls_at: Spot, need: Int }
 
-// The cases go from the widest miss to the rescue.
 pub type Verdict = fizzled | too_short | repeated | saved
 
 // Only a prop's bounce goes as high as the wire.
@@ -46,8 +45,19 @@ pub fn best_accident(earlier: Ring, stumble: Stumble, spent: [List<Prop>]) -> Ac
   }
 
   every_accident(earlier, stumble.start)
-      .max_by(accident => (Int(judge(accident, stumble, spent)), accident.links.size))
+      .max_by(accident => merit(judge(accident, stumble, spent), accident.links.size))
     else panic("a stumble is always an accident by itself")
+}
+
+// Among misses, a repeat has the most to teach. Otherwise the longer is more fun to watch, though
+// getting as far as the clown counts for a little more than one link.
+fn merit(verdict: Verdict, links: Size) -> (Int, Int) {
+  match verdict {
+    :saved => (2, links)
+    :repeated => (1, links)
+    :too_short => (0, 2 * Int(links) + 3)
+    :fizzled => (0, 2 * Int(links))
+  }
 }
 
 // Returns where everything ends up. The last prop only sets out if it can get to him.

@@ -25,6 +25,11 @@ test "a chain that's too short is shown as the nearest miss" {
   expect outcome(ring_of([(:goat, 2), (:ball, 5)]), sneeze(8, 3)) == (:too_short, [:goat, :ball])
 }
 
+test "a much longer miss is shown in place of a short one that gets to him" {
+  ring = ring_of([(:cat, 3), (:drum, 5), (:goat, 8), (:mop, 10)])
+  expect outcome(ring, sneeze(4, 3)) == (:fizzled, [:cat, :drum, :goat, :mop])
+}
+
 test "the longest rescue is chosen, unless it has saved him before" {
   ring = ring_of([(:parrot, 2), (:elephant, 3)])
   (long, short): (List<Prop>, List<Prop>) = ([:parrot, :elephant], [:elephant])
