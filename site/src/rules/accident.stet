@@ -21,7 +21,7 @@ pub type Accident {
   claim if @links.size > 0 { opens(@earlier, @start, @links[0]) }
   claim every i in 1..@links.size { follows(@links[i - 1], @links[i]) }
   // Nothing appears or vanishes along the way, and only a traveler that was set off moves.
-  claim if @links.last() is some(last) { is_left_over(last.ring, @earlier, @links) }
+  claim every i in 0..@links.size { is_left_over(@links[i].ring, @earlier, @links[..i]) }
 
 pub spec fn is_left_over(ring: Ring, earlier: Ring, links: [Link]) -> Bool {
   every prop: Prop {
@@ -82,27 +82,42 @@ pub fn Accident.then(self, detail: Detail) -> Accident {
 }
 
 // Lists every way for the accident to go one link further.
-pub fn Accident.sequels(self) -> List<Accident> {
+fn Accident.sequels(self) -> List<Accident> {
   claim every sequel in result { sequel.begins_like(self) }
-  claim every detail: Detail {
-    if @can_set_off(detail) { result.has(@then(detail)) }
+  claim every other: Accident {
+    if other.is_sequel_of(self) { is_among(other, result) }
   }
 
-  @earlier.details().filter(detail => @can_set_off(detail)).map(detail => @then(detail))
-}
+  var sequels = List<Accident>()
+  details = @earlier.details()
+  for i, detail in details {
+    invariant every sequel in sequels { sequel.begins_like(self) }
+    invariant every other: Accident {
+      if other.is_sequel_of(self) and details[..i].has(other.links[@links.size].detail) {
+        is_among(other, sequels)
+      }
+    }
 
-pub spec fn Accident.begins_like(self, other: Accident) -> Bool {
-  identical(@earlier, other.earlier) and @start == other.start
+    prove every other: Accident {
+      if other.is_sequel_of(self) { @can_set_off(other.links[@links.size].detail) }
+    } by {
+      if other.is_sequel_of(self) { last_link_is_allowed(self, other) }
+    }
+
+    if @can_set_off(detail) { sequels.push(@then(detail)) }
+  }
+
+  sequels
 }
 
 // Lists every accident that a stumble could lead to, the shortest first.
 pub fn every_accident(earlier: Ring, start: Nudge) -> List<Accident> {
   claim every accident in result { accident.begins_like(Accident(earlier, start)) }
-
-  // None is missed: the list has the stumble itself, and all the sequels of whatever it has.
-  claim result.has(Accident(earlier, start))
+  claim is_among(Accident(earlier, start), result)
   claim every accident in result {
-    every sequel in accident.sequels() { result.has(sequel) }
+    every other: Accident {
+      if other.is_sequel_of(accident) { is_among(other, result) }
+    }
   }
 
   var found: List<Accident> = [Accident(earlier, start)]
@@ -114,4 +129,37 @@ pub fn every_accident(earlier: Ring, start: Nudge) -> List<Accident> {
   }
 
   found
+}
+
+// The search is complete: any accident that keeps the claims on its type is among those it lists.
+pub proof fn none_is_missed(accident: Accident) {
+  claim is_among(accident, every_accident(accident.earlier, accident.start))
+  decreases accident.links.size
+
+  if accident.links.size > 0 {
+    shorter = Accident { ..accident, links: accident.links[..accident.links.size - 1] }
+    none_is_missed(shorter)
+    prove accident.is_sequel_of(shorter)
+  }
+}
+
+proof fn last_link_is_allowed(shorter: Accident, longer: Accident) {
+  require longer.is_sequel_of(shorter)
+  claim shorter.can_set_off(longer.links[shorter.links.size].detail)
+
+  prove every i in 0..shorter.links.size { identical(shorter.links[i], longer.links[i]) }
+}
+
+pub spec fn is_among(accident: Accident, accidents: [Accident]) -> Bool {
+  any other in accidents { identical(other, accident) }
+}
+
+pub spec fn Accident.begins_like(self, other: Accident) -> Bool {
+  identical(@earlier, other.earlier) and @start == other.start
+}
+
+pub spec fn Accident.is_sequel_of(self, other: Accident) -> Bool {
+  @begins_like(other)
+    and @links.size == other.links.size + 1
+    and identical(@links[..other.links.size], other.links[..])
 }

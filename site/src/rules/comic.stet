@@ -1,6 +1,6 @@
 // A comic is the pages that have been drawn so far. The brief's rules are claims on its type, so
 // they hold whatever a handler does, and whatever was in a link or in storage.
-import ./accident { Accident, every_accident, is_left_over }
+import ./accident { Accident, is_left_over }
 import ./props { Prop }
 import ./rescue { Stumble, Verdict, best_accident, is_rescue, judge, leftovers }
 import ./ring { Detail, Ring }
@@ -25,10 +25,14 @@ pub type Page {
   // He's saved by a rescue, and lands in the net only if there's no rescue to be found.
   claim @accident.start == @setup.stumble.start
   claim (@verdict == :saved) == is_rescue(@accident, @setup.stumble, @setup.spent)
-  claim every other in every_accident(@accident.earlier, @accident.start) {
-    @verdict == :saved or not is_rescue(other, @setup.stumble, @setup.spent)
+  claim every other: Accident {
+    if other.begins_like(@accident) and is_rescue(other, @setup.stumble, @setup.spent) {
+      @verdict == :saved
+    }
   }
+  // What's left over is where the accident left it.
   claim is_left_over(@leftovers, @accident.earlier, @accident.links)
+  claim identical(@leftovers, leftovers(@accident, @setup.stumble))
 
 pub type Comic { pub readonly show: Show, pub readonly pages: List<Page> }
   // The same chain never saves him twice, since the last page remembers all that have.
@@ -38,6 +42,9 @@ pub type Comic { pub readonly show: Show, pub readonly pages: List<Page> }
   claim every page in @pages {
     page.verdict != :saved or @pages[@pages.size - 1].spent_after().has(page.accident.chain())
   }
+  // No chain is spent to begin with, and each that's spent makes the stumble one prop grander.
+  claim if @pages.first() is some(first) { first.setup.spent.is_empty() }
+  claim every page in @pages { page.setup.stumble.need == 2 + page.setup.spent.size }
   // Each page begins with the last one's leftovers, on the branch that the last one took.
   claim every i in 1..@pages.size { is_next(@pages[i - 1], @pages[i]) }
 
@@ -49,6 +56,8 @@ spec fn is_next(page: Page, next: Page) -> Bool {
   identical(next.setup.ring, page.leftovers)
     and next.setup.scene.page == page.setup.scene.page + 1
     and next.setup.scene.is_after_net == (page.verdict != :saved)
+    and next.setup.spent
+      == page.setup.spent + if page.verdict == :saved { [page.accident.chain()] } else { [] }
 }
 
 // Works out the page that a detail leads to. Returns none if there's no room for it.

@@ -1,5 +1,5 @@
 // Decides whether an accident saves the clown, and picks the one that the page will draw.
-import ./accident { Accident, every_accident, is_left_over }
+import ./accident { Accident, every_accident, is_among, is_left_over, none_is_missed }
 import ./props { Prop }
 import ./ring { Detail, Nudge, Ring, Spot, distance }
 
@@ -38,14 +38,22 @@ pub spec fn is_rescue(accident: Accident, stumble: Stumble, spent: [List<Prop>])
 // Returns the longest rescue if there is one, and otherwise the nearest miss.
 pub fn best_accident(earlier: Ring, stumble: Stumble, spent: [List<Prop>]) -> Accident {
   claim identical(result.earlier, earlier) and result.start == stumble.start
-  claim every other in every_accident(earlier, stumble.start) {
-    if is_rescue(other, stumble, spent) {
+  claim every other: Accident {
+    if other.begins_like(result) and is_rescue(other, stumble, spent) {
       is_rescue(result, stumble, spent) and result.links.size >= other.links.size
     }
   }
 
-  every_accident(earlier, stumble.start)
-      .max_by(accident => merit(judge(accident, stumble, spent), accident.links.size))
+  accidents = every_accident(earlier, stumble.start)
+  prove every other: Accident {
+    if identical(other.earlier, earlier) and other.start == stumble.start {
+      is_among(other, accidents)
+    }
+  } by {
+    none_is_missed(other)
+  }
+
+  accidents.max_by(accident => merit(judge(accident, stumble, spent), accident.links.size))
     else panic("a stumble is always an accident by itself")
 }
 
@@ -63,6 +71,9 @@ fn merit(verdict: Verdict, links: Size) -> (Int, Int) {
 // Returns where everything ends up. The last prop only sets out if it can get to him.
 pub fn leftovers(accident: Accident, stumble: Stumble) -> Ring {
   claim is_left_over(result, accident.earlier, accident.links)
+  claim every prop: Prop {
+    prop == accident.last_prop() or result.spots.get(prop) == accident.ring().spots.get(prop)
+  }
 
   match accident.last_prop() {
     some(prop) if reaches_him(accident, stumble) =>

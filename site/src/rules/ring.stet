@@ -74,6 +74,13 @@ pub fn Ring.add(edit self, detail: Detail) {
 // Says whether a nudge gets as far as a spot. A push stops at the first prop in its way, apart from
 // the `sender`, which is the prop that gave it.
 pub fn Ring.carries(self, nudge: Nudge, to: Spot, sender: Prop?) -> Bool {
+  spec is_in_reach = nudge.from - nudge.reach <= to <= nudge.from + nudge.reach
+  spec is_clear = every prop, spot in @spots {
+    prop == sender or not (nudge.from <= spot < to or to < spot <= nudge.from)
+  }
+
+  claim result == (is_in_reach and (nudge.force != :push or is_clear))
+
   (low, high) = (min(nudge.from, to), max(nudge.from, to))
   is_blocked = @spots.any((prop, spot) => prop != sender and spot != to and low <= spot <= high)
   distance(nudge.from, to) <= nudge.reach and not (nudge.force == :push and is_blocked)
@@ -87,12 +94,21 @@ pub fn Ring.after_acting(self, prop: Prop, toward: Spot) -> Ring {
     (other == prop and prop.travels) or result.spots.get(other) == @spots.get(other)
   }
 
+  claim if prop.travels and result.spots.get(prop) is some(stop) {
+    every spot: Spot {
+      not @is_free(spot) or distance(stop, toward) <= distance(spot, toward)
+    }
+  }
+
   start = @spots.get(prop) else return self
   if not prop.travels { return self }
 
   var stop = start
   for spot in 1..=spot_count {
     invariant stop == start or @is_free(stop)
+    invariant every tried: Spot {
+      tried >= spot or not @is_free(tried) or distance(stop, toward) <= distance(tried, toward)
+    }
 
     is_nearer = (distance(spot, toward), distance(spot, start))
       < (distance(stop, toward), distance(stop, start))
