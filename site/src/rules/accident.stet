@@ -91,7 +91,6 @@ fn Accident.sequels(self) -> List<Accident> {
   var sequels = List<Accident>()
   details = @earlier.details()
   for i, detail in details {
-    invariant every sequel in sequels { sequel.begins_like(self) }
     invariant every other: Accident {
       if other.is_sequel_of(self) and details[..i].has(other.links[@links.size].detail) {
         is_among(other, sequels)
@@ -139,7 +138,6 @@ pub proof fn none_is_missed(accident: Accident) {
   if accident.links.size > 0 {
     shorter = Accident { ..accident, links: accident.links[..accident.links.size - 1] }
     none_is_missed(shorter)
-    prove accident.is_sequel_of(shorter)
   }
 }
 

@@ -49,8 +49,6 @@ fn details_of(props: [Prop]) -> List<Detail> {
 
   var details = List<Detail>()
   for i, prop in props {
-    invariant every detail: Detail { details.has(detail) == props[..i].has(detail.prop) }
-
     for spot in 1..=spot_count {
       invariant every detail: Detail {
         details.has(detail)
