@@ -11,7 +11,7 @@ import ./fall { back_on_wire, clown_at, hits_net, load_at, net_dip }
 import ./timing {
   falling_beat, impact, last_moment, launch, out_and_back, progress, seconds_per_beat,
 }
-import ./turns { Turn, strike_on, turns }
+import ./turns { Turn, catch_y, strike_on, turns }
 
 table cry(prop: Prop) -> Str {
   :goat     => "BAAA!"
@@ -80,7 +80,15 @@ fn noise_between(from: Point, to: Point, time: F64) -> Effect {
 fn turn_effects(turn: Turn, at: Point, time: F64) -> List<Effect> {
   if not (launch <= time < 1.0) { return [] }
   prop = turn.detail.prop
-  word_at = Point((spot_x(turn.detail.spot) * 2.0 + turn.strike.x) / 3.0, net_y - 20.0)
+  home_x = spot_x(turn.detail.spot)
+
+  // The word keeps out of the way of a prop that's going up to meet him.
+  word_at = if turn.strike.y <= catch_y {
+    turn.strike + Point(direction(turn.strike.x, home_x) * 150.0, -40)
+  } else {
+    Point((home_x * 2.0 + turn.strike.x) / 3.0, net_y - 20.0)
+  }
+
   word = Effect.word(cry(prop), word_at, prop.gives, lettering_size(time))
   if prop.gives == :fright {
     return [noise_between(at.raised(55), turn.strike, time), word]

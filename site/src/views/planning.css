@@ -26,7 +26,7 @@
 
 .forecast { display: flex; flex-wrap: wrap; align-items: center; gap: 8px 16px; padding: 8px 14px }
 .facts { flex: 1 1 22rem }
-h2 { margin: 0 0 3px; font-size: 1rem; font-weight: 800; letter-spacing: 0 }
+h2 { margin: 0 0 3px; font-size: 1rem; font-weight: 800; letter-spacing: 0; text-wrap: wrap }
 h2 span { font-weight: 400 }
 ol { margin: 0; padding-left: 1.3em; font-size: 0.95rem; line-height: 1.5 }
 li { margin: 0 }

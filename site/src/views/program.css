@@ -1,4 +1,4 @@
-nav { flex: 1 1 44rem }
+nav { flex: 1 1 0 }
 ol { display: grid; grid-template-columns: repeat(6, minmax(0, 1fr)); gap: 6px; margin: 0; padding: 0; list-style: none }
 li { margin: 0; color: var(--ink) }
 
@@ -30,8 +30,11 @@ li::before { content: none }
 .coming[aria-disabled="true"] { border: 2px dashed var(--pencil); background: var(--paper); opacity: 1; cursor: help }
 .ticket[aria-current="true"] { box-shadow: 0 0 0 3px var(--gold), 0 0 0 5px var(--ink) }
 
-@media (max-width: 800px) {
-  nav { order: 1 }
+@media (max-width: 1160px) {
+  nav { flex-basis: 100%; order: 1 }
+}
+
+@media (max-width: 760px) {
   .ticket { grid-template-columns: 1fr; justify-items: center; padding: 2px 0; font-size: 0.68rem }
   .ticket canvas { width: 30px }
   .ticket small { font-size: 0.88em }

@@ -7,10 +7,10 @@ h2 { margin: 0 auto 0 0; font-size: 1.1rem; font-weight: 800 }
 
 .prop-card {
   display: grid;
-  grid-template-columns: 60px 1fr;
+  grid-template-columns: 56px minmax(0, 1fr);
   align-content: center;
   align-items: center;
-  gap: 1px 5px;
+  gap: 1px 4px;
   padding: 4px;
   border: 2px solid var(--ink);
   border-radius: 10px;
@@ -22,7 +22,7 @@ h2 { margin: 0 auto 0 0; font-size: 1.1rem; font-weight: 800 }
 }
 
 .prop-card canvas { grid-row: span 3 }
-.prop-card strong { font-size: 0.84rem }
+.prop-card strong { max-width: 100%; overflow: hidden; font-size: 0.84rem; text-overflow: ellipsis }
 .prop-card small { font-size: 0.74rem; color: var(--pencil) }
 .prop-card:hover { background: var(--caption) }
 .prop-card[aria-pressed="true"] { background: var(--gold); box-shadow: 3px 3px 0 var(--ink); rotate: -1.5deg }
@@ -50,7 +50,7 @@ h2 { margin: 0 auto 0 0; font-size: 1.1rem; font-weight: 800 }
 @media (max-width: 640px) {
   .prop-box { gap: 4px }
   .cards { display: flex; padding: 4px 4px 8px; overflow-x: auto }
-  .prop-card { flex: 0 0 6rem; grid-template-columns: 1fr; justify-items: center; padding: 3px 2px }
+  .prop-card { flex: 0 0 6rem; grid-template-columns: minmax(0, 1fr); justify-items: center; padding: 3px 2px }
   .prop-card canvas { width: 48px }
   .prop-card strong { font-size: 0.74rem }
   .prop-card small { font-size: 0.68rem }
