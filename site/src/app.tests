@@ -258,3 +258,11 @@ test "a double click draws one page, and doesn't rub it out" {
   expect headline(tab) == ["Saved by the background!"]
   expect tab.stored(:local, "comic") == `"monday.mouse2"`
 }
+
+test "random clicking breaks nothing" {
+  set_time_limit(120s)
+  tab = open_tab("/")
+  tab.set_frame_rate(2)
+  play(tab, "Mouse", 2)
+  tab.run_random_steps(60)
+}

@@ -1,6 +1,6 @@
 // These test what's kept: across a reload, between tabs, and in a link.
 import test_tabs { css, open_tab, role }
-import ./app { headline, play, ring_shown, start_film }
+import ./app { headline, play, ring_shown, start_film, status }
 
 with test_tabs
 
@@ -66,4 +66,40 @@ test "muting lasts through a reload" {
   tab.click("Mute")
   tab.reload()
   expect tab.attribute("Mute", "aria-pressed") == "true"
+}
+
+test "each of the four endings can be reached, and the bulb is dark in just one" {
+  (code, title, picture, tally) = each(
+    (perfect, "A Star Is Born", "The new bulb shines.", "6 rescues and 0 falls into the net."),
+    (
+      "monday.mop10.jack1.unicycle2.barrel8.goat9.elephant5",
+      "A Job Well Done",
+      "The new bulb shines.",
+      "2 rescues and 4 falls into the net.",
+    ),
+    (
+      "monday.mop10.jack1.unicycle2.barrel8.goat9.mouse3",
+      "A Lucky Drop",
+      "The new bulb shines.",
+      "1 rescue and 5 falls into the net.",
+    ),
+    (
+      "friday.parrot5.unicycle4.jack7.elephant2.cat10.mouse6",
+      "Nothing but Net",
+      "The bulb is still dark.",
+      "0 rescues and 6 falls into the net.",
+    ),
+  )
+
+  tab = open_tab("/")
+  tab.store(:local, "comic", "\"{code}\"")
+  expect tab.texts(css(".finale h2")) == [title] and tab.name_of(css(".finale canvas")) == picture
+  expect tab.texts(css(".score"))[0] == tally
+}
+
+test "Hint owns up when the leftovers can't save him" {
+  tab = open_tab("/")
+  tab.store(:local, "comic", `"friday.mop6.parrot4"`)
+  tab.click("Hint")
+  expect status(tab) == ["Nothing can save him this time. Plant something for later!"]
 }

@@ -3,7 +3,7 @@ import ../rules/comic { Comic }
 import ../rules/ring { Detail }
 import ../rules/story { Show }
 
-fn random_pages(show: Show, seed: u32) -> List<Page> {
+pub fn random_pages(show: Show, seed: u32) -> List<Page> {
   var comic = Comic(show), rng = random.new(seed)
   while comic.setup() is not none {
     _ = comic.add(Detail { prop: Prop.all[rng.below(12)], spot: 1 + rng.below(10) })
