@@ -266,3 +266,32 @@ test "random clicking breaks nothing" {
   play(tab, "Mouse", 2)
   tab.run_random_steps(60)
 }
+
+test "the signs on a card and on a ticket match what they stand for" {
+  tab = open_tab("/")
+  card = "[aria-label^=Cat]"
+  expect ["push", "fright", "bounce"].map(it => tab.count(css("{card} .causes .{it}"))) == [1, 1, 0]
+  expect tab.count(css("{card} .recipe > .bounce")) == 1
+  expect tab.texts(css("nav li:nth-child(3) :is(strong, small)")) == ["4 props", "8 → 3"]
+  expect tab.count(css("nav li:nth-child(3) .push")) == 1
+}
+
+test "a hint's words go once the reader changes anything" {
+  tab = open_tab("/")
+  tab.click("Hint")
+  tab.click("Mop")
+  expect status(tab) == ["Now pick a spot for the mop."]
+  tab.click("Hint")
+  tab.click("Hint")
+  tab.click("Peek")
+  expect status(tab) == ["The cat bounces him back onto the wire!"]
+}
+
+test "turning to another page stops the film" {
+  tab = open_tab("/")
+  play(tab, "Mouse", 2)
+  tab.click("Turn the page")
+  start_film(tab, "Mop", 1)
+  tab.click(css("nav li:nth-child(1) button"))
+  expect headline(tab) == ["Saved by the background!"] and tab.is_visible("Turn the page")
+}

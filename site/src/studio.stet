@@ -117,7 +117,7 @@ pub fn redo_page() {
   set_draft(last)
 }
 
-pub fn toggle_peek() { @is_peeking = not @is_peeking }
+pub fn toggle_peek() { (@is_peeking, @tip) = (not @is_peeking, none) }
 
 // A hint gives away half of a detail: a spot for the prop in hand if it has one that works, and
 // otherwise a prop.

@@ -1,6 +1,7 @@
-import ../rules/comic { Comic }
+import ../rules/comic { Comic, comic_of }
 import ../rules/props { Force }
 import ../rules/ring { ring_of }
+import ./arrows { trace_of }
 
 fn first_page() -> Setup {
   Comic(:monday).setup() else panic("a new comic has a first page")
@@ -30,4 +31,17 @@ test "the spots in reach glow, and a push's glow stops at the first prop" {
   ring = ring_of([(:cat, 4), (:goat, 5)])
   expect glowing(reach_marks(first_page(), ring, none)) == [1, 2, 3, 4]
   expect glowing(reach_marks(first_page(), ring, :goat)) == [4, 6, 7, 8]
+}
+
+test "he's penciled in over the spot where he'll fall" {
+  ghosts =
+    fall_marks(first_page()).filter_map(mark => if mark is :ghost(it) { it.at } else { none })
+  expect ghosts.map(spot_under) == [6]
+}
+
+test "an accident's trace has an arrow for each link, and one up to him only if he's saved" {
+  comic = comic_of(:monday, [(:elephant, 7), (:mop, 1)])
+  expect arrows(trace_of(comic.pages[0]))
+    == [(:fright, 2, 4), (:bounce, 4, 6), (:fright, 6, 7), (:bounce, 7, 6)]
+  expect arrows(trace_of(comic.pages[1])) == [(:fright, 4, 5), (:bounce, 5, 6), (:fright, 6, 7)]
 }

@@ -6,6 +6,8 @@ with test_tabs
 
 const bucket_blue = TestColor { r: 54, g: 121, b: 214, a: 255 }
 const overalls_blue = bucket_blue
+const elephant_gray = TestColor { r: 170, g: 179, b: 203, a: 255 }
+const fright_purple = TestColor { r: 125, g: 53, b: 196, a: 255 }
 const cat_orange = TestColor { r: 255, g: 138, b: 43, a: 255 }
 
 fn color_in(tab: BrowserTab, panel: Str, x: F64, y: F64) -> TestColor {
@@ -47,4 +49,24 @@ test "he's drawn on the wire over spot 6 after a rescue, and not after a fall" {
   play(tab, "Mop", 10)
   expect color_in(tab, ".film", 652, 236) != overalls_blue
   expect color_in(tab, ".film", 660, 418) == overalls_blue
+}
+
+test "Peek numbers the links on the picture" {
+  tab = open_tab("/")
+  tab.click("Elephant")
+  tab.click("Spot 8")
+
+  // This is the rim of the badge on the first arrow, which goes from the wire down to the cat.
+  expect color_in(tab, ".earlier", 329.6, 360.4) != fright_purple
+  tab.click("Peek")
+  expect color_in(tab, ".earlier", 329.6, 360.4) == fright_purple
+}
+
+test "each link's panel has a picture of its own" {
+  tab = open_tab("/")
+  play(tab, "Elephant", 8)
+
+  // The third link is the drum frightening the elephant, whose back leg is at the lower right.
+  legs = [2, 3, 4].map(panel => color_in(tab, ".strip li:nth-child({panel})", 1030, 740))
+  expect legs.map(color => color == elephant_gray) == [false, false, true]
 }
