@@ -52,8 +52,9 @@ pub fn frame(page: Page, time: F64) -> Shot {
     is_on_wire: fallen_for < launch or is_back,
     load: load_at(page, time),
     figures,
-    marks: if is_over { starting_places(page) } else { [] },
-    effects: effects + closing_effects(page, fallen_for),
+    // A bang goes behind the two things that have met, so that both can be seen.
+    marks: if is_over { starting_places(page) } else { effects.filter(it => it is :bang(_, _)) },
+    effects: effects.filter(it => it is not :bang(_, _)) + closing_effects(page, fallen_for),
     net_dip: net_dip(page, time),
     is_cheering: is_back,
     is_ringmaster_left: is_ringmaster_left(page.setup),
@@ -70,7 +71,7 @@ fn starting_places(page: Page) -> List<Effect> {
 fn lettering_size(time: F64) -> F64 { 16.0 + 20.0 * progress(time, launch, launch + 0.12) }
 
 fn bang_at(point: Point, time: F64) -> List<Effect> {
-  if impact <= time < impact + 0.25 { [:bang(point, 0.8 + 2.0 * (time - impact))] } else { [] }
+  if impact <= time < impact + 0.25 { [:bang(point, 1.7 + 2.0 * (time - impact))] } else { [] }
 }
 
 fn noise_between(from: Point, to: Point, time: F64) -> Effect {

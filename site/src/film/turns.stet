@@ -86,7 +86,7 @@ fn Turn.stretch(self, time: F64, facing: F64) -> List<Point> {
   lift = if to.y < -80.0 { 50.0 } else { 130.0 }
   match @detail.prop {
     :mop => [Arc { from: Point(facing * 9.0, -92), to, lift: 40 }.at(part)]
-    :jack => Arc { from: Point(0, -46), to, lift }.points(part, 16)
+    :jack => Arc { from: Point(0, -46), to, lift }.points(part, 32)
     :elephant => Arc { from: Point(facing * 42.0, -100), to, lift }.points(part, 16)
     else => []
   }
