@@ -29,7 +29,14 @@ kept in the browser, and a finished one can be printed or sent as a link.
 - A rescue ends with a bounce that reaches the spot where he falls. The first takes at least two
   props, and each one after takes one more. Of several rescues, the longest is drawn.
 - Two chains are the same if they have the same props in the same order, wherever those stand.
-- With no rescue, the nearest miss plays out. Its props stay where they end up too.
+- With no rescue, the nearest miss plays out, and its props stay where they end up too. That's the
+  longest chain that fails only because it has saved him before. If there's none, it's the longest
+  whose bounce gets to him with too few props, unless one that doesn't get to him is at least two
+  props longer. Failing that, it's the longest of all.
+- Of two rescues or misses that are as good, the one drawn is the one whose prop stands further left
+  in the earlier panel, at the first link where they differ.
+- The last prop heads for the spot where he falls if its bounce reaches there, even in a miss.
+  Otherwise it stays put.
 
 ## What's proved
 
