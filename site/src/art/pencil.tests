@@ -1,6 +1,7 @@
 import ../rules/comic { Comic, comic_of }
 import ../rules/props { Force }
 import ../rules/ring { ring_of }
+import ../rules/tours { toured_pages }
 import ./arrows { trace_of }
 
 fn first_page() -> Setup {
@@ -20,6 +21,10 @@ fn glowing(marks: [Effect]) -> List<Int> {
   marks.filter_map(mark => if mark is :glow(at, _) { spot_under(at) } else { none })
 }
 
+fn ghosts(setup: Setup) -> List<Int> {
+  fall_marks(setup).filter_map(mark => if mark is :ghost(it) { spot_under(it.at) } else { none })
+}
+
 test "arrows lead from the stumble, to the fall, and to and from the inspected prop" {
   ring = ring_of([(:cat, 4), (:drum, 6), (:parrot, 10)])
   expect arrows(link_marks(first_page(), ring, none)) == [(:fright, 2, 4), (:bounce, 4, 6)]
@@ -34,9 +39,8 @@ test "the spots in reach glow, and a push's glow stops at the first prop" {
 }
 
 test "he's penciled in over the spot where he'll fall" {
-  ghosts =
-    fall_marks(first_page()).filter_map(mark => if mark is :ghost(it) { it.at } else { none })
-  expect ghosts.map(spot_under) == [6]
+  expect ghosts(first_page()) == [6]
+  for page in toured_pages() { expect ghosts(page.setup) == [page.setup.stumble.falls_at] }
 }
 
 test "an accident's trace has an arrow for each link, and one up to him only if he's saved" {

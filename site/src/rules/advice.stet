@@ -3,7 +3,7 @@ import ./comic { Setup }
 import ./props { Prop }
 import ./rescue { Stumble }
 import ./ring { Detail, Nudge, Ring, spot_count }
-import ./story { Scene }
+import ./story { Scene, is_stumble_of, page_count }
 
 // Lists the props that a nudge could set off, as the ring stands now.
 pub fn targets(ring: Ring, nudge: Nudge, sender: Prop?) -> List<Detail> {
@@ -16,13 +16,35 @@ pub fn targets(ring: Ring, nudge: Nudge, sender: Prop?) -> List<Detail> {
 
 // Lists this page's disaster and the later ones, as they'll be if he's saved every time.
 pub fn forecast(setup: Setup) -> List<(Scene, Stumble)> {
+  claim result.size == page_count - setup.scene.page + 1
+  claim every i, (scene, stumble) in result {
+    is_ahead(scene, setup.scene, i) and is_stumble_of(stumble, scene, setup.spent.size + i)
+  }
+
   var coming = List<(Scene, Stumble)>(), next: Scene? = setup.scene
   while next is some(scene) {
+    invariant match next {
+      some(ahead) => is_ahead(ahead, setup.scene, coming.size)
+      none => coming.size == page_count - setup.scene.page + 1
+    }
+
+    invariant every i, (known, stumble) in coming {
+      is_ahead(known, setup.scene, i) and is_stumble_of(stumble, known, setup.spent.size + i)
+    }
+
     coming.push((scene, scene.stumble(setup.spent.size + coming.size)))
     next = scene.next(true)
   }
 
   coming
+}
+
+spec fn is_ahead(scene: Scene, current: Scene, pages: Int) -> Bool {
+  if pages == 0 {
+    scene == current
+  } else {
+    scene.page == current.page + pages and not scene.is_after_net
+  }
 }
 
 // Returns a detail that saves him, using one of these props. It prefers one that leaves a way to

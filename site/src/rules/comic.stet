@@ -4,10 +4,17 @@ import ./accident { Accident, is_left_over }
 import ./props { Prop }
 import ./rescue { Stumble, Verdict, best_accident, is_rescue, judge, leftovers }
 import ./ring { Detail, Ring }
-import ./story { Ending, Scene, Show, ending }
+import ./story { Ending, Scene, Show, ending, is_stumble_of }
 
 // What the reader has in front of them before they add a detail.
-pub data Setup { scene: Scene, stumble: Stumble, ring: Ring, spent: List<List<Prop>> }
+pub type Setup {
+  pub readonly scene: Scene,
+  pub readonly stumble: Stumble,
+  pub readonly ring: Ring,
+  pub readonly spent: List<List<Prop>>,
+}
+  // The stumble is the scene's own, and each chain that's spent has made it one prop grander.
+  claim is_stumble_of(@stumble, @scene, @spent.size)
 
 pub type Page {
   pub readonly setup: Setup,
@@ -42,14 +49,17 @@ pub type Comic { pub readonly show: Show, pub readonly pages: List<Page> }
   claim every page in @pages {
     page.verdict != :saved or @pages[@pages.size - 1].spent_after().has(page.accident.chain())
   }
-  // No chain is spent to begin with, and each that's spent makes the stumble one prop grander.
-  claim if @pages.first() is some(first) { first.setup.spent.is_empty() }
-  claim every page in @pages { page.setup.stumble.need == 2 + page.setup.spent.size }
+  // The story opens at the bulb, with the night's clutter and no chain spent.
+  claim if @pages.first() is some(first) { is_opening(first.setup, @show) }
   // Each page begins with the last one's leftovers, on the branch that the last one took.
   claim every i in 1..@pages.size { is_next(@pages[i - 1], @pages[i]) }
 
 spec fn is_same_rescue(a: Page, b: Page) -> Bool {
   a.verdict == :saved and b.verdict == :saved and a.accident.chain() == b.accident.chain()
+}
+
+spec fn is_opening(setup: Setup, show: Show) -> Bool {
+  setup.scene == :bulb and identical(setup.ring, show.ring()) and setup.spent.is_empty()
 }
 
 spec fn is_next(page: Page, next: Page) -> Bool {

@@ -59,8 +59,19 @@ pub fn Scene.next(self, was_saved: Bool) -> Scene? {
 
 // Every rescue makes the next disaster one prop grander.
 pub fn Scene.stumble(self, rescues: Int) -> Stumble {
+  claim is_stumble_of(result, self, rescues)
+
   start = Nudge { force: @slip.force, from: @starts_at, reach: @reach }
   Stumble { start, falls_at: @falls_at, need: 2 + rescues }
+}
+
+// The search reads the stumble and the pictures read the scene, so the two have to agree.
+pub spec fn is_stumble_of(stumble: Stumble, scene: Scene, rescues: Int) -> Bool {
+  stumble.start.force == scene.slip.force
+    and stumble.start.from == scene.starts_at
+    and stumble.start.reach == scene.reach
+    and stumble.falls_at == scene.falls_at
+    and stumble.need == 2 + rescues
 }
 
 pub table ending(rescues: Int, ends_on_wire: Bool) -> Ending {
