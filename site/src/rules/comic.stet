@@ -2,7 +2,9 @@
 // they hold whatever a handler does, and whatever was in a link or in storage.
 import ./accident { Accident, is_left_over }
 import ./props { Prop }
-import ./rescue { Stumble, Verdict, best_accident, is_rescue, judge, leftovers }
+import ./rescue {
+  Stumble, Verdict, beats, best_accident, is_rescue, is_verdict_on, judge, leftovers,
+}
 import ./ring { Detail, Ring }
 import ./story { Ending, Scene, Show, ending, is_stumble_of }
 
@@ -36,6 +38,15 @@ pub type Page {
     if other.begins_like(@accident) and is_rescue(other, @setup.stumble, @setup.spent) {
       @verdict == :saved
     }
+  }
+  // A miss is given its true reason, and no other accident had a better right to be drawn.
+  claim is_verdict_on(@verdict, @accident, @setup.stumble, @setup.spent)
+  claim every other: Accident {
+    if other.begins_like(@accident) { not beats(other, @accident, @setup.stumble, @setup.spent) }
+  }
+  // An accident never peters out while its last force could still set something off.
+  claim if @verdict == :fizzled {
+    every other: Accident { not other.is_sequel_of(@accident) }
   }
   // What's left over is where the accident left it.
   claim is_left_over(@leftovers, @accident.earlier, @accident.links)

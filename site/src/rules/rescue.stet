@@ -20,19 +20,74 @@ fn reaches_him(accident: Accident, stumble: Stumble) -> Bool {
 
 // `spent` has the chains that have saved him before.
 pub fn judge(accident: Accident, stumble: Stumble, spent: [List<Prop>]) -> Verdict {
-  claim (result == :saved) == is_rescue(accident, stumble, spent)
+  claim is_verdict_on(result, accident, stumble, spent)
 
   if not reaches_him(accident, stumble) { return :fizzled }
   if accident.links.size < stumble.need { return :too_short }
   if spent.has(accident.chain()) { :repeated } else { :saved }
 }
 
-pub spec fn is_rescue(accident: Accident, stumble: Stumble, spent: [List<Prop>]) -> Bool {
+spec fn gets_to_him(accident: Accident, stumble: Stumble) -> Bool {
   last = accident.links.last()?.detail else return false
   last.prop.gives == :bounce
     and last.spot - last.prop.reach <= stumble.falls_at <= last.spot + last.prop.reach
+}
+
+pub spec fn is_rescue(accident: Accident, stumble: Stumble, spent: [List<Prop>]) -> Bool {
+  gets_to_him(accident, stumble)
     and accident.links.size >= stumble.need
     and not spent.has(accident.chain())
+}
+
+spec fn is_repeat(accident: Accident, stumble: Stumble, spent: [List<Prop>]) -> Bool {
+  gets_to_him(accident, stumble)
+    and accident.links.size >= stumble.need
+    and spent.has(accident.chain())
+}
+
+// The reason that's given for a miss is the true one.
+pub spec fn is_verdict_on(
+  verdict: Verdict,
+  accident: Accident,
+  stumble: Stumble,
+  spent: [List<Prop>],
+) -> Bool {
+  match verdict {
+    :saved => is_rescue(accident, stumble, spent)
+    :repeated => is_repeat(accident, stumble, spent)
+    :too_short => gets_to_him(accident, stumble) and accident.links.size < stumble.need
+    :fizzled => not gets_to_him(accident, stumble)
+  }
+}
+
+// Says whether `a` is to be drawn in place of `b`.
+pub spec fn beats(a: Accident, b: Accident, stumble: Stumble, spent: [List<Prop>]) -> Bool {
+  if is_rescue(a, stumble, spent) != is_rescue(b, stumble, spent) {
+    return is_rescue(a, stumble, spent)
+  }
+
+  if is_repeat(a, stumble, spent) != is_repeat(b, stumble, spent) {
+    return is_repeat(a, stumble, spent)
+  }
+
+  if gets_to_him(a, stumble) and not gets_to_him(b, stumble) {
+    return b.links.size < a.links.size + 2
+  }
+
+  if gets_to_him(b, stumble) and not gets_to_him(a, stumble) {
+    return a.links.size >= b.links.size + 2
+  }
+
+  if a.links.size != b.links.size { return a.links.size > b.links.size }
+  forks_left(a, b)
+}
+
+// At the first link where they differ, the prop in `a` stands further left.
+spec fn forks_left(a: Accident, b: Accident) -> Bool {
+  any fork in 0..min(a.links.size, b.links.size) {
+    a.links[fork].detail.spot < b.links[fork].detail.spot
+      and every i in 0..fork { a.links[i].detail.spot == b.links[i].detail.spot }
+  }
 }
 
 // Returns the longest rescue if there is one, and otherwise the nearest miss.
@@ -44,6 +99,10 @@ pub fn best_accident(earlier: Ring, stumble: Stumble, spent: [List<Prop>]) -> Ac
     }
   }
 
+  claim every other: Accident {
+    if other.begins_like(result) { not beats(other, result, stumble, spent) }
+  }
+
   accidents = every_accident(earlier, stumble.start)
   prove every other: Accident {
     if identical(other.earlier, earlier) and other.start == stumble.start {
@@ -53,8 +112,50 @@ pub fn best_accident(earlier: Ring, stumble: Stumble, spent: [List<Prop>]) -> Ac
     none_is_missed(other)
   }
 
-  accidents.max_by(accident => merit(judge(accident, stumble, spent), accident.links.size))
-    else panic("a stumble is always an accident by itself")
+  var best = 0, best_merit = merit(judge(accidents[0], stumble, spent), accidents[0].links.size)
+  for i, accident in accidents {
+    invariant 0 <= best < accidents.size
+    invariant best_merit
+      == merit(judge(accidents[best], stumble, spent), accidents[best].links.size)
+    invariant every other in accidents[..i] { not beats(other, accidents[best], stumble, spent) }
+
+    own_merit = merit(judge(accident, stumble, spent), accident.links.size)
+    is_better = own_merit > best_merit
+      or (own_merit == best_merit and is_further_left(accident, accidents[best]))
+    prove is_better == beats(accident, accidents[best], stumble, spent)
+    if is_better {
+      prove every other in accidents[..i] { not beats(other, accident, stumble, spent) } by {
+        beats_is_transitive(other, accident, accidents[best], stumble, spent)
+      }
+
+      (best, best_merit) = (i, own_merit)
+    }
+  }
+
+  accidents[best]
+}
+
+fn is_further_left(a: Accident, b: Accident) -> Bool {
+  claim result == forks_left(a, b)
+
+  for i in 0..min(a.links.size, b.links.size) {
+    (own, other) = (a.links[i].detail.spot, b.links[i].detail.spot)
+    if own != other { return own < other }
+  }
+
+  false
+}
+
+proof fn beats_is_transitive(
+  a: Accident,
+  b: Accident,
+  c: Accident,
+  stumble: Stumble,
+  spent: [List<Prop>],
+) {
+  claim if beats(a, b, stumble, spent) and beats(b, c, stumble, spent) {
+    beats(a, c, stumble, spent)
+  }
 }
 
 // Among misses, a repeat has the most to teach. Otherwise the longer is more fun to watch, though
