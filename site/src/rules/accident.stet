@@ -47,18 +47,28 @@ spec fn follows(cause: Link, effect: Link) -> Bool {
 
 // Returns the accident in which he has stumbled, and nothing else has happened yet.
 pub fn Accident.new(take earlier: Ring, start: Nudge) -> Accident {
+  claim identical(result.earlier, earlier) and result.start == start and result.links.is_empty()
+
   Accident { earlier, start, links: [] }
 }
 
 // Lists the props in the order that they're set off. Two accidents are the same chain if these are
 // equal, wherever the props stand.
-pub fn Accident.chain(self) -> List<Prop> { @links.map(link => link.detail.prop) }
+pub fn Accident.chain(self) -> List<Prop> {
+  claim result.size == @links.size and every i, link in @links { result[i] == link.detail.prop }
+
+  @links.map(link => link.detail.prop)
+}
 
 // Returns the force that's looking for something to set off next.
 pub fn Accident.nudge(self) -> Nudge { @links.last()?.detail.nudge() else @start }
 
 // Returns the ring as it stands when the last prop is set off.
-pub fn Accident.ring(self) -> Ring { @links.last()?.ring else @earlier }
+pub fn Accident.ring(self) -> Ring {
+  claim identical(result, if @links.is_empty() { @earlier } else { @links[@links.size - 1].ring })
+
+  @links.last()?.ring else @earlier
+}
 
 pub fn Accident.last_prop(self) -> Prop? { @links.last()?.detail.prop }
 

@@ -1,12 +1,20 @@
 // Helps the reader to plan: what sets off what, what's coming, and which detail would work.
 import ./comic { Setup }
 import ./props { Prop }
-import ./rescue { Stumble }
+import ./rescue { Stumble, is_rescue }
 import ./ring { Detail, Nudge, Ring, spot_count }
 import ./story { Scene, is_stumble_of, page_count }
 
 // Lists the props that a nudge could set off, as the ring stands now.
 pub fn targets(ring: Ring, nudge: Nudge, sender: Prop?) -> List<Detail> {
+  claim every detail: Detail {
+    result.has(detail)
+      == (ring.shows(detail)
+        and detail.prop != sender
+        and detail.prop.is_set_off_by(nudge.force)
+        and ring.carries(nudge, detail.spot, sender))
+  }
+
   ring.details().filter(detail => {
     detail.prop != sender
       and detail.prop.is_set_off_by(nudge.force)
@@ -59,7 +67,13 @@ pub fn hint(setup: Setup, props: [Prop]) -> Detail? {
   working.first_where(detail => leaves_a_way(setup, detail)) else working.first()
 }
 
-fn saves(setup: Setup, detail: Detail) -> Bool { setup.page_with(detail)?.verdict == :saved }
+fn saves(setup: Setup, detail: Detail) -> Bool {
+  claim result
+    == (setup.page_with(detail) is some(page)
+      and is_rescue(page.accident, setup.stumble, setup.spent))
+
+  setup.page_with(detail)?.verdict == :saved
+}
 
 fn leaves_a_way(setup: Setup, detail: Detail) -> Bool {
   next = setup.page_with(detail)?.next_setup() else return true

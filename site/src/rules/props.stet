@@ -35,4 +35,8 @@ pub table Prop | temper: Temper | gives: Force | reach: Int | travels: Bool | no
   jack         | :loose         | :bounce      | 4          | false         | "jack-in-the-box"
 }
 
-pub fn Prop.is_set_off_by(self, force: Force) -> Bool { @temper.forces.has(force) }
+pub fn Prop.is_set_off_by(self, force: Force) -> Bool {
+  claim result == any stated in @temper.forces { stated == force }
+
+  @temper.forces.has(force)
+}

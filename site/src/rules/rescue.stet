@@ -172,8 +172,11 @@ fn merit(verdict: Verdict, links: Size) -> (Int, Int) {
 // Returns where everything ends up. The last prop only sets out if it can get to him.
 pub fn leftovers(accident: Accident, stumble: Stumble) -> Ring {
   claim is_left_over(result, accident.earlier, accident.links)
-  claim every prop: Prop {
-    prop == accident.last_prop() or result.spots.get(prop) == accident.ring().spots.get(prop)
+  claim match accident.links.last() {
+    some(last) if gets_to_him(accident, stumble) =>
+      identical(result, last.ring.after_acting(last.detail.prop, stumble.falls_at))
+    some(last) => identical(result, last.ring)
+    none => identical(result, accident.earlier)
   }
 
   match accident.last_prop() {

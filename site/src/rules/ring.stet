@@ -17,7 +17,11 @@ pub type Ring { pub readonly spots: Map<Prop, Spot> }
     every other, other_spot in @spots { prop == other or spot != other_spot }
   }
 
-pub fn distance(a: Spot, b: Spot) -> Int { (a - b).abs() }
+pub fn distance(a: Spot, b: Spot) -> Int {
+  claim result == max(a, b) - min(a, b)
+
+  (a - b).abs()
+}
 
 pub fn Detail.nudge(self) -> Nudge {
   Nudge { force: @prop.gives, from: @spot, reach: @prop.reach }
@@ -39,13 +43,27 @@ pub fn Ring.of(details: [Detail]) -> Ring {
   ring
 }
 
-pub fn Ring.has(self, prop: Prop) -> Bool { @spots.has(prop) }
+pub fn Ring.has(self, prop: Prop) -> Bool {
+  claim result == (@spots.get(prop) is not none)
 
-pub fn Ring.shows(self, detail: Detail) -> Bool { @spots.get(detail.prop) == detail.spot }
+  @spots.has(prop)
+}
 
-pub fn Ring.is_free(self, spot: Spot) -> Bool { @spots.all((_, taken) => taken != spot) }
+pub fn Ring.shows(self, detail: Detail) -> Bool {
+  claim result == any prop, spot in @spots { prop == detail.prop and spot == detail.spot }
+
+  @spots.get(detail.prop) == detail.spot
+}
+
+pub fn Ring.is_free(self, spot: Spot) -> Bool {
+  claim result == every prop: Prop { @spots.get(prop) != spot }
+
+  @spots.all((_, taken) => taken != spot)
+}
 
 pub fn Ring.prop_at(self, spot: Spot) -> Prop? {
+  claim every prop: Prop { (result == prop) == (@spots.get(prop) == spot) }
+
   Prop.all.first_where(prop => @spots.get(prop) == spot)
 }
 
@@ -58,6 +76,8 @@ pub fn Ring.details(self) -> List<Detail> {
 }
 
 pub fn Ring.has_room_for(self, detail: Detail) -> Bool {
+  claim result == every prop, spot in @spots { prop != detail.prop and spot != detail.spot }
+
   not @has(detail.prop) and @is_free(detail.spot)
 }
 
@@ -94,9 +114,11 @@ pub fn Ring.after_acting(self, prop: Prop, toward: Spot) -> Ring {
     (other == prop and prop.travels) or result.spots.get(other) == @spots.get(other)
   }
 
-  claim if prop.travels and result.spots.get(prop) is some(stop) {
+  claim if prop.travels
+      and @spots.get(prop) is some(start)
+      and result.spots.get(prop) is some(stop) {
     every spot: Spot {
-      not @is_free(spot) or distance(stop, toward) <= distance(spot, toward)
+      if spot == start or @is_free(spot) { is_as_good(stop, spot, start, toward) }
     }
   }
 
@@ -107,7 +129,9 @@ pub fn Ring.after_acting(self, prop: Prop, toward: Spot) -> Ring {
   for spot in 1..=spot_count {
     invariant stop == start or @is_free(stop)
     invariant every tried: Spot {
-      tried >= spot or not @is_free(tried) or distance(stop, toward) <= distance(tried, toward)
+      if tried == start or (tried < spot and @is_free(tried)) {
+        is_as_good(stop, tried, start, toward)
+      }
     }
 
     is_nearer = (distance(spot, toward), distance(spot, start))
@@ -118,4 +142,12 @@ pub fn Ring.after_acting(self, prop: Prop, toward: Spot) -> Ring {
   var spots = @spots
   spots[prop] = stop
   Ring { spots }
+}
+
+spec fn is_as_good(stop: Spot, other: Spot, start: Spot, toward: Spot) -> Bool {
+  if distance(stop, toward) == distance(other, toward) {
+    stop == other or distance(stop, start) < distance(other, start)
+  } else {
+    distance(stop, toward) < distance(other, toward)
+  }
 }
