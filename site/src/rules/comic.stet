@@ -6,7 +6,7 @@ import ./rescue {
   Stumble, Verdict, beats, best_accident, is_rescue, is_verdict_on, judge, leftovers,
 }
 import ./ring { Detail, Ring }
-import ./story { Ending, Scene, Show, ending, is_stumble_of }
+import ./story { Ending, Scene, Show, ending, is_stumble_of, page_count }
 
 // What the reader has in front of them before they add a detail.
 pub type Setup {
@@ -60,24 +60,31 @@ pub type Comic { pub readonly show: Show, pub readonly pages: List<Page> }
   claim every page in @pages {
     page.verdict != :saved or @pages[@pages.size - 1].spent_after().has(page.accident.chain())
   }
+  // A chain is spent by saving him, and in no other way.
+  claim if @pages.last() is some(last) { last.spent_after() == saving_chains(@pages) }
   // The story opens at the bulb, with the night's clutter and no chain spent.
   claim if @pages.first() is some(first) { is_opening(first.setup, @show) }
   // Each page begins with the last one's leftovers, on the branch that the last one took.
-  claim every i in 1..@pages.size { is_next(@pages[i - 1], @pages[i]) }
+  claim every i in 1..@pages.size { is_next(@pages[i - 1], @pages[i].setup) }
+  claim every i, page in @pages { page.setup.scene.page == i + 1 }
 
 spec fn is_same_rescue(a: Page, b: Page) -> Bool {
   a.verdict == :saved and b.verdict == :saved and a.accident.chain() == b.accident.chain()
+}
+
+spec fn saving_chains(pages: [Page]) -> [List<Prop>] {
+  pages.filter(page => page.verdict == :saved).map(page => page.accident.chain())
 }
 
 spec fn is_opening(setup: Setup, show: Show) -> Bool {
   setup.scene == :bulb and identical(setup.ring, show.ring()) and setup.spent.is_empty()
 }
 
-spec fn is_next(page: Page, next: Page) -> Bool {
-  identical(next.setup.ring, page.leftovers)
-    and next.setup.scene.page == page.setup.scene.page + 1
-    and next.setup.scene.is_after_net == (page.verdict != :saved)
-    and next.setup.spent
+spec fn is_next(page: Page, next: Setup) -> Bool {
+  identical(next.ring, page.leftovers)
+    and next.scene.page == page.setup.scene.page + 1
+    and next.scene.is_after_net == (page.verdict != :saved)
+    and next.spent
       == page.setup.spent + if page.verdict == :saved { [page.accident.chain()] } else { [] }
 }
 
@@ -113,8 +120,12 @@ pub fn Comic.new(show: Show) -> Comic { Comic { show, pages: [] } }
 
 // Draws a comic again from its details, as far as the first that doesn't fit.
 pub fn Comic.of(show: Show, details: [Detail]) -> Comic {
+  claim result.show == show and result.details().is_prefix_of(details)
+
   var comic = Comic(show)
-  for detail in details {
+  for i, detail in details {
+    invariant comic.show == show and comic.details() == details[..i]
+
     if not comic.add(detail) { break }
   }
 
@@ -124,10 +135,18 @@ pub fn Comic.of(show: Show, details: [Detail]) -> Comic {
 pub fn Comic.details(self) -> List<Detail> { @pages.map(page => page.detail) }
 
 // Lists the chains that have saved him.
-pub fn Comic.rescues(self) -> List<List<Prop>> { @pages.last()?.spent_after() else [] }
+pub fn Comic.rescues(self) -> List<List<Prop>> {
+  claim result == saving_chains(@pages)
+
+  @pages.last()?.spent_after() else []
+}
 
 // Returns what the next page starts from, or none if the story is over.
 pub fn Comic.setup(self) -> Setup? {
+  claim (result is none) == (@pages.size == page_count)
+  claim if result is some(setup) and @pages.last() is some(last) { is_next(last, setup) }
+  claim if result is some(setup) and @pages.is_empty() { is_opening(setup, @show) }
+
   if @pages.last() is some(last) { return last.next_setup() }
   Setup { scene: :bulb, stumble: Scene.bulb.stumble(0), ring: @show.ring(), spent: [] }
 }
@@ -137,6 +156,7 @@ pub fn Comic.add(edit self, detail: Detail) -> Bool {
   claim result == ((old self).setup() is some(setup) and setup.ring.has_room_for(detail))
   claim @pages.size == old @pages.size + (if result { 1 } else { 0 })
   claim every i in 0..old @pages.size { identical(@pages[i], (old @pages)[i]) }
+  claim @show == old @show and if result { @pages[old @pages.size].detail == detail }
 
   page = @setup()?.page_with(detail) else return false
   @pages.push(page)
@@ -145,6 +165,13 @@ pub fn Comic.add(edit self, detail: Detail) -> Bool {
 
 // Returns none until the last page has been drawn.
 pub fn Comic.ending(self) -> Ending? {
+  spec is_over = @pages.size == page_count
+  claim (result is not none) == is_over
+  claim (result == :star) == (is_over and @pages.all(page => page.verdict == :saved))
+  claim (result == :net_tester) == (is_over and @pages.all(page => page.verdict != :saved))
+  claim if result == :job_done { @pages[page_count - 1].verdict == :saved }
+  claim if result == :lucky_drop { @pages[page_count - 1].verdict != :saved }
+
   last = try @pages.last()
   if @setup() is none { ending(@rescues().size, last.is_saved()) } else { none }
 }
