@@ -93,7 +93,7 @@ pub fn Accident.then(self, detail: Detail) -> Accident {
 
 // Lists every way for the accident to go one link further.
 fn Accident.sequels(self) -> List<Accident> {
-  claim every sequel in result { sequel.begins_like(self) }
+  claim every sequel in result { sequel.is_sequel_of(self) }
   claim every other: Accident {
     if other.is_sequel_of(self) { is_among(other, result) }
   }
@@ -121,6 +121,7 @@ fn Accident.sequels(self) -> List<Accident> {
 
 // Lists every accident that a stumble could lead to, the shortest first.
 pub fn every_accident(earlier: Ring, start: Nudge) -> List<Accident> {
+  claim terminates
   claim every accident in result { accident.begins_like(Accident(earlier, start)) }
   claim is_among(Accident(earlier, start), result)
   claim every accident in result {
@@ -129,15 +130,38 @@ pub fn every_accident(earlier: Ring, start: Nudge) -> List<Accident> {
     }
   }
 
+  // Each round makes the accidents of the round before one link longer.
   var found: List<Accident> = [Accident(earlier, start)]
-  var explored = 0
+  var explored = 0, length = 0
   while explored < found.size {
-    sequels = found[explored].sequels()
-    found.append(sequels)
-    explored += 1
+    invariant 0 <= explored <= found.size
+    invariant every i in explored..found.size { found[i].links.size == length }
+    decreases Prop.all.size - length
+
+    proof runs_out_of_props(found[explored])
+    round_end = found.size
+    while explored < round_end {
+      invariant 0 <= explored <= round_end <= found.size
+      invariant every i in explored..found.size {
+        found[i].links.size == if i < round_end { length } else { length + 1 }
+      }
+
+      sequels = found[explored].sequels()
+      found.append(sequels)
+      explored += 1
+    }
+
+    length += 1
   }
 
   found
+}
+
+// No prop takes two turns, so an accident can't go on forever.
+proof fn runs_out_of_props(accident: Accident) {
+  claim accident.links.size <= Prop.all.size
+
+  pigeonhole_in_range(accident.chain(), prop => Int(prop), 0, Prop.all.size)
 }
 
 // The search is complete: any accident that keeps the claims on its type is among those it lists.

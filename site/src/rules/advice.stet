@@ -58,6 +58,8 @@ spec fn is_ahead(scene: Scene, current: Scene, pages: Int) -> Bool {
 // Returns a detail that saves him, using one of these props. It prefers one that leaves a way to
 // save him on the next page too.
 pub fn hint(setup: Setup, props: [Prop]) -> Detail? {
+  claim terminates
+  claim never panics
   claim match result {
     some(detail) => props.has(detail.prop) and saves(setup, detail)
     none => every detail: Detail { not (props.has(detail.prop) and saves(setup, detail)) }

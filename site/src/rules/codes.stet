@@ -11,6 +11,9 @@ pub fn to_code(comic: Comic) -> Text {
 
 // Returns none unless all of the code makes sense.
 pub fn from_code(code: Str) -> Comic? {
+  claim terminates
+  claim never panics
+
   parts = code.split('.').list()
   var comic = Comic(try Show.from_name(try parts.first()))
   for part in parts[1..] {
