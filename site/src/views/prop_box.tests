@@ -1,0 +1,58 @@
+// These read back what a reader is told about each prop. The answers are written out by hand, so
+// that they don't come from the table that the cards are made from.
+import test_tabs { BrowserTab, css, open_tab }
+
+with test_tabs
+
+fn signs(tab: BrowserTab, selector: Str) -> Text {
+  ["push", "fright", "bounce"].filter(it => tab.count(css("{selector}.{it}")) == 1).join(" or ")
+}
+
+fn recipe(tab: BrowserTab, within: Str) -> Text {
+  "{signs(tab, "{within} .causes > ")} ▸ {signs(tab, "{within} .recipe > ")}"
+}
+
+test "every card states its prop's properties, and so does its tag in the ring" {
+  set_time_limit(120s)
+  tab = open_tab("/")
+  var cards = List<Text>()
+  for i, name in tab.texts(css(".prop-card strong")) {
+    card = ".prop-card:nth-child({i + 1})"
+    cards.push("{name}: {recipe(tab, card)}. {tab.texts(css("{card} small"))[0]}")
+
+    tab.click(css(card))
+    tab.click(css(".spot:nth-child(9)"))
+    expect recipe(tab, ".spot[aria-label$=', {name.lower_ascii()}']") == recipe(tab, card)
+  }
+
+  expect cards == [
+    "Goat: push or fright ▸ push. Reach 3 · moves",
+    "Mop: push or bounce ▸ push. Reach 2 · stays",
+    "Unicycle: push ▸ push. Reach 5 · moves",
+    "Barrel: bounce ▸ push. Reach 4 · moves",
+    "Balloon: push or bounce ▸ fright. Reach 2 · moves",
+    "Mouse: push or fright ▸ fright. Reach 2 · moves",
+    "Parrot: fright ▸ fright. Reach 4 · stays",
+    "Drum: bounce ▸ fright. Reach 4 · stays",
+    "Cat: push or fright ▸ bounce. Reach 2 · moves",
+    "Beach ball: push or bounce ▸ bounce. Reach 3 · moves",
+    "Elephant: fright ▸ bounce. Reach 3 · stays",
+    "Jack-in-the-box: push ▸ bounce. Reach 4 · stays",
+  ]
+}
+
+test "pressing any card spells out that prop's properties" {
+  set_time_limit(120s)
+  tab = open_tab("/")
+  for i, prop in Prop.all {
+    tab.click(css(".prop-card:nth-child({i + 1})"))
+    expect tab.texts(css(".properties")) == [properties(prop)]
+  }
+}
+
+test "a drawn page has the cards of just the props in its earlier panel" {
+  tab = open_tab("/")
+  tab.store(:local, "comic", `"monday.mouse2.goat1"`)
+  tab.click(css("nav li:nth-child(1) button"))
+  expect tab.texts(css(".prop-card strong")) == ["Mouse", "Cat", "Drum"]
+}
