@@ -1,3 +1,4 @@
+import ../rules/accident { every_accident }
 import ../rules/comic { Comic, comic_of }
 import ../rules/props { Force }
 import ../rules/ring { ring_of }
@@ -48,4 +49,40 @@ test "an accident's trace has an arrow for each link, and one up to him only if 
   expect arrows(trace_of(comic.pages[0]))
     == [(:fright, 2, 4), (:bounce, 4, 6), (:fright, 6, 7), (:bounce, 7, 6)]
   expect arrows(trace_of(comic.pages[1])) == [(:fright, 4, 5), (:bounce, 5, 6), (:fright, 6, 7)]
+}
+
+test "in every scene, a trace numbers the links in order, and leads to where he falls" {
+  for page in toured_pages() {
+    var expected = List<(Force, Int, Int)>(), labels = List<Text>()
+    var force = page.setup.scene.slip.force, from: Int = page.setup.scene.starts_at
+    for i, link in page.accident.links {
+      expected.push((force, from, link.detail.spot))
+      labels.push("{i + 1}")
+      (force, from) = (link.detail.prop.gives, link.detail.spot)
+    }
+
+    if page.is_saved() {
+      expected.push((:bounce, from, page.setup.scene.falls_at))
+      labels.push("")
+    }
+
+    trace = trace_of(page)
+    expect arrows(trace) == expected
+    expect trace.filter_map(mark => if mark is :arrow(_, _, label) { some(label) } else { none })
+      == labels
+  }
+}
+
+test "while planning, arrows show just the props that could start a chain or end one" {
+  for page in toured_pages() {
+    (scene, ring) = (page.setup.scene, page.accident.earlier)
+    firsts = every_accident(ring, page.accident.start).filter(it => it.links.size == 1)
+    lasts = ring.details()
+      .filter(it => it.prop.gives == :bounce and (it.spot - scene.falls_at).abs() <= it.prop.reach)
+    starts: List<(Force, Int, Int)> =
+      firsts.map(it => (scene.slip.force, Int(scene.starts_at), Int(it.links[0].detail.spot)))
+    ends: List<(Force, Int, Int)> =
+      lasts.map(it => (Force.bounce, Int(it.spot), Int(scene.falls_at)))
+    expect arrows(link_marks(page.setup, ring, none)) == starts + ends
+  }
 }

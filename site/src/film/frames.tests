@@ -1,6 +1,6 @@
 import random
 import ../art/shots { earlier_shot }
-import ../rules/comic { Comic }
+import ../rules/comic { Comic, comic_of }
 import ../rules/ring { Detail }
 import ../rules/story { Show }
 import ../rules/tours { toured_pages }
@@ -14,13 +14,13 @@ pub fn random_pages(show: Show, seed: u32) -> List<Page> {
   comic.pages
 }
 
-fn places(shot: Shot) -> List<(F64, F64, Int)> {
+pub fn places(shot: Shot) -> List<(F64, F64, Int)> {
   shot.figures.map(figure => (figure.at.x, figure.at.y, Int(figure.prop))).sorted()
 }
 
 fn x_of(spot: Int) -> F64 { 28.0 + 104.0 * F64(spot) }
 
-fn places_of(details: [Detail]) -> List<(F64, F64, Int)> {
+pub fn places_of(details: [Detail]) -> List<(F64, F64, Int)> {
   details.map(detail => (x_of(detail.spot), 572.0, Int(detail.prop)))
 }
 
@@ -91,4 +91,48 @@ test "what's drawn flying off him is the scene's own slip" {
 
     expect drawn == [page.setup.scene.slip.name]
   }
+}
+
+fn words_in(shot: Shot) -> List<Text> {
+  shot.effects.filter_map(effect => if effect is :word(text, _, _, _) { some(text) } else { none })
+}
+
+test "his slip is drawn hitting the first prop" {
+  for page in toured_pages() {
+    first = page.accident.links.first() else continue
+    shot = frame(page, impact)
+    if page.setup.scene.slip == :noise {
+      prop = on_floor(first.detail.spot).raised(78)
+      expect shot.effects.any(
+        it => it is :noise(at, radius) and radius >= (prop.x - at.x).hypot(prop.y - at.y)
+      )
+    } else {
+      expect shot.marks.any(
+        it => it is :bang(at, _) and (at.x - x_of(first.detail.spot)).abs() < 52.0
+      )
+    }
+  }
+}
+
+test "each prop has a cry of its own, in its own beat" {
+  expect Set.of(Prop.all.map(cry)).size == Prop.all.size
+  page = comic_of(:monday, [(:elephant, 7)]).pages[0]
+  expect [0.5, 1.5, 2.5, 3.5].map(time => words_in(frame(page, time)))
+    == [["ACHOO!"], ["MEOW!"], ["BOOM!"], ["SPLOOSH!"]]
+}
+
+test "a film ends with a cheer only after a rescue" {
+  for page in toured_pages() {
+    end = frame(page, last_moment(page))
+    expect words_in(end) == [if page.is_saved() { "TA-DAA!" } else { "FLUMP!" }]
+    expect end.is_cheering == page.is_saved()
+  }
+}
+
+test "the last frame shows faintly where a prop began, if that spot is empty now" {
+  // The mouse runs from 2 to 3, the cat comes down on 5, and the drum is never touched.
+  page = comic_of(:monday, [(:mouse, 2)]).pages[0]
+  echoes = frame(page, last_moment(page)).marks
+    .filter_map(mark => if mark is :echo(it) { some((it.prop, it.at.x)) } else { none })
+  expect echoes == [(:mouse, x_of(2)), (:cat, x_of(4))]
 }

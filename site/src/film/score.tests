@@ -10,3 +10,9 @@ test "each prop is heard in its own beat, and every cue comes before the film en
     expect cues(page).all(cue => cue.beat < last_moment(page))
   }
 }
+
+test "a rescue ends on a rising note, and a fall on a sinking one" {
+  comic = from_code("monday.elephant7.mop1") else panic("that's a rescue and a repeat")
+  endings = comic.pages.map(page => cues(page).filter(cue => cue.beat > 3.5)[0].sound)
+  expect endings.map(sound => sound.to > sound.from) == [true, false]
+}
