@@ -87,6 +87,23 @@ test "trying another detail puts the ring back as it was" {
   expect ring_shown(tab) == "In the ring: parrot on spot 2, cat on spot 4, drum on spot 6."
 }
 
+test "trying another detail keeps the night and the earlier pages, and frees only its own chain" {
+  tab = open_tab("/")
+  tab.store(:local, "comic", `"wednesday.drum10.parrot1"`)
+  play(tab, "Balloon", 5)
+  tab.click("Try another detail")
+  expect tab.stored(:local, "comic") == `"wednesday.drum10.parrot1"`
+  tab.click("Let him stumble!")
+  tab.click("Skip to the end")
+  expect tickets(tab)[2] == "Page 3, Out of His Depth: Saved by 3"
+
+  tab.click("Turn the page")
+  play(tab, "Goat", 9)
+  tab.click("Try another detail")
+  tab.click("Peek")
+  expect status(tab) == ["This very chain has saved him before, and no accident works twice."]
+}
+
 test "the film draws a panel for each link as it happens, and keeps the ending for last" {
   tab = open_tab("/")
   tab.set_frame_rate(5)

@@ -8,6 +8,7 @@ const bucket_blue = TestColor { r: 54, g: 121, b: 214, a: 255 }
 const overalls_blue = bucket_blue
 const elephant_gray = TestColor { r: 170, g: 179, b: 203, a: 255 }
 const fright_purple = TestColor { r: 125, g: 53, b: 196, a: 255 }
+const bare_spot = TestColor { r: 239, g: 196, b: 116, a: 255 }
 const cat_orange = TestColor { r: 255, g: 138, b: 43, a: 255 }
 
 fn color_in(tab: BrowserTab, panel: Str, x: F64, y: F64) -> TestColor {
@@ -69,4 +70,21 @@ test "each link's panel has a picture of its own" {
   // The third link is the drum frightening the elephant, whose back leg is at the lower right.
   legs = [2, 3, 4].map(panel => color_in(tab, ".strip li:nth-child({panel})", 1030, 740))
   expect legs.map(color => color == elephant_gray) == [false, false, true]
+}
+
+test "a drawn page's earlier panel has the prop that was added" {
+  tab = open_tab("/?comic=monday.mop9")
+  expect spots_with(tab, ".earlier", bucket_blue, 9) == [9]
+}
+
+test "the arrows and the glow take in the prop that's being tried" {
+  tab = open_tab("/")
+  tab.click("Elephant")
+  expect spots_with(tab, ".earlier", bare_spot, -5) == [5, 6, 7, 8, 9, 10]
+
+  // This is the head of the arrow from the drum to spot 8.
+  expect color_in(tab, ".earlier", 835, 473) != fright_purple
+  tab.click("Spot 8")
+  expect color_in(tab, ".earlier", 835, 473) == fright_purple
+  expect spots_with(tab, ".earlier", bare_spot, -5) == [1, 2, 3, 4, 8]
 }

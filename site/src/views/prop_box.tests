@@ -56,3 +56,18 @@ test "a drawn page has the cards of just the props in its earlier panel" {
   tab.click(css("nav li:nth-child(1) button"))
   expect tab.texts(css(".prop-card strong")) == ["Mouse", "Cat", "Drum"]
 }
+
+test "no two cards have the same picture, and no two forces the same sign" {
+  set_time_limit(120s)
+  tab = open_tab("/")
+  pictures = List.filled_by(12, i => {
+    canvas = css(".prop-card:nth-child({i + 1}) canvas")
+    size = tab.bounding_box(canvas).width
+    [0.3, 0.5, 0.7, 0.85].map(down => "{tab.color_at(canvas, size / 2.0, size * down)}")
+  })
+
+  expect Set.of(pictures).size == 12
+  outlines =
+    Force.all.map(it => tab.attribute(css(".prop-box header .{it.name} path:first-of-type"), "d"))
+  expect Set.of(outlines).size == 3
+}
