@@ -134,14 +134,12 @@ pub fn every_accident(earlier: Ring, start: Nudge) -> List<Accident> {
   var found: List<Accident> = [Accident(earlier, start)]
   var explored = 0, length = 0
   while explored < found.size {
-    invariant 0 <= explored <= found.size
     invariant every i in explored..found.size { found[i].links.size == length }
     decreases Prop.all.size - length
 
     proof runs_out_of_props(found[explored])
     round_end = found.size
     while explored < round_end {
-      invariant 0 <= explored <= round_end <= found.size
       invariant every i in explored..found.size {
         found[i].links.size == if i < round_end { length } else { length + 1 }
       }

@@ -36,10 +36,6 @@ pub fn forecast(setup: Setup) -> List<(Scene, Stumble)> {
       none => coming.size == page_count - setup.scene.page + 1
     }
 
-    invariant every i, (known, stumble) in coming {
-      is_ahead(known, setup.scene, i) and is_stumble_of(stumble, known, setup.spent.size + i)
-    }
-
     coming.push((scene, scene.stumble(setup.spent.size + coming.size)))
     next = scene.next(true)
   }

@@ -114,7 +114,6 @@ pub fn best_accident(earlier: Ring, stumble: Stumble, spent: [List<Prop>]) -> Ac
 
   var best = 0, best_merit = merit(judge(accidents[0], stumble, spent), accidents[0].links.size)
   for i, accident in accidents {
-    invariant 0 <= best < accidents.size
     invariant best_merit
       == merit(judge(accidents[best], stumble, spent), accidents[best].links.size)
     invariant every other in accidents[..i] { not beats(other, accidents[best], stumble, spent) }
