@@ -121,6 +121,9 @@ pub fn Comic.new(show: Show) -> Comic { Comic { show, pages: [] } }
 // Draws a comic again from its details, as far as the first that doesn't fit.
 pub fn Comic.of(show: Show, details: [Detail]) -> Comic {
   claim result.show == show and result.details().is_prefix_of(details)
+  claim if details.get(result.pages.size) is some(next) and result.setup() is some(setup) {
+    not setup.ring.has_room_for(next)
+  }
 
   var comic = Comic(show)
   for i, detail in details {
