@@ -38,39 +38,70 @@ kept in the browser, and a finished one can be printed or sent as a link.
 - The last prop heads for the spot where he falls if its bounce reaches there, even in a miss.
   Otherwise it stays put.
 
+## Saves and links
+
+A save or a link holds only the night and the reader's choices, and the pages are worked out afresh.
+So **a code must always mean the comic that it means today,** and the rules above and the tables of
+props, scenes and nights are part of its format. rules/old_comics.tests fails if they change, and
+says what to do. Codes have no version yet, since there has been only one set of rules.
+
+A link that can't be read says so. A save that can't be read gives a new Monday comic, without a
+word, and is replaced when the first page is drawn.
+
 ## What's proved
 
-These are claims in site/src/rules/, most of them on the types `Accident`, `Page` and `Comic`. They
-hold for every comic, including one from a link or from storage, which keep only the reader's
-choices.
+These are claims in site/src/rules/, most of them on the types `Accident`, `Setup`, `Page` and
+`Comic`. They hold for every comic, including one from a link or from storage.
 
 - **A rescue uses only props that the earlier panel shows,** each on the spot where it's shown, and
   each once. That panel is the ring as it was, with exactly one prop added.
 - **Each link follows from the stated properties.** The prop minds the force that it's given, it's
   in reach, and nothing is in the way of a push.
+- **A page's stumble is its scene's:** the same force, reach, start and fall. It takes two props,
+  and one more for each rescue so far. The forecast has the later scenes' own stumbles too, as
+  they'll be if he's saved each time.
 - **The same chain never saves him twice.**
 - **He lands in the net only if there's no rescue.** The search misses no chain that keeps the
   rules, and a chain is spent only by saving him. The next scene is on the net's branch exactly
   when he landed there.
+- **The accident that's drawn is the one that the rules above choose,** whether it's a rescue, a
+  miss or a tie. A miss is put down to a repeat, too few props or not getting to him only if
+  that's so, and one that doesn't get to him has nothing left that it could set off.
 - **Props stay where they end up.** Each page begins with the last one's leftovers. Nothing appears,
-  vanishes or shares a spot, and a prop is only displaced if its card says that it moves and it was
-  set off.
+  vanishes or shares a spot. A prop is only displaced if its card says that it moves and it was set
+  off, and it stops on just the spot that the rules give, even in a tie or as the last of a chain.
+- **The story ends after six pages.** He's a star exactly if he's saved on all of them, and the net
+  tester exactly if on none. Otherwise the last page decides the ending.
 - **A hint works,** and there's one whenever some detail would save him.
+- **The search always ends,** and neither reading a code, whatever is in it, nor finding a hint can
+  hang or panic, short of running out of memory. That doesn't say how long they take.
 
-The proofs take it that the search returns, which isn't itself proved. They say nothing about what's
-drawn or written on the screen.
+The proofs stop at the edge of rules/. They take its tables as given, so they'd still pass if a
+prop's reach were changed. They say nothing about what's drawn or written on the screen, or about
+which values the buttons pass to the rules.
 
 ## What's only tested
 
-- The search, and where every prop ends up, agree with a slow model that tries every order of the
-  props. That's what checks the tie between two free spots, and the last prop's landing.
-- Following the hints wins all five nights, and each ending can be reached.
-- A film starts with the earlier panel and ends with the leftovers, and each close-up shows its prop.
-- Page tests read back the captions, figures and some pixels. They cover reloads, two tabs, full
-  storage, damaged saves and links, dragging, double clicks and a phone's width.
+Several tests go over the same 320 comics (rules/tours.tests), in which every scene is both won and
+lost.
 
-The sounds' timing is tested, but nobody has listened to them. The print layout has been seen only
-on a screen.
+- Old codes mean what they did. Five comics are written out, and a fingerprint covers those 320 and
+  every other detail that could have gone on their pages. A comic reads back from its code.
+- A slow model tries every order of the props, and shares only the tables with the real rules. It
+  agrees on every rescue and miss, on which is drawn and on where each prop ends up, both in random
+  rings with chains spent and through the 320 comics.
+- There's room for a detail on every page. Following the hints wins all five nights, and each ending
+  can be reached.
+- All twelve cards, and the forecast and ticket of all eleven scenes, are read back from the page.
+  The captions of every slip and prop are compared with words that were written out by hand.
+- In every scene, he's drawn starting and falling where the search has him, and the film and the
+  arrows follow the chain. A film starts with the earlier panel and ends with the leftovers, and each
+  close-up shows its prop. That's checked on the data that is painted, and on only a few pixels.
+- Page tests also cover redoing a page, reloads, two tabs, full storage, damaged saves and links,
+  dragging, double clicks and a phone's width.
+
+No test knows whether the goat looks like a goat. The sounds' timing is tested, but nobody has
+listened to them. The print layout has been seen only on a screen.
 
 ## The code
 
