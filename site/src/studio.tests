@@ -39,6 +39,16 @@ test "a damaged save starts a new comic" {
   expect ring_shown(tab) == "In the ring: cat on spot 4, drum on spot 6."
 }
 
+test "a save that can't be read is owned up to, and outlasts the next page" {
+  tab = open_tab("/")
+  tab.store(:local, "comic", `"friday.parrot5.yak4"`)
+  tab.reload()
+  warnings = tab.texts(role(:alert))
+  play(tab, "Mouse", 2)
+  expect tab.stored(:local, "comic.unread") == `"friday.parrot5.yak4"`
+  expect warnings == ["The comic that was saved here can’t be read, so this is a new one."]
+}
+
 test "a link shows a friend the whole comic, and leaves their own alone" {
   set_time_limit(120s)
   author = open_tab("/")
