@@ -49,6 +49,38 @@ test "a save that can't be read is owned up to, and outlasts the next page" {
   expect warnings == ["The comic that was saved here can’t be read, so this is a new one."]
 }
 
+test "whatever was saved, it's either opened, or owned up to and kept through any save" {
+  set_time_limit(120s)
+  saves_by = each("drawing", "starting afresh")
+  tab = open_tab("/")
+  for (text, is_readable) in [
+    (`"monday"`, true),
+    (`"monday.goat1"`, true),
+    (`""`, false),
+    (`"sunday.goat1"`, false),
+    (`"2.monday.goat1"`, false),
+    (`"monday.goat1.yak2"`, false),
+    (`"monday.goat1.ball11"`, false),
+    (`"monday.goat1.ball6"`, false),
+    ("\"{perfect}.jack10\"", false),
+    (`"monday.goa`, false),
+    (`{"night":"monday"}`, false),
+  ] {
+    tab.store(:local, "comic.unread", none)
+    tab.store(:local, "comic", text)
+    expect (text, tab.is_visible(role(:alert))) == (text, not is_readable)
+    if saves_by == "drawing" {
+      start_film(tab, "Mop", 10)
+    } else {
+      tab.click("New comic")
+      tab.click("Friday")
+    }
+
+    expect tab.stored(:local, "comic.unread") == if is_readable { none } else { some(text) }
+    expect not tab.is_visible(role(:alert))
+  }
+}
+
 test "a link shows a friend the whole comic, and leaves their own alone" {
   set_time_limit(120s)
   author = open_tab("/")
