@@ -45,8 +45,9 @@ So **a code must always mean the comic that it means today,** and the rules abov
 props, scenes and nights are part of its format. rules/old_comics.tests fails if they change, and
 says what to do. Codes have no version yet, since there has been only one set of rules.
 
-A link that can't be read says so. A save that can't be read gives a new Monday comic, without a
-word, and is replaced when the first page is drawn.
+A link that can't be read says so. So does a save, and the reader goes on with the comic that's open,
+or else a new Monday one. Before that's saved, the old text is copied to "comic.unread" in the
+browser's storage. The page has no button to bring it back.
 
 ## What's proved
 

@@ -103,6 +103,8 @@ button.primary { min-height: 2.6rem; font-size: 1.05rem }
   box-shadow: 5px 5px 0 var(--ink);
 }
 
+.warning { grid-column: 1 / -1; margin: 0; color: inherit; background: var(--caption); font-weight: 700 }
+
 @media screen and (max-width: 1040px) {
   .desk { display: flex; flex-direction: column; align-items: stretch; gap: 12px }
   .side { display: contents }

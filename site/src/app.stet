@@ -30,6 +30,12 @@ view Page() {
 }
 
 view OwnComic() {
+  if studio.is_save_unreadable {
+    <p class="box warning" role="alert">
+      "The latest comic that was saved here can’t be read. You can go on with this one."
+    </p>
+  }
+
   if studio.is_book_open {
     <Book comic={studio.comic}>
       <ShareButton comic={studio.comic}/>

@@ -1,4 +1,5 @@
 // The page's state: the comic so far, and the detail that the reader is thinking of adding.
+import json
 import storage
 import ./projector
 import ./rules/advice { hint }
@@ -9,9 +10,10 @@ import ./rules/ring { Detail, Ring, Spot }
 import ./rules/story { Show }
 
 // Another tab may go on with the same comic, and then this one catches up.
-live saved = storage.slot("comic", "", on.outside_change: catch_up())
+live saved = storage.slot("comic", "", from_text: read_save, on.outside_change: catch_up())
 
 pub live comic = from_code(@saved.value) else Comic(:monday)
+pub live is_save_unreadable = @saved.is_unreadable
 
 // This is the index of the drawn page that's open. It's none while the next one is being planned.
 pub var reading: Int? = none
@@ -43,6 +45,12 @@ pub live peeked = if @is_peeking and @draft is some(detail) {
 
 // This is the earlier panel as the reader has it now, with their draft in it.
 pub live draft_ring = Ring.of((@setup?.ring.details() else []) + (@draft.map(it => [it]) else []))
+
+// What this refuses, the slot copies to "comic.unread" before it saves over it.
+fn read_save(text: Str) -> Text? {
+  code = try json.try_decode<Text>(text)
+  if from_code(code) is none { none } else { code }
+}
 
 fn draft_of(prop: Prop?, place: Spot?) -> Detail? { Detail { prop: try prop, spot: try place } }
 

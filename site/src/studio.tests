@@ -46,12 +46,13 @@ test "a save that can't be read is owned up to, and outlasts the next page" {
   warnings = tab.texts(role(:alert))
   play(tab, "Mouse", 2)
   expect tab.stored(:local, "comic.unread") == `"friday.parrot5.yak4"`
-  expect warnings == ["The comic that was saved here can’t be read, so this is a new one."]
+  expect warnings
+    == ["The latest comic that was saved here can’t be read. You can go on with this one."]
 }
 
 test "whatever was saved, it's either opened, or owned up to and kept through any save" {
   set_time_limit(120s)
-  saves_by = each("drawing", "starting afresh")
+  (is_reloaded, saves_by) = (each(false, true), each("drawing", "starting afresh"))
   tab = open_tab("/")
   for (text, is_readable) in [
     (`"monday"`, true),
@@ -67,7 +68,9 @@ test "whatever was saved, it's either opened, or owned up to and kept through an
     (`{"night":"monday"}`, false),
   ] {
     tab.store(:local, "comic.unread", none)
+    tab.store(:local, "comic", `"monday"`)
     tab.store(:local, "comic", text)
+    if is_reloaded { tab.reload() }
     expect (text, tab.is_visible(role(:alert))) == (text, not is_readable)
     if saves_by == "drawing" {
       start_film(tab, "Mop", 10)
