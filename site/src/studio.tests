@@ -25,6 +25,17 @@ test "a second tab drops its draft when the first draws a page, and they share o
   expect first.is_visible("The goldfish is called Gerald. Gerald does not like heights.")
 }
 
+test "a yes to rubbing out a finished comic doesn't rub out one begun since in another tab" {
+  (first, second) = (open_tab("/"), open_tab("/"))
+  first.store(:local, "comic", "\"{perfect}\"")
+  first.click("Play Tuesday’s show")
+  second.click("New comic")
+  second.click("Friday")
+  play(second, "Parrot", 5)
+  if first.is_visible("Start") { first.click("Start") }
+  expect second.stored(:local, "comic") == `"friday.parrot5"`
+}
+
 test "the story goes on when nothing can be saved" {
   tab = open_tab("/")
   tab.set_storage_full(true)
