@@ -36,6 +36,27 @@ test "a yes to rubbing out a finished comic doesn't rub out one begun since in a
   expect second.stored(:local, "comic") == `"friday.parrot5"`
 }
 
+test "whatever another tab does, an open dialog goes or warns of the comic as it is now" {
+  set_time_limit(120s)
+  lost = "friday.parrot5.unicycle4.jack7.elephant2.cat10.mouse6"
+  tab = open_tab("/")
+  for newer in ["friday", "friday.parrot5", "monday.goat1.ball7.elephant3.balloon1.mouse5", lost] {
+    tab.store(:local, "comic", "\"{perfect}\"")
+    tab.click("Play Tuesday’s show")
+    expect tab.is_visible(role(:dialog))
+    tab.store(:local, "comic", "\"{newer}\"")
+    expect not tab.is_visible(role(:dialog))
+    expect tab.stored(:local, "comic") == "\"{newer}\""
+
+    tab.store(:local, "comic", `"monday"`)
+    tab.click("New comic")
+    tab.store(:local, "comic", "\"{newer}\"")
+    expect tab.has_text(role(:dialog), "This rubs out the comic that you have now.")
+      == newer.has('.')
+    tab.click("Keep this comic")
+  }
+}
+
 test "the story goes on when nothing can be saved" {
   tab = open_tab("/")
   tab.set_storage_full(true)
