@@ -3,6 +3,7 @@ import router
 import site
 import widgets/dialog
 import widgets/tooltips
+import ./rules/codes { to_code }
 import ./studio
 import ./views/planning { Planning }
 import ./views/program { Program }
@@ -46,6 +47,6 @@ view OwnComic() {
   } else if studio.setup is some(setup) {
     <Planning setup={setup}/>
   } else if studio.comic.ending() is some(ending) {
-    <TheEnd comic={studio.comic} ending={ending}/>
+    <TheEnd key={to_code(studio.comic)} comic={studio.comic} ending={ending}/>
   }
 }

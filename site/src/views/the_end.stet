@@ -13,6 +13,16 @@ import ./reading { DrawnPanels, closing_line }
 import ./sharing { ShareButton }
 
 pub view TheEnd(comic: Comic, ending: Ending) {
+  var is_asking = false
+
+  // A task stops when its view goes, so the question never outlives the comic that it's about.
+  task ask {
+    run while @is_asking
+
+    await play_again(comic.show.next())
+    @is_asking = false
+  }
+
   <article class="sheet"><FinalPanel comic={comic} ending={ending}/></article>
   <div class="side">
     <section class="box summary" aria-label="How it went">
@@ -26,9 +36,7 @@ pub view TheEnd(comic: Comic, ending: Ending) {
         "Read your whole comic"
       </button>
       <ShareButton comic={comic}/>
-      <button on.click={await play_again(comic.show.next())}>
-        "Play {comic.show.next().title}’s show"
-      </button>
+      <button on.click={@is_asking = true}>"Play {comic.show.next().title}’s show"</button>
     </section>
   </div>
 }
