@@ -137,6 +137,13 @@ test "a broken link says so" {
   expect tab.has_text(role(:alert), "This link doesn’t lead to a comic.")
 }
 
+test "a link that's cut off between two pages shows those that came, and says so" {
+  tab = open_tab("/?comic=monday.goat1.ball7")
+  expect tab.count(css(".book h3")) == 2
+  expect tab.texts(role(:alert))
+    == ["This comic stops before its end. Part of the link may have been lost on the way."]
+}
+
 test "muting lasts through a reload" {
   tab = open_tab("/")
   expect tab.attribute("Mute", "aria-pressed") == "false"
