@@ -1,5 +1,5 @@
 // These test what's kept: across a reload, between tabs, and in a link.
-import test_tabs { css, open_tab, role }
+import test_tabs { css, open_blank_tab, open_tab, role }
 import ./app { headline, play, ring_shown, start_film, status }
 
 with test_tabs
@@ -142,6 +142,17 @@ test "a link that's cut off between two pages shows those that came, and says so
   expect tab.count(css(".book h3")) == 2
   expect tab.texts(role(:alert))
     == ["This comic stops before its end. Part of the link may have been lost on the way."]
+}
+
+// A last spot of 10 that loses its 0 is another finished comic, so this one doesn't end that way.
+test "wherever a link is cut, the page says so, and it says nothing of a whole one" {
+  set_time_limit(120s)
+  code = "monday.mop10.jack1.unicycle2.barrel8.goat9.mouse3"
+  tab = open_blank_tab()
+  for size in 0..=code.size {
+    tab.visit("/?comic={code[..size]}")
+    expect (code[..size], tab.is_visible(role(:alert))) == (code[..size], size < code.size)
+  }
 }
 
 test "muting lasts through a reload" {
