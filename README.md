@@ -45,9 +45,12 @@ So **a code must always mean the comic that it means today,** and the rules abov
 props, scenes and nights are part of its format. rules/old_comics.tests fails if they change, and
 says what to do. Codes have no version yet, since there has been only one set of rules.
 
-A link that can't be read says so. So does a save, and the reader goes on with the comic that's open,
-or else a new Monday one. Before that's saved, the old text is copied to "comic.unread" in the
-browser's storage. The page has no button to bring it back.
+A link that can't be read says so, and one that stops short shows the pages that came, under a
+warning. The one cut that can't be seen is a last spot of 10 that has lost its 0.
+
+A save that can't be read says so too, and the reader goes on with the comic that's open, or else a
+new Monday one. Before that's saved, the old text is copied to "comic.unread" in the browser's
+storage. The page has no button to bring it back.
 
 ## What's proved
 

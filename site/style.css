@@ -122,7 +122,7 @@ dialog.box { width: min(36rem, 100vw - 24px); max-width: none; padding: 20px; co
 
 @media print {
   html { background: none }
-  .masthead, button { display: none }
+  .masthead, .warning, button { display: none }
   .app { padding: 0 }
   .desk { display: block }
   .side { display: none }

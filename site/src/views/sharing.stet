@@ -28,6 +28,13 @@ fn site_address() -> Text { window.location.origin + window.location.pathname }
 // Reading a friend's comic leaves the reader's own as it is.
 pub view SharedComic(code: Str) {
   if from_code(code) is some(comic) {
+    // Only a finished comic is ever sent.
+    if comic.ending() is none {
+      <p class="box warning" role="alert">
+        "This comic stops before its end. Part of the link may have been lost on the way."
+      </p>
+    }
+
     <Book comic={comic}><MakeYourOwn/></Book>
   } else {
     <section class="box">
