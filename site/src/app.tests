@@ -1,4 +1,4 @@
-import test_tabs { BrowserTab, css, open_blank_tab, open_tab, wait }
+import test_tabs { BrowserTab, becomes_true, css, open_blank_tab, open_tab, wait }
 
 with test_tabs
 
@@ -273,6 +273,19 @@ test "a double click draws one page, and doesn't rub it out" {
   tab.double_click("Let him stumble!")
   tab.double_click("Skip to the end")
   expect headline(tab) == ["Saved by the background!"]
+  expect tab.stored(:local, "comic") == `"monday.mouse2"`
+}
+
+test "on a phone, a press that's too late to skip the film doesn't rub out the page" {
+  tab = open_tab("/")
+  tab.resize(360, 740)
+  tab.set_frame_rate(5)
+  start_film(tab, "Mouse", 2)
+  wait(1s)
+  tab.point_at("Skip to the end", tab.bounding_box("Skip to the end").width * 0.75, 16)
+  expect becomes_true(10s, () => tab.is_visible("Turn the page"))
+  tab.pointer_down()
+  tab.pointer_up()
   expect tab.stored(:local, "comic") == `"monday.mouse2"`
 }
 
