@@ -289,6 +289,24 @@ test "on a phone, a press that's too late to skip the film doesn't rub out the p
   expect tab.stored(:local, "comic") == `"monday.mouse2"`
 }
 
+test "at no size does the button that rubs out a page take the place of Skip" {
+  set_time_limit(120s)
+  tab = open_tab("/")
+  tab.set_frame_rate(2)
+  play(tab, "Mouse", 2)
+  for width in [320, 360, 390, 480, 481, 568, 640, 641, 768, 1040, 1041, 1920] {
+    for height in [320, 740, 1400] {
+      tab.resize(width, height)
+      tab.click("Watch again")
+      wait(1s)
+      skip = tab.bounding_box("Skip to the end")
+      tab.click("Skip to the end")
+      expect (width, height, skip.overlaps(tab.bounding_box("Try another detail")))
+        == (width, height, false)
+    }
+  }
+}
+
 test "random clicking breaks nothing" {
   set_time_limit(120s)
   tab = open_tab("/")
