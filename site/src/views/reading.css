@@ -35,12 +35,22 @@
 .closing button { flex: 1 1 auto }
 .closing .primary { flex-basis: 100% }
 
+/* Here the box changes height, so Skip keeps to the first column, and "Try another detail" to the second. */
 @media screen and (max-width: 1040px) {
   .closing { position: sticky; bottom: 6px; z-index: 2; min-height: 0 }
-  .closing .primary { flex-basis: auto; order: 1 }
+  .closing { display: grid; grid-template-columns: repeat(3, minmax(0, 1fr)); align-items: center }
+  .closing p { grid-column: 1 / -1 }
+  .closing button + p { grid-column-start: 2 }
+  .closing button { padding-inline: 4px; white-space: normal }
+  .closing .primary { order: 1 }
 }
 
 @media screen and (max-width: 640px) {
   .strip li { flex-basis: 40% }
   .closing p { font-size: 0.9rem }
+}
+
+@media screen and (max-width: 480px) {
+  .closing { grid-template-columns: repeat(2, minmax(0, 1fr)) }
+  .closing .primary { grid-column: 1 / -1 }
 }

@@ -28,7 +28,7 @@ pub view Reading(page: Page, index: Int) {
           <button on.click={studio.redo_page()}>"Try another detail"</button>
         }
       } else {
-        // This is at the top, so that a double click doesn't land on "Try another detail".
+        // The film may end just as this is pressed, so "Try another detail" never takes its place.
         <button autofocus on.click={projector.stop()}>"Skip to the end"</button>
         <p>"The crowd holds its breath…"</p>
       }
