@@ -136,3 +136,11 @@ test "the last frame shows faintly where a prop began, if that spot is empty now
     .filter_map(mark => if mark is :echo(it) { some((it.prop, it.at.x)) } else { none })
   expect echoes == [(:mouse, x_of(2)), (:cat, x_of(4))]
 }
+
+test "the last frame shows where a prop began, even if another has taken its spot" {
+  // The goat runs from 3 to 5, the unicycle from 6 to 7, and the ball comes down from 8 on 6.
+  page = comic_of(:friday, [(:unicycle, 6)]).pages[0]
+  echoes = frame(page, last_moment(page)).marks
+    .filter_map(mark => if mark is :echo(it) { some((it.prop, it.at.x)) } else { none })
+  expect echoes == [(:goat, x_of(3)), (:unicycle, x_of(6)), (:ball, x_of(8))]
+}
