@@ -144,3 +144,14 @@ test "the last frame shows where a prop began, even if another has taken its spo
     .filter_map(mark => if mark is :echo(it) { some((it.prop, it.at.x)) } else { none })
   expect echoes == [(:goat, x_of(3)), (:unicycle, x_of(6)), (:ball, x_of(8))]
 }
+
+test "in the last frame, each link's prop is drawn once on the spot that its arrow points to" {
+  for page in toured_pages() {
+    end = frame(page, last_moment(page))
+    echoes = end.marks.filter_map(mark => if mark is :echo(it) { some(it) } else { none })
+    drawn = (end.figures + echoes).map(figure => (figure.prop, figure.at.x))
+    for link in page.accident.links {
+      expect drawn.count(it => it == (link.detail.prop, x_of(link.detail.spot))) == 1
+    }
+  }
+}
