@@ -1,11 +1,13 @@
 // Turns a page of the comic into a shot of any moment in its accident.
 import ../art/arrows { trace_of }
 import ../art/effects { Effect }
+import ../art/figures { Figure }
 import ../art/layout { direction, net_y, on_floor, on_wire, spot_x, tent_width, wire_y }
 import ../art/point { Arc, Point }
 import ../art/shots { Shot, is_ringmaster_left, resting }
 import ../rules/comic { Page }
 import ../rules/props { Prop }
+import ../rules/ring { Detail }
 import ../script { lines }
 import ./fall { back_on_wire, clown_at, hits_net, load_at, net_dip }
 import ./timing {
@@ -63,8 +65,15 @@ pub fn frame(page: Page, time: F64) -> Shot {
 
 // The arrows join the places where things began, so those that have left are drawn there faintly.
 fn starting_places(page: Page) -> List<Effect> {
-  left = page.accident.earlier.details().filter(detail => page.leftovers.is_free(detail.spot))
-  [Effect.ghost(clown_at(page, 0))] + left.map(detail => Effect.echo(resting(detail, 0)))
+  left = page.accident.earlier.details().filter(detail => not page.leftovers.shows(detail))
+  [Effect.ghost(clown_at(page, 0))] + left.map(detail => echo_of(detail, page))
+}
+
+// If another prop has come to stand there, the echo peeps over it.
+fn echo_of(detail: Detail, page: Page) -> Effect {
+  figure = resting(detail, 0)
+  lift = if page.leftovers.is_free(detail.spot) { 0.0 } else { 60.0 }
+  :echo(Figure { ..figure, at: figure.at.raised(lift) })
 }
 
 // A word swells quickly to its full size.

@@ -129,7 +129,7 @@ test "a film ends with a cheer only after a rescue" {
   }
 }
 
-test "the last frame shows faintly where a prop began, if that spot is empty now" {
+test "the last frame shows faintly where a prop began, if it has moved" {
   // The mouse runs from 2 to 3, the cat comes down on 5, and the drum is never touched.
   page = comic_of(:monday, [(:mouse, 2)]).pages[0]
   echoes = frame(page, last_moment(page)).marks
@@ -137,12 +137,12 @@ test "the last frame shows faintly where a prop began, if that spot is empty now
   expect echoes == [(:mouse, x_of(2)), (:cat, x_of(4))]
 }
 
-test "the last frame shows where a prop began, even if another has taken its spot" {
+test "the last frame shows where a prop began, above another that has taken its spot" {
   // The goat runs from 3 to 5, the unicycle from 6 to 7, and the ball comes down from 8 on 6.
   page = comic_of(:friday, [(:unicycle, 6)]).pages[0]
   echoes = frame(page, last_moment(page)).marks
-    .filter_map(mark => if mark is :echo(it) { some((it.prop, it.at.x)) } else { none })
-  expect echoes == [(:goat, x_of(3)), (:unicycle, x_of(6)), (:ball, x_of(8))]
+    .filter_map(mark => if mark is :echo(it) { some((it.prop, it.at.x, it.at.y)) } else { none })
+  expect echoes == [(:goat, x_of(3), 572.0), (:unicycle, x_of(6), 512.0), (:ball, x_of(8), 572.0)]
 }
 
 test "in the last frame, each link's prop is drawn once on the spot that its arrow points to" {
