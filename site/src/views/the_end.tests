@@ -1,4 +1,6 @@
 import test_tabs { BrowserTab, css, open_blank_tab }
+import ../rules/codes { to_code }
+import ../rules/tours { tour }
 
 with test_tabs
 
@@ -24,4 +26,21 @@ fn overlong_pages(tab: BrowserTab, code: Str) -> List<Int> {
 
 test "each page of a perfect comic prints on one sheet" {
   expect overlong_pages(open_blank_tab(), "monday.goat1.ball7.elephant3.balloon1.mouse5.mop1") == []
+}
+
+test "a page prints on one sheet whatever the length of its chain, even under the title" {
+  set_time_limit(120s)
+  tab = open_blank_tab()
+  var tried = Set<(Int, Bool)>()
+  for comic in Show.all.flat_map(tour) {
+    shapes: List<(Int, Bool)> =
+      comic.pages.map(page => (Int(page.accident.links.size), page.setup.scene == :bulb))
+    if shapes.all(shape => tried.has(shape)) { continue }
+    for shape in shapes { tried.add(shape) }
+    expect overlong_pages(tab, to_code(comic)) == []
+  }
+
+  // The ring never holds more than eight props, or three on the first page.
+  for links in 0..=8 { expect tried.has((links, false)) }
+  for links in 1..=3 { expect tried.has((links, true)) }
 }
