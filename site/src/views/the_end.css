@@ -17,5 +17,5 @@ h2 { margin: 0; color: var(--red); font-size: 1.7rem; font-weight: 900; text-sha
 @media print {
   .book { display: block; print-color-adjust: exact }
   .book header { margin-bottom: 8px; padding: 0; border: 0; background: none; box-shadow: none }
-  .book .sheet { max-width: 19cm; margin: 0 auto; zoom: 0.75; break-after: page }
+  .book .sheet { max-width: 16cm; margin: 0 auto; zoom: 0.75; break-after: page }
 }
