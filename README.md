@@ -71,9 +71,10 @@ These are claims in site/src/rules/, most of them on the types `Accident`, `Setu
 - **The accident that's drawn is the one that the rules above choose,** whether it's a rescue, a
   miss or a tie. A miss is put down to a repeat, too few props or not getting to him only if
   that's so, and one that doesn't get to him has nothing left that it could set off.
-- **Props stay where they end up.** Each page begins with the last one's leftovers. Nothing appears,
-  vanishes or shares a spot. A prop is only displaced if its card says that it moves and it was set
-  off, and it stops on just the spot that the rules give, even in a tie or as the last of a chain.
+- **Props stay where they end up.** The first page begins with exactly the night's clutter, and each
+  later one with the last one's leftovers. Nothing appears, vanishes or shares a spot. A prop is only
+  displaced if its card says that it moves and it was set off, and it stops on just the spot that the
+  rules give, even in a tie or as the last of a chain.
 - **The story ends after six pages.** He's a star exactly if he's saved on all of them, and the net
   tester exactly if on none. Otherwise the last page decides the ending.
 - **A hint works,** and there's one whenever some detail would save him.

@@ -35,12 +35,29 @@ pub fn Ring.empty() -> Ring {
 
 // Returns a ring with these details, leaving out any that doesn't fit beside the earlier ones.
 pub fn Ring.of(details: [Detail]) -> Ring {
+  claim every detail: Detail {
+    if result.shows(detail) { details.has(detail) }
+  }
+
+  claim every detail in details { result.shows(detail) or has_rival(detail, details) }
+
   var ring = Ring.empty()
-  for detail in details {
+  for i, detail in details {
+    invariant every tried in details[..i] { ring.shows(tried) or has_rival(tried, details) }
+
+    prove every prop, spot in ring.spots { details.has(Detail { prop, spot }) } by {
+      prove ring.shows(Detail { prop, spot })
+    }
+
     if ring.has_room_for(detail) { ring.add(detail) }
   }
 
   ring
+}
+
+// Another of the details has the same prop or the same spot.
+spec fn has_rival(detail: Detail, details: [Detail]) -> Bool {
+  any other in details { (other.prop == detail.prop) != (other.spot == detail.spot) }
 }
 
 pub fn Ring.has(self, prop: Prop) -> Bool {

@@ -43,7 +43,11 @@ pub table Scene | page: Int | is_after_net: Bool | slip: Slip | starts_at: Spot 
 
 pub type Ending = star | job_done | lucky_drop | net_tester
 
-pub fn Show.ring(self) -> Ring { Ring.of(@clutter) }
+pub fn Show.ring(self) -> Ring {
+  claim every detail: Detail { result.shows(detail) == @clutter.has(detail) }
+
+  Ring.of(@clutter)
+}
 
 pub fn Show.next(self) -> Show { Show.all[(Int(self) + 1) % Show.all.size] }
 
