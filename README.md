@@ -13,6 +13,20 @@ one has only been tried in Chromium.
     stet prove          # proves the claims
     stet release        # writes the site to site/dist
 
+## Open questions
+
+The spec doesn't settle these.
+
+- **Should codes have a version and a check?** They have neither. So the rules can't change until new
+  codes are marked, and a link that ends in spot 10 and loses its 0 passes for another comic.
+- **Should a rescue need the reader's new prop?** The leftovers alone can save him, and in about a
+  fifth of the rescues that the tests tour, the new prop takes no part.
+- **Should the planning arrows allow for props that move?** They show the ring as it stands, so a
+  chain can use a push that has no arrow, once the prop in its way has gone. Peek shows the true chain.
+- **Should Hint leave a detail that already works?** It moves the prop to its own choice of spot.
+- **Should the end of a film take the keyboard's focus?** It goes to "Turn the page" from wherever it
+  was, even from Mute.
+
 ## How to play
 
 Pick a card and a spot, or drag the one to the other, and press **Let him stumble!** Arrows show
@@ -82,8 +96,9 @@ These are claims in site/src/rules/, most of them on the types `Accident`, `Setu
   hang or panic, short of running out of memory. That doesn't say how long they take.
 
 The proofs stop at the edge of rules/. They take its tables as given, so they'd still pass if a
-prop's reach were changed. They say nothing about what's drawn or written on the screen, or about
-which values the buttons pass to the rules.
+prop's reach were changed. They don't say which comic a code gives, or that a good code is read at
+all. They say nothing about what's drawn or written on the screen, what's saved, or which values the
+buttons pass to the rules.
 
 ## What's only tested
 
@@ -101,12 +116,15 @@ lost.
   The captions of every slip and prop are compared with words that were written out by hand.
 - In every scene, he's drawn starting and falling where the search has him, and the film and the
   arrows follow the chain. A film starts with the earlier panel and ends with the leftovers, and each
-  close-up shows its prop. That's checked on the data that is painted, and on only a few pixels.
-- Page tests also cover redoing a page, reloads, two tabs, full storage, damaged saves and links,
-  dragging, double clicks and a phone's width.
+  close-up shows its prop. The last frame has each link's prop, or a faint copy, where its arrow
+  points. That's checked on the data that is painted, and on only a few pixels.
+- Page tests also cover redoing a page, reloads, two tabs, full storage, damaged saves, every cut of
+  one link, dragging, double clicks and a phone's width. No dialog goes on warning of a comic that
+  another tab has replaced, and "Try another detail" never appears where "Skip to the end" was.
+- With any length of chain, a printed page fits one sheet of US Letter, in the tests' fonts.
 
 No test knows whether the goat looks like a goat. The sounds' timing is tested, but nobody has
-listened to them. The print layout has been seen only on a screen.
+listened to them. Printing has been tried to PDF, but not on paper.
 
 ## The code
 
