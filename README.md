@@ -17,12 +17,6 @@ one has only been tried in Chromium.
 
 The spec doesn't settle these.
 
-- **Should codes have a version and a check?** They have neither. So the rules can't change until new
-  codes are marked, and a link that ends in spot 10 and loses its 0 passes for another comic.
-- **Should a rescue need the reader's new prop?** The leftovers alone can save him, and in about a
-  fifth of the rescues that the tests tour, the new prop takes no part.
-- **Should the planning arrows allow for props that move?** They show the ring as it stands, so a
-  chain can use a push that has no arrow, once the prop in its way has gone. Peek shows the true chain.
 - **Should Hint leave a detail that already works?** It moves the prop to its own choice of spot.
 - **Should the end of a film take the keyboard's focus?** It goes to "Turn the page" from wherever it
   was, even from Mute.
@@ -42,6 +36,8 @@ kept in the browser, and a finished one can be printed or sent as a link.
   to that thing, and of two that are as near, on the one nearer to where it began.
 - A rescue ends with a bounce that reaches the spot where he falls. The first takes at least two
   props, and each one after takes one more. Of several rescues, the longest is drawn.
+- A rescue doesn't need the new prop. Leftovers that save him by themselves are the reward for
+  planning.
 - Two chains are the same if they have the same props in the same order, wherever those stand.
 - With no rescue, the nearest miss plays out, and its props stay where they end up too. That's the
   longest chain that fails only because it has saved him before. If there's none, it's the longest
@@ -52,12 +48,17 @@ kept in the browser, and a finished one can be printed or sent as a link.
 - The last prop heads for the spot where he falls if its bounce reaches there, even in a miss.
   Otherwise it stays put.
 
+The page helps, and tells the story, by these rules.
+
+- The planning arrows show the ring as it stands, and Peek shows the true chain. So a chain can use
+  a push that had no arrow, once the prop in its way has gone.
+
 ## Saves and links
 
 A save or a link holds only the night and the reader's choices, and the pages are worked out afresh.
 So **a code must always mean the comic that it means today,** and the rules above and the tables of
 props, scenes and nights are part of its format. rules/old_comics.tests fails if they change, and
-says what to do. Codes have no version yet, since there has been only one set of rules.
+says what to do. Codes stay as they are, with no version and no check, for as long as the rules do.
 
 A link that can't be read says so, and one that stops short shows the pages that came, under a
 warning. The one cut that can't be seen is a last spot of 10 that has lost its 0.
