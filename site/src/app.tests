@@ -139,6 +139,48 @@ test "a hint gives away a prop, and then its spot, and they do save him" {
   expect headline(tab) == ["Saved by the background!"]
 }
 
+test "Hint leaves a detail that will save him, and says what that leaves for the next page" {
+  (code, card, spot, message) = each(
+    ("monday", "Elephant", 7, "Psst… the elephant on spot 7 will save him!"),
+    (
+      "friday.mop6",
+      "Elephant",
+      4,
+      "Psst… the elephant on spot 4 will save him! But nothing could save him on the next page.",
+    ),
+    (
+      "monday.goat1.ball7.elephant3.balloon1.mouse5",
+      "Parrot",
+      10,
+      "Psst… the parrot on spot 10 will save him!",
+    ),
+  )
+
+  tab = open_tab("/")
+  tab.store(:local, "comic", "\"{code}\"")
+  tab.click(card)
+  tab.click("Spot {spot}")
+  ring = ring_shown(tab)
+  for _ in 0..2 {
+    tab.click("Hint")
+    expect status(tab) == [message] and ring_shown(tab) == ring
+  }
+}
+
+test "Hint moves a prop that would work elsewhere, and swaps one that wouldn't" {
+  tab = open_tab("/")
+  tab.click("Elephant")
+  tab.click("Spot 10")
+  tab.click("Hint")
+  expect status(tab) == ["Psst… the elephant would work on spot 3."]
+  expect ring_shown(tab) == "In the ring: elephant on spot 3, cat on spot 4, drum on spot 6."
+  tab.click("Mop")
+  tab.click("Spot 1")
+  tab.click("Hint")
+  expect status(tab) == ["Psst… try the goat. But where?"]
+  expect ring_shown(tab) == "In the ring: cat on spot 4, drum on spot 6."
+}
+
 test "a peek follows the draft, and draws no page" {
   tab = open_tab("/")
   tab.click("Peek")
