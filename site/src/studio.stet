@@ -2,7 +2,7 @@
 import json
 import storage
 import ./projector
-import ./rules/advice { hint }
+import ./rules/advice { advise }
 import ./rules/codes { from_code, to_code }
 import ./rules/comic { Comic }
 import ./rules/props { Prop }
@@ -127,17 +127,21 @@ pub fn redo_page() {
 
 pub fn toggle_peek() { (@is_peeking, @tip) = (not @is_peeking, none) }
 
-// A hint gives away half of a detail: a spot for the prop in hand if it has one that works, and
-// otherwise a prop.
 pub fn ask_for_hint() {
   current = @setup else return
-  if @held is some(prop) and hint(current, [prop]) is some(detail) {
-    set_draft(detail)
-    @tip = "Psst… the {prop.noun} would work on spot {detail.spot}."
-  } else if hint(current, Prop.all) is some(detail) {
-    (@held, @spot, @inspected) = (detail.prop, none, detail.prop)
-    @tip = "Psst… try the {detail.prop.noun}. But where?"
-  } else {
-    @tip = "Nothing can save him this time. Plant something for later!"
+  match advise(current, @held, @spot) {
+    :keep(detail, is_dead_end) => {
+      warning = if is_dead_end { " But nothing could save him on the next page." } else { "" }
+      @tip = "Psst… the {detail.prop.noun} on spot {detail.spot} will save him!{warning}"
+    }
+    :place(detail) => {
+      set_draft(detail)
+      @tip = "Psst… the {detail.prop.noun} would work on spot {detail.spot}."
+    }
+    :pick(prop) => {
+      (@held, @spot, @inspected) = (prop, none, prop)
+      @tip = "Psst… try the {prop.noun}. But where?"
+    }
+    :give_up => @tip = "Nothing can save him this time. Plant something for later!"
   }
 }

@@ -2,7 +2,7 @@
 import ./comic { Setup }
 import ./props { Prop }
 import ./rescue { Stumble, is_rescue }
-import ./ring { Detail, Nudge, Ring, spot_count }
+import ./ring { Detail, Nudge, Ring, Spot, spot_count }
 import ./story { Scene, is_stumble_of, page_count }
 
 // Lists the props that a nudge could set off, as the ring stands now.
@@ -51,9 +51,50 @@ spec fn is_ahead(scene: Scene, current: Scene, pages: Int) -> Bool {
   }
 }
 
+// What a press of Hint has to say. After a dead end, nothing could save him on the next page.
+pub type Advice =
+  | keep(detail: Detail, is_dead_end: Bool)
+  | place(detail: Detail)
+  | pick(prop: Prop)
+  | give_up
+
+// Leaves a detail that works as it is. Otherwise it gives away half of one: a spot for the prop in
+// hand if it has one that works, or else a prop.
+pub fn advise(setup: Setup, held: Prop?, spot: Spot?) -> Advice {
+  claim terminates
+  claim never panics
+
+  // A right answer is never taken away, and nor is a prop that could be part of one.
+  claim every detail: Detail {
+    if held == detail.prop and saves(setup, detail) {
+      result is :keep(_, _) or (spot != detail.spot and result is :place(_))
+    }
+  }
+
+  // Whatever it says is true.
+  claim match result {
+    :keep(detail, is_dead_end) => held == detail.prop
+      and spot == detail.spot
+      and saves(setup, detail)
+      and is_dead_end == dooms_next_page(setup, detail)
+    :place(detail) => held == detail.prop and saves(setup, detail)
+    :pick(prop) => any detail: Detail { detail.prop == prop and saves(setup, detail) }
+    :give_up => every detail: Detail { not saves(setup, detail) }
+  }
+
+  if held is some(prop) and hint(setup, [prop]) is some(detail) { return :place(detail) }
+  if hint(setup, Prop.all) is some(detail) { :pick(detail.prop) } else { :give_up }
+}
+
+spec fn dooms_next_page(setup: Setup, detail: Detail) -> Bool {
+  setup.scene.page < page_count and every other: Detail {
+    not (setup.page_with(detail)?.next_setup() is some(next) and saves(next, other))
+  }
+}
+
 // Returns a detail that saves him, using one of these props. It prefers one that leaves a way to
 // save him on the next page too.
-pub fn hint(setup: Setup, props: [Prop]) -> Detail? {
+fn hint(setup: Setup, props: [Prop]) -> Detail? {
   claim terminates
   claim never panics
   claim match result {
