@@ -17,7 +17,6 @@ one has only been tried in Chromium.
 
 The spec doesn't settle these.
 
-- **Should Hint leave a detail that already works?** It moves the prop to its own choice of spot.
 - **Should the end of a film take the keyboard's focus?** It goes to "Turn the page" from wherever it
   was, even from Mute.
 
@@ -52,6 +51,8 @@ The page helps, and tells the story, by these rules.
 
 - The planning arrows show the ring as it stands, and Peek shows the true chain. So a chain can use
   a push that had no arrow, once the prop in its way has gone.
+- Hint never moves or changes a detail that would save him. It says that it will, and adds a warning
+  if no detail could then save him on the next page, which page 6 doesn't have.
 
 ## Saves and links
 
@@ -92,7 +93,9 @@ These are claims in site/src/rules/, most of them on the types `Accident`, `Setu
   rules give, even in a tie or as the last of a chain.
 - **The story ends after six pages.** He's a star exactly if he's saved on all of them, and the net
   tester exactly if on none. Otherwise the last page decides the ending.
-- **A hint works,** and there's one whenever some detail would save him.
+- **A hint works,** and there's one whenever some detail would save him. It leaves a detail that
+  would save him as it is, and then warns of the next page exactly if there is one and no detail could
+  save him on it. Putting that advice into words, and acting on it, are only tested.
 - **The search always ends,** and neither reading a code, whatever is in it, nor finding a hint can
   hang or panic, short of running out of memory. That doesn't say how long they take.
 

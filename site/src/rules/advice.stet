@@ -82,7 +82,15 @@ pub fn advise(setup: Setup, held: Prop?, spot: Spot?) -> Advice {
     :give_up => every detail: Detail { not saves(setup, detail) }
   }
 
-  if held is some(prop) and hint(setup, [prop]) is some(detail) { return :place(detail) }
+  if held is some(prop) {
+    draft = spot.map(it => Detail { prop, spot: it })
+    if draft is some(detail) and saves(setup, detail) {
+      return :keep(detail, not leaves_a_way(setup, detail))
+    }
+
+    if hint(setup, [prop]) is some(detail) { return :place(detail) }
+  }
+
   if hint(setup, Prop.all) is some(detail) { :pick(detail.prop) } else { :give_up }
 }
 
