@@ -1,4 +1,5 @@
-import test_tabs { css, open_tab }
+import test_tabs { BrowserTab, becomes_true, css, open_tab }
+import ../app { start_film }
 
 with test_tabs
 
@@ -67,4 +68,22 @@ test "a page numbers its links, and describes the ring before and afterward" {
   expect tab.name_of(css(".film canvas"))
     == "Afterward. In the ring: mouse on spot 3, cat on spot 5, drum on spot 6."
   expect tab.texts(css("[data-link='2']")) == ["The mouse frightens the cat, which leaps."]
+}
+
+fn play_out(tab: BrowserTab) {
+  expect becomes_true(10s, () => tab.is_visible("Turn the page"))
+}
+
+test "after a film, Enter goes to Mute if the focus was moved there, and else turns the page" {
+  is_moved = each(true, false)
+  tab = open_tab("/")
+  tab.set_frame_rate(4)
+  start_film(tab, "Mouse", 2)
+  if is_moved { tab.focus("Mute") }
+  play_out(tab)
+  expect tab.is_focused("Mute") == is_moved
+  tab.press("enter")
+  expect tab.attribute("Mute", "aria-pressed") == "{is_moved}"
+  expect tab.is_visible("Saved by the background!") == is_moved
+  expect tab.is_visible("He is far too polite to put the teacups down.") == not is_moved
 }
