@@ -1,4 +1,4 @@
-import test_tabs { BrowserTab, becomes_true, css, open_tab }
+import test_tabs { BrowserTab, becomes_true, css, open_tab, wait }
 import ../app { start_film }
 
 with test_tabs
@@ -86,4 +86,62 @@ test "after a film, Enter goes to Mute if the focus was moved there, and else tu
   expect tab.attribute("Mute", "aria-pressed") == "{is_moved}"
   expect tab.is_visible("Saved by the background!") == is_moved
   expect tab.is_visible("He is far too polite to put the teacups down.") == not is_moved
+}
+
+// The press on Skip leaves the focus where it is, as a screen reader's can.
+fn end_film(tab: BrowserTab, is_skipped: Bool) {
+  if is_skipped { tab.fire_event("Skip to the end", "click") } else { play_out(tab) }
+}
+
+// A fall changes the next page's ticket as well as this one's.
+test "however a film ends, every other control keeps the focus" {
+  set_time_limit(120s)
+  ((card, spot), is_skipped) = (each(("Mouse", 2), ("Mop", 10)), each(false, true))
+  controls = List.filled_by(6, i => css("nav li:nth-child({i + 1}) button"))
+    + ["Mute", "How to play", "New comic", card, "Cat", "Drum"]
+  tab = open_tab("/")
+  tab.set_frame_rate(4)
+  start_film(tab, card, spot)
+  expect tab.count(css("button:not(.closing *)")) == controls.size
+  for control in controls {
+    tab.focus(control)
+    end_film(tab, is_skipped)
+    expect (control, tab.is_focused(control)) == (control, true)
+    tab.click("Watch again")
+  }
+}
+
+test "however a film ends, Turn the page gets the focus from Skip or from no control" {
+  set_time_limit(120s)
+  is_skipped = each(false, true)
+  tab = open_tab("/")
+  tab.set_frame_rate(4)
+  start_film(tab, "Mop", 10)
+  for last_click in [css(".film canvas"), css("h1"), "Skip to the end"] {
+    tab.focus("Mute")
+    if last_click == "Skip to the end" { tab.focus(last_click) } else { tab.click(last_click) }
+    end_film(tab, is_skipped)
+    expect (last_click, tab.is_focused("Turn the page")) == (last_click, true)
+    tab.click("Watch again")
+  }
+}
+
+test "a dialog that's open as a film ends keeps the focus, and hands it back to its button" {
+  tab = open_tab("/")
+  tab.set_frame_rate(4)
+  start_film(tab, "Mop", 10)
+  tab.click("New comic")
+  wait(10s)
+  expect tab.is_focused("Keep this comic")
+  tab.press("enter")
+  expect tab.is_visible("Turn the page") and tab.is_focused("New comic")
+}
+
+test "a page that's opened without its film gives Turn the page the focus" {
+  tab = open_tab("/")
+  tab.store(:local, "comic", `"monday.mouse2.mop1"`)
+  for number in [1, 2] {
+    tab.click(css("nav li:nth-child({number}) button"))
+    expect tab.is_focused("Turn the page")
+  }
 }
