@@ -13,13 +13,6 @@ one has only been tried in Chromium.
     stet prove          # proves the claims
     stet release        # writes the site to site/dist
 
-## Open questions
-
-The spec doesn't settle these.
-
-- **Should the end of a film take the keyboard's focus?** It goes to "Turn the page" from wherever it
-  was, even from Mute.
-
 ## How to play
 
 Pick a card and a spot, or drag the one to the other, and press **Let him stumble!** Arrows show
@@ -53,6 +46,8 @@ The page helps, and tells the story, by these rules.
   a push that had no arrow, once the prop in its way has gone.
 - Hint never moves or changes a detail that would save him. It says that it will, and adds a warning
   if no detail could then save him on the next page, which page 6 doesn't have.
+- When a film ends or is skipped, the focus goes to "Turn the page" only if it was on "Skip to the
+  end" or on no control. Otherwise it stays where the reader put it.
 
 ## Saves and links
 
@@ -125,6 +120,7 @@ lost.
 - Page tests also cover redoing a page, reloads, two tabs, full storage, damaged saves, every cut of
   one link, dragging, double clicks and a phone's width. No dialog goes on warning of a comic that
   another tab has replaced, and "Try another detail" never appears where "Skip to the end" was.
+  Every other button keeps the focus through the end of a film.
 - With any length of chain, a printed page fits one sheet of US Letter, in the tests' fonts.
 
 No test knows whether the goat looks like a goat. The sounds' timing is tested, but nobody has

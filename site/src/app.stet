@@ -3,6 +3,7 @@ import router
 import site
 import widgets/dialog
 import widgets/tooltips
+import ./projector
 import ./rules/codes { to_code }
 import ./studio
 import ./views/planning { Planning }
@@ -26,7 +27,8 @@ view Page() {
       if @shared_code is some(code) { <SharedComic code={code}/> } else { <OwnComic/> }
     </main>
     <dialog.ConfirmDialog/>
-    <tooltips.Tooltips/>
+    // A tooltip keeps the words that it opened with, and the end of a film can change a ticket's.
+    <tooltips.Tooltips key={projector.time is none}/>
   </div>
 }
 

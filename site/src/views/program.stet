@@ -18,50 +18,56 @@ pub view Program() {
   live is_suspense = projector.time is not none and studio.reading == studio.comic.pages.size - 1
   live known = studio.comic.pages[..studio.comic.pages.size - Int(@is_suspense)]
   live next = if @is_suspense { studio.open_page?.setup } else { studio.setup }
+  live disasters =
+    @known.map(page => (page.setup.scene, page.setup.stumble)) + (@next.map(forecast) else [])
 
+  // Each page keeps one button however its film ends, so that the button can keep the focus.
   <nav aria-label="The pages">
     <ol>
-      for index, page in @known key index { <li><DrawnTicket page={page} index={index}/></li> }
-      for i, (scene, stumble) in @next.map(forecast) else [] key scene {
-        <li><ComingTicket scene={scene} stumble={stumble} is_next={i == 0}/></li>
+      for index, (scene, stumble) in @disasters key index {
+        <li>
+          <Ticket
+            scene={scene}
+            stumble={stumble}
+            drawn={@known.get(index)}
+            can_open={index <= @known.size}
+          />
+        </li>
       }
     </ol>
   </nav>
 }
 
-view DrawnTicket(page: Page, index: Int) {
-  scene = page.setup.scene
-  result = if page.is_saved() { "Saved by {page.accident.links.size}" } else { "In the net" }
+view Ticket(scene: Scene, stumble: Stumble, drawn: Page?, can_open: Bool) {
+  (index, start) = (scene.page - 1, stumble.start)
+  needs = "a {start.force.name} from spot {start.from}, a fall at spot {stumble.falls_at}, and {stumble.need} props"
+  summary = "{lines(scene).title}: {drawn.map(result_of) else needs}"
 
   <button
     class="plain ticket"
-    class.saved={page.is_saved()}
-    aria-label="Page {scene.page}, {lines(scene).title}: {result}"
-    aria-current={studio.reading == index}
-    on.click={studio.turn_to(index)}
+    class.coming={drawn is none}
+    class.saved={drawn?.is_saved() == true}
+    aria-label="Page {scene.page}, {summary}"
+    data-tip={if drawn is none { some(summary) } else { none }}
+    aria-current={
+      if drawn is none { can_open and studio.is_planning } else { studio.reading == index }
+    }
+    aria-disabled={not can_open}
+    on.click={if can_open { studio.turn_to(index) }}
   >
     <Thumbnail scene={scene}/>
-    <strong>"Page {scene.page}"</strong>
-    <small>{result}</small>
+    if drawn is some(page) {
+      <strong>"Page {scene.page}"</strong>
+      <small>{result_of(page)}</small>
+    } else {
+      <strong>"{stumble.need} props"</strong>
+      <small><ForceIcon force={start.force}/>" {start.from} → {stumble.falls_at}"</small>
+    }
   </button>
 }
 
-view ComingTicket(scene: Scene, stumble: Stumble, is_next: Bool) {
-  start = stumble.start
-  needs = "a {start.force.name} from spot {start.from}, a fall at spot {stumble.falls_at}, and {stumble.need} props"
-
-  <button
-    class="plain ticket coming"
-    aria-label="Page {scene.page}, {lines(scene).title}: {needs}"
-    data-tip="{lines(scene).title}: {needs}"
-    aria-current={is_next and studio.is_planning}
-    aria-disabled={not is_next}
-    on.click={if is_next { studio.turn_to(scene.page - 1) }}
-  >
-    <Thumbnail scene={scene}/>
-    <strong>"{stumble.need} props"</strong>
-    <small><ForceIcon force={start.force}/>" {start.from} → {stumble.falls_at}"</small>
-  </button>
+fn result_of(page: Page) -> Text {
+  if page.is_saved() { "Saved by {page.accident.links.size}" } else { "In the net" }
 }
 
 fn paint_thumbnail(canvas: HTMLCanvasElement, scene: Scene) {

@@ -1,4 +1,5 @@
 // A page that has been drawn: the earlier panel, the accident, and a close-up of each link.
+import browser
 import ../art/shots { Shot, earlier_shot }
 import ../film/frames { frame }
 import ../film/stills { link_moment, link_still, outcome_moment, outcome_still, stumble_still }
@@ -13,6 +14,21 @@ import ./picture { Picture }
 import ./prop_box { PropBox }
 
 pub view Reading(page: Page, index: Int) {
+  var may_take_focus = true
+
+  // "Turn the page" takes the focus as a page opens, but after a film only if no control has it.
+  task leave_focus_to_reader {
+    loop {
+      await until projector.time is not none
+      @may_take_focus = false
+      await until projector.time is none
+
+      // If Skip had the focus, it loses it in this draw.
+      await next_draw()
+      @may_take_focus = not is_control_focused()
+    }
+  }
+
   <article class="sheet">
     <DrawnPanels page={page} time={projector.time else last_moment(page)} film_id="film"/>
   </article>
@@ -20,7 +36,7 @@ pub view Reading(page: Page, index: Int) {
     <section class="box closing" aria-label="What next">
       if projector.time is none {
         <p>{closing_line(page)}</p>
-        <button class="primary" autofocus on.click={studio.turn_to(index + 1)}>
+        <button class="primary" autofocus={@may_take_focus} on.click={studio.turn_to(index + 1)}>
           "Turn the page"
         </button>
         <button on.click={studio.watch()}>"Watch again"</button>
@@ -38,6 +54,11 @@ pub view Reading(page: Page, index: Int) {
       props={page.accident.earlier.details().map(detail => detail.prop)}
     />
   </div>
+}
+
+// A control is anything that Tab can reach.
+fn is_control_focused() -> Bool {
+  document.active_element?.as<HTMLElement>() is some(focused) and focused.tab_index >= 0
 }
 
 pub fn closing_line(page: Page) -> Text {

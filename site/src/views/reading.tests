@@ -1,4 +1,4 @@
-import test_tabs { BrowserTab, becomes_true, css, open_tab, wait }
+import test_tabs { BrowserTab, becomes_true, css, open_tab, role, wait }
 import ../app { start_film }
 
 with test_tabs
@@ -135,6 +135,23 @@ test "a dialog that's open as a film ends keeps the focus, and hands it back to 
   expect tab.is_focused("Keep this comic")
   tab.press("enter")
   expect tab.is_visible("Turn the page") and tab.is_focused("New comic")
+}
+
+test "a ticket that keeps the focus through a fall doesn't go on showing its old tooltip" {
+  tab = open_tab("/")
+  tab.set_frame_rate(4)
+  start_film(tab, "Mop", 10)
+  tab.focus(css("nav li:nth-child(1) button"))
+  tab.press("tab")
+  wait(1s)
+  expect tab.texts(role(:tooltip))
+    == ["Tea for Nine: a fright from spot 4, a fall at spot 8, and 3 props"]
+  play_out(tab)
+  expect tab.texts(role(:tooltip)).is_empty()
+  tab.press("tab")
+  wait(1s)
+  expect tab.texts(role(:tooltip))
+    == ["A Piece of Cake: a push from spot 8, a fall at spot 3, and 3 props"]
 }
 
 test "a page that's opened without its film gives Turn the page the focus" {
