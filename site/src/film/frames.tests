@@ -155,3 +155,50 @@ test "in the last frame, each link's prop is drawn once on the spot that its arr
     }
   }
 }
+
+// The drawings are about this tall.
+table height_of(prop: Prop) -> F64 {
+  :mouse or :drum or :ball or :barrel => 60.0
+  else                                => 95.0
+}
+
+// An arrow's end is at a thing if it's on it, or just above it or below.
+fn is_at(end: Point, feet: Point, height: F64) -> Bool {
+  (end.x - feet.x).abs() < 40.0 and feet.y - height - 70.0 < end.y < feet.y + 25.0
+}
+
+fn drawn_at(end: Point, shot: Shot) -> List<Text> {
+  var names = List<Text>()
+  if shot.is_on_wire and is_at(end, shot.clown.at, 138) { names.push("him") }
+  for it in shot.figures {
+    if is_at(end, it.at, height_of(it.prop)) { names.push(it.prop.name) }
+  }
+
+  for mark in shot.marks {
+    if mark is :ghost(it) and is_at(end, it.at, 138) { names.push("faint him") }
+    if mark is :echo(it) and is_at(end, it.at, height_of(it.prop)) {
+      names.push("faint {it.prop.name}")
+    }
+  }
+
+  names
+}
+
+// Gives each arrow of the last frame, with its number and what's at its two ends.
+fn joins(page: Page) -> List<(Text, List<Text>, List<Text>)> {
+  shot = frame(page, last_moment(page))
+  shot.effects.filter_map(effect => {
+    :arrow(_, arc, label) = effect else return none
+    (label, drawn_at(arc.from, shot), drawn_at(arc.to, shot))
+  })
+}
+
+test "the arrows go by way of the unicycle, and not of the ball that came down on its spot" {
+  // The goat runs from 3 to 5, the unicycle from 6 to 7, and the ball comes down from 8 on 6.
+  expect joins(comic_of(:friday, [(:unicycle, 6)]).pages[0]) == [
+    ("1", ["faint him"], ["faint goat"]),
+    ("2", ["faint goat"], ["unicycle"]),
+    ("3", ["unicycle"], ["faint ball"]),
+    ("", ["faint ball"], ["him"]),
+  ]
+}
