@@ -202,3 +202,26 @@ test "the arrows go by way of the unicycle, and not of the ball that came down o
     ("", ["faint ball"], ["him"]),
   ]
 }
+
+// The captions name the props of the chain, in order, as words.tests checks.
+fn expect_true_arrows(page: Page) {
+  names = ["him"] + page.accident.chain().map(prop => Text(prop.name)) + ["him"]
+  arrows = joins(page)
+  expect arrows.size == page.accident.links.size + Int(page.is_saved())
+  for i, (label, from, to) in arrows {
+    expect label == if i < page.accident.links.size { "{i + 1}" } else { "" }
+    expect [from, to].map(found => found.map(it => it.replace("faint ", "")))
+      == [[names[i]], [names[i + 1]]]
+
+    // Each arrow sets out from the very drawing that the one before came to.
+    expect i == 0 or from == arrows[i - 1].2
+  }
+}
+
+test "in every scene, each arrow joins what its caption names, and is at nothing else" {
+  for page in toured_pages() { expect_true_arrows(page) }
+}
+
+test "in any comic, each arrow joins what its caption names" (show: Show, seed: u32) {
+  for page in random_pages(show, seed) { expect_true_arrows(page) }
+}
