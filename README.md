@@ -48,6 +48,10 @@ The page helps, and tells the story, by these rules.
   if no detail could then save him on the next page, which page 6 doesn't have.
 - When a film ends or is skipped, the focus goes to "Turn the page" only if it was on "Skip to the
   end" or on no control. Otherwise it stays where the reader put it.
+- In a page's last picture, each arrow starts and ends at the props that its caption names, or at
+  their faint copies. A prop has a faint copy if the spot where it began is now empty. If another has
+  taken that spot, the arrows go to where the prop ended up, which may be further than the force
+  reached.
 
 ## Saves and links
 
@@ -115,8 +119,8 @@ lost.
   The captions of every slip and prop are compared with words that were written out by hand.
 - In every scene, he's drawn starting and falling where the search has him, and the film and the
   arrows follow the chain. A film starts with the earlier panel and ends with the leftovers, and each
-  close-up shows its prop. The last frame has each link's prop, or a faint copy, where its arrow
-  points. That's checked on the data that is painted, and on only a few pixels.
+  close-up shows its prop. In the last frame, both ends of each arrow are at what its caption
+  names, and at no other prop. That's checked on the data that is painted, and on only a few pixels.
 - Page tests also cover redoing a page, reloads, two tabs, full storage, damaged saves, every cut of
   one link, dragging, double clicks and a phone's width. No dialog goes on warning of a comic that
   another tab has replaced, and "Try another detail" never appears where "Skip to the end" was.

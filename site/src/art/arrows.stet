@@ -1,7 +1,7 @@
 // The arrows that show one thing setting off another.
 import ../rules/comic { Page }
 import ../rules/props { Force }
-import ../rules/ring { Nudge, Spot }
+import ../rules/ring { Detail, Nudge, Spot }
 import ./effects { Effect }
 import ./layout { direction, on_floor, on_wire }
 import ./point { Arc, Point }
@@ -33,9 +33,10 @@ pub fn arrow_to_wire(from: Spot, to: Spot, below: F64) -> Effect {
   :arrow(:bounce, arc, "")
 }
 
-// Traces a page's whole accident, with its links numbered in order.
-pub fn trace_of(page: Page, ends_below: F64 = 22.0) -> List<Effect> {
-  links = page.accident.links.map(link => link.detail)
+// Traces a page's whole accident, with its links numbered in order. Given where a link's prop
+// began, `spot_of` says where the picture shows it.
+pub fn trace_of(page: Page, spot_of: fn(Detail) -> Spot, ends_below: F64 = 22.0) -> List<Effect> {
+  links = page.accident.links.map(link => Detail { ..link.detail, spot: spot_of(link.detail) })
   var arrows = List.filled_by(links.size, i => {
     if i == 0 {
       return arrow_from_wire(page.accident.start, links[0].spot, label: "1")

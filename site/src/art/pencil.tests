@@ -46,9 +46,10 @@ test "he's penciled in over the spot where he'll fall" {
 
 test "an accident's trace has an arrow for each link, and one up to him only if he's saved" {
   comic = comic_of(:monday, [(:elephant, 7), (:mop, 1)])
-  expect arrows(trace_of(comic.pages[0]))
+  expect arrows(trace_of(comic.pages[0], it => it.spot))
     == [(:fright, 2, 4), (:bounce, 4, 6), (:fright, 6, 7), (:bounce, 7, 6)]
-  expect arrows(trace_of(comic.pages[1])) == [(:fright, 4, 5), (:bounce, 5, 6), (:fright, 6, 7)]
+  expect arrows(trace_of(comic.pages[1], it => it.spot))
+    == [(:fright, 4, 5), (:bounce, 5, 6), (:fright, 6, 7)]
 }
 
 test "in every scene, a trace numbers the links in order, and leads to where he falls" {
@@ -66,7 +67,7 @@ test "in every scene, a trace numbers the links in order, and leads to where he 
       labels.push("")
     }
 
-    trace = trace_of(page)
+    trace = trace_of(page, it => it.spot)
     expect arrows(trace) == expected
     expect trace.filter_map(mark => if mark is :arrow(_, _, label) { some(label) } else { none })
       == labels

@@ -1,13 +1,12 @@
 // Turns a page of the comic into a shot of any moment in its accident.
 import ../art/arrows { trace_of }
 import ../art/effects { Effect }
-import ../art/figures { Figure }
 import ../art/layout { direction, net_y, on_floor, on_wire, spot_x, tent_width, wire_y }
 import ../art/point { Arc, Point }
 import ../art/shots { Shot, is_ringmaster_left, resting }
 import ../rules/comic { Page }
 import ../rules/props { Prop }
-import ../rules/ring { Detail }
+import ../rules/ring { Detail, Spot }
 import ../script { lines }
 import ./fall { back_on_wire, clown_at, hits_net, load_at, net_dip }
 import ./timing {
@@ -45,7 +44,10 @@ pub fn frame(page: Page, time: F64) -> Shot {
   }
 
   is_over = time >= last_moment(page)
-  if is_over { effects.append(trace_of(page)) }
+  if is_over {
+    effects.append(trace_of(page, detail => shown_on(detail, page)))
+  }
+
   fallen_for = time - falling_beat(page)
   is_back = page.is_saved() and fallen_for >= back_on_wire
   Shot {
@@ -63,17 +65,16 @@ pub fn frame(page: Page, time: F64) -> Shot {
   }
 }
 
-// The arrows join the places where things began, so those that have left are drawn there faintly.
+// Whatever has left a place empty is drawn there faintly, for the arrows to join.
 fn starting_places(page: Page) -> List<Effect> {
-  left = page.accident.earlier.details().filter(detail => not page.leftovers.shows(detail))
-  [Effect.ghost(clown_at(page, 0))] + left.map(detail => echo_of(detail, page))
+  left = page.accident.earlier.details().filter(detail => page.leftovers.is_free(detail.spot))
+  [Effect.ghost(clown_at(page, 0))] + left.map(detail => Effect.echo(resting(detail, 0)))
 }
 
-// If another prop has come to stand there, the echo peeps over it.
-fn echo_of(detail: Detail, page: Page) -> Effect {
-  figure = resting(detail, 0)
-  lift = if page.leftovers.is_free(detail.spot) { 0.0 } else { 60.0 }
-  :echo(Figure { ..figure, at: figure.at.raised(lift) })
+// An arrow goes to a prop's faint copy if it has one, and otherwise to the prop itself.
+fn shown_on(began: Detail, page: Page) -> Spot {
+  if page.leftovers.is_free(began.spot) { return began.spot }
+  page.leftovers.spots.get(began.prop) else panic("no prop leaves the ring")
 }
 
 // A word swells quickly to its full size.

@@ -137,21 +137,23 @@ test "the last frame shows faintly where a prop began, if it has moved" {
   expect echoes == [(:mouse, x_of(2)), (:cat, x_of(4))]
 }
 
-test "the last frame shows where a prop began, above another that has taken its spot" {
+test "the last frame has no faint copy on a spot that another prop has taken" {
   // The goat runs from 3 to 5, the unicycle from 6 to 7, and the ball comes down from 8 on 6.
   page = comic_of(:friday, [(:unicycle, 6)]).pages[0]
   echoes = frame(page, last_moment(page)).marks
     .filter_map(mark => if mark is :echo(it) { some((it.prop, it.at.x, it.at.y)) } else { none })
-  expect echoes == [(:goat, x_of(3), 572.0), (:unicycle, x_of(6), 512.0), (:ball, x_of(8), 572.0)]
+  expect echoes == [(:goat, x_of(3), 572.0), (:ball, x_of(8), 572.0)]
 }
 
-test "in the last frame, each link's prop is drawn once on the spot that its arrow points to" {
+test "in the last frame, each link's prop is drawn once where it began, unless another is there" {
   for page in toured_pages() {
     end = frame(page, last_moment(page))
     echoes = end.marks.filter_map(mark => if mark is :echo(it) { some(it) } else { none })
     drawn = (end.figures + echoes).map(figure => (figure.prop, figure.at.x))
     for link in page.accident.links {
-      expect drawn.count(it => it == (link.detail.prop, x_of(link.detail.spot))) == 1
+      shown = page.leftovers.prop_at(link.detail.spot) else link.detail.prop
+      x = x_of(link.detail.spot)
+      expect drawn.filter(it => it.1 == x) == [(shown, x)]
     }
   }
 }
@@ -215,6 +217,9 @@ fn expect_true_arrows(page: Page) {
 
     // Each arrow sets out from the very drawing that the one before came to.
     expect i == 0 or from == arrows[i - 1].2
+    if page.accident.links.get(i) is some(link) {
+      expect to[0].starts_with("faint") == page.leftovers.is_free(link.detail.spot)
+    }
   }
 }
 

@@ -17,7 +17,7 @@ import ./prop_box { PropBox }
 pub view Planning(setup: Setup) {
   var seconds = 0.0
   live marks = fall_marks(setup) + reach_marks(setup, studio.draft_ring, studio.inspected)
-  live arrows = studio.peeked.map(page => trace_of(page, ends_below: ghost_drop))
+  live arrows = studio.peeked.map(page => trace_of(page, it => it.spot, ends_below: ghost_drop))
     else link_marks(setup, studio.draft_ring, studio.inspected)
 
   // A slow rate is enough for a sway, and is kind to a battery.
