@@ -1,4 +1,6 @@
 import ../art/layout { floor_y }
+import ../rules/codes { from_code }
+import ../rules/props { Prop }
 import ../rules/story { Show }
 import ./frames { random_pages }
 
@@ -24,4 +26,54 @@ test "each close-up shows the prop that its caption names, just as it's set off"
       expect sees(shot.camera, shot.clown.at.raised(60))
     }
   }
+}
+
+// Says whether a panel has all of a box, which is tilted about its middle.
+fn holds(shot: Shot, middle: Point, half: Point, tilt: F64) -> Bool {
+  (across, down) = (tilt.cos().abs(), tilt.sin().abs())
+  offset = middle - shot.camera.center
+  offset.x.abs() + half.x * across + half.y * down <= shot.camera.width / 2.0
+    and offset.y.abs() + half.y * across + half.x * down <= shot.camera.width * 3.0 / 8.0
+}
+
+// This takes in his hair and his hat, and enough room to tell them from the panel's border.
+fn shows_his_head(shot: Shot) -> Bool {
+  clown = shot.clown
+  middle = clown.at.raised(60) + Point(clown.tilt.sin(), -clown.tilt.cos()) * 48.0
+  holds(shot, middle, Point(35 + 12, 32 + 12), clown.tilt)
+}
+
+fn shows_all_of(shot: Shot, prop: Prop) -> Bool {
+  shot.figures.any(it => it.prop == prop and holds(shot, it.at.raised(53), Point(50, 57), 0))
+}
+
+// These are in ems, from DejaVu Sans Bold, which is the widest of the lettering's fonts.
+table width_of(letter: Char) -> F64 {
+  'W'                      => 1.11
+  'M'                      => 1.0
+  'D' or 'G' or 'H' or 'N' or 'O' or 'Q' or 'U' => 0.85
+  'A' or 'B' or 'K' or 'R' => 0.78
+  'E' or 'F' or 'L' or 'T' => 0.69
+  'I' or '!' or '-'        => 0.46
+  else                     => 0.74
+}
+
+fn cut_words(shot: Shot) -> List<Text> {
+  (shot.marks + shot.effects).filter_map(effect => {
+    :word(text, at, _, size) = effect else return none
+    var ems = 0.0
+    for letter in text.chars { ems += width_of(letter) }
+    if holds(shot, at, Point(ems / 2.0, 0.5) * size, -0.1) { none } else { text }
+  })
+}
+
+test "on two last pages, the first close-up has his whole head, the prop and no part of a word" {
+  (code, prop) = each(
+    ("monday.goat1.ball7.elephant3.balloon1.mouse5.mop1", Prop.balloon),
+    ("friday.parrot5.unicycle4.jack7.elephant2.cat10.mouse6", Prop.mouse),
+  )
+
+  page = from_code(code)?.pages.last() else panic("the code is good")
+  shot = link_still(page, 0)
+  expect (cut_words(shot), shows_his_head(shot), shows_all_of(shot, prop)) == ([], true, true)
 }

@@ -8,6 +8,7 @@ const bucket_blue = TestColor { r: 54, g: 121, b: 214, a: 255 }
 const overalls_blue = bucket_blue
 const elephant_gray = TestColor { r: 170, g: 179, b: 203, a: 255 }
 const fright_purple = TestColor { r: 125, g: 53, b: 196, a: 255 }
+const bounce_teal = TestColor { r: 7, g: 125, b: 107, a: 255 }
 const bare_spot = TestColor { r: 239, g: 196, b: 116, a: 255 }
 const cat_orange = TestColor { r: 255, g: 138, b: 43, a: 255 }
 
@@ -87,4 +88,17 @@ test "the arrows and the glow take in the prop that's being tried" {
   tab.click("Spot 8")
   expect color_in(tab, ".earlier", 835, 473) == fright_purple
   expect spots_with(tab, ".earlier", bare_spot, -5) == [1, 2, 3, 4, 8]
+}
+
+test "WHOOPS! is painted in the stumble's panel, and doesn't run off the edge of the next" {
+  tab = open_tab("/")
+  tab.store(:local, "comic", `"monday.goat1.ball7.elephant3.balloon1.mouse5.mop1"`)
+  tab.click(css("nav li:nth-child(6) button"))
+  expect has_lettering(tab, ".strip li:nth-child(1)", 900)
+  expect not has_lettering(tab, ".strip li:nth-child(2)", 1190)
+}
+
+// Looks down the top half of a panel.
+fn has_lettering(tab: BrowserTab, panel: Str, x: F64) -> Bool {
+  List.filled_by(45, i => color_in(tab, panel, x, 10.0 * F64(i + 1))).has(bounce_teal)
 }
