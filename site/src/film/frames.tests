@@ -93,7 +93,7 @@ test "what's drawn flying off him is the scene's own slip" {
   }
 }
 
-fn words_in(shot: Shot) -> List<Text> {
+pub fn words_in(shot: Shot) -> List<Text> {
   shot.effects.filter_map(effect => if effect is :word(text, _, _, _) { some(text) } else { none })
 }
 

@@ -2,7 +2,8 @@ import ../art/layout { floor_y }
 import ../rules/codes { from_code }
 import ../rules/props { Prop }
 import ../rules/story { Show }
-import ./frames { random_pages }
+import ../rules/tours { toured_pages }
+import ./frames { random_pages, words_in }
 
 fn sees(camera: Camera, point: Point) -> Bool {
   (point.x - camera.center.x).abs() < camera.width / 2.0 - 40.0
@@ -76,4 +77,30 @@ test "on two last pages, the first close-up has his whole head, the prop and no 
   page = from_code(code)?.pages.last() else panic("the code is good")
   shot = link_still(page, 0)
   expect (cut_words(shot), shows_his_head(shot), shows_all_of(shot, prop)) == ([], true, true)
+}
+
+fn small_panels(page: Page) -> List<Shot> {
+  links = List.filled_by(page.accident.links.size, i => link_still(page, i))
+  [stumble_still(page)] + links + [outcome_still(page)]
+}
+
+test "no small panel has part of a word" {
+  for page in toured_pages() { expect small_panels(page).flat_map(cut_words) == [] }
+}
+
+test "the first link's close-up has his whole head, and all of the prop" {
+  for page in toured_pages() {
+    first = page.accident.chain().first() else continue
+    shot = link_still(page, 0)
+    expect shows_his_head(shot) and shows_all_of(shot, first)
+  }
+}
+
+test "the stumble and each prop that sets off another keep their words, and so does a fall" {
+  for page in toured_pages() {
+    counts = small_panels(page).map(shot => words_in(shot).size)
+    links = page.accident.links.size
+    expect counts[0] == 1 and (links == 0 or counts[2..links + 1].all(count => count == 1))
+    expect page.is_saved() or counts[links + 1] == 1
+  }
 }
