@@ -52,6 +52,8 @@ The page helps, and tells the story, by these rules.
   their faint copies. A prop has a faint copy if the spot where it began is now empty. If another has
   taken that spot, the arrows go to where the prop ended up, which may be further than the force
   reached.
+- In every small panel, a noise's word is whole or left out. The first link's close-up shows his
+  whole head as well as the prop.
 
 ## Saves and links
 
@@ -120,7 +122,8 @@ lost.
 - In every scene, he's drawn starting and falling where the search has him, and the film and the
   arrows follow the chain. A film starts with the earlier panel and ends with the leftovers, and each
   close-up shows its prop. In the last frame, both ends of each arrow are at what its caption
-  names, and at no other prop. That's checked on the data that is painted, and on only a few pixels.
+  names, and at no other prop. No small panel cuts a word, and the first link's has his whole head.
+  That's all checked on the data that is painted, and on only a few pixels.
 - Page tests also cover redoing a page, reloads, two tabs, full storage, damaged saves, every cut of
   one link, dragging, double clicks and a phone's width. No dialog goes on warning of a comic that
   another tab has replaced, and "Try another detail" never appears where "Skip to the end" was.

@@ -4,9 +4,11 @@ import ../rules/props { Force }
 import ./colors { blue, force_color, gold, green, red, white }
 import ./figures { Figure, draw_figure }
 import ./layout { tent_width }
-import ./pen { Pen, oval_path, path_through }
+import ./pen { Pen, oval_path, path_through, word_reach }
 import ./people { Clown, draw_clown, draw_hat, draw_shoe }
 import ./point { Arc, Point }
+
+const word_slant = 0.1
 
 pub type Effect =
   | word(text: Text, at: Point, force: Force, size: F64)
@@ -24,7 +26,7 @@ pub type Effect =
 pub fn draw_effect(pen: Pen, effect: Effect) {
   match effect {
     :word(text, at, force, size) =>
-      pen.at(at, () => pen.word(text, size, force_color(force)), tilt: -0.1)
+      pen.at(at, () => pen.word(text, size, force_color(force)), tilt: -word_slant)
     :noise(from, radius) => noise(pen, from, radius)
     :bang(at, size) => pen.at(at, () => bang(pen), size: size)
     :hat(at, spin) => pen.at(at, () => draw_hat(pen), tilt: spin, size: 1.6)
@@ -40,6 +42,13 @@ pub fn draw_effect(pen: Pen, effect: Effect) {
     :echo(figure) => pen.faded(0.25, () => draw_figure(pen, figure))
     :confetti(age) => confetti(pen, age)
   }
+}
+
+// Returns a word's middle, and how far from there it's drawn. It's none for any other effect.
+pub fn Effect.word_box(self) -> (Point, Point)? {
+  :word(text, at, _, size) = self else return none
+  reach = word_reach(text, size)
+  (at, reach + Point(reach.y, reach.x) * word_slant)
 }
 
 fn noise(pen: Pen, from: Point, radius: F64) {

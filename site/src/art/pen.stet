@@ -5,6 +5,7 @@ import ./colors { ink, white }
 import ./point { Point }
 
 const outline = 3.0
+const word_edge = 1.0 / 3.5
 const lettering = `"Comic Sans MS", "Chalkboard SE", "Comic Neue", "DejaVu Sans", sans-serif`
 
 pub type Pen { context: CanvasRenderingContext2D }
@@ -68,16 +69,25 @@ pub fn Pen.eye(self, x: F64, y: F64, is_wide: Bool) {
   @dot(x, y, 2.6)
 }
 
+// No word is wider than this. In a font that would make it so, it's squeezed to fit.
+fn max_word_width(text: Str, size: F64) -> F64 { 0.82 * size * F64(text.char_count()) }
+
+// Says how far a word and its white edge can reach from its middle, both across and down.
+pub fn word_reach(text: Str, size: F64) -> Point {
+  edge = size * word_edge / 2.0
+  Point(max_word_width(text, size) / 2.0 + edge, size / 2.0 + edge)
+}
+
 // Letters a sound effect around the origin.
 pub fn Pen.word(self, text: Str, size: F64, color: Str) {
   @context.font = "900 {size}px {lettering}"
   @context.text_align = :center
   @context.text_baseline = :middle
   @context.stroke_style = white
-  @context.line_width = size / 3.5
-  @context.stroke_text(text, 0, 0)
+  @context.line_width = size * word_edge
+  @context.stroke_text(text, 0, 0, max_word_width(text, size))
   @context.fill_style = color
-  @context.fill_text(text, 0, 0)
+  @context.fill_text(text, 0, 0, max_word_width(text, size))
 }
 
 // Draws with the origin at `point`, turned by `tilt`. A `facing` of -1 mirrors the drawing.

@@ -1,5 +1,5 @@
 // The close-ups that make up a page's small panels. Each is a frame of the film, cropped.
-import ../art/layout { on_wire, spot_x, tent_height, tent_width }
+import ../art/layout { direction, on_wire, spot_x, tent_height, tent_width }
 import ../art/point { Point }
 import ../art/shots { Camera, Shot }
 import ../rules/comic { Page }
@@ -9,12 +9,29 @@ import ./timing { falling_beat, impact, last_moment }
 // A small panel is 4 wide by 3 high.
 const shape = 0.75
 
-// The camera never looks past the edges of the tent.
+// This is less than the room that's left beside a close-up's subjects.
+const max_pan = 30.0
+
+// The camera pans a little to take in a word, but never looks past the edges of the tent. A word
+// that it would still cut is left out.
 fn close_up(shot: Shot, center: Point, width: F64) -> Shot {
   (half_width, half_height) = (width / 2.0, width * shape / 2.0)
-  x = center.x.clamp(half_width, tent_width - half_width)
+  var pan = 0.0
+  for (at, reach) in shot.effects.filter_map(effect => effect.word_box()) {
+    overhang = (at.x - center.x).abs() + reach.x - half_width
+    if overhang > 0.0 {
+      pan = direction(center.x, at.x) * min(overhang + 1.0, max_pan)
+    }
+  }
+
+  x = (center.x + pan).clamp(half_width, tent_width - half_width)
   y = center.y.clamp(half_height, tent_height - 30.0 - half_height)
-  Shot { ..shot, camera: Camera { center: Point(x, y), width } }
+  effects = shot.effects.filter(effect => {
+    (at, reach) = effect.word_box() else return true
+    (at.x - x).abs() + reach.x <= half_width and (at.y - y).abs() + reach.y <= half_height
+  })
+
+  Shot { ..shot, camera: Camera { center: Point(x, y), width }, effects }
 }
 
 pub fn stumble_still(page: Page) -> Shot {
@@ -29,7 +46,9 @@ pub fn link_still(page: Page, index: Int) -> Shot {
   links = page.accident.links
   to = spot_x(links[index].detail.spot)
   from = spot_x(if index == 0 { page.setup.scene.starts_at } else { links[index - 1].detail.spot })
-  width = max((to - from).abs() + 170.0, if index == 0 { 620.0 } else { 340.0 })
+
+  // The first is tall enough for both the floor and his hat, with room above.
+  width = max((to - from).abs() + 170.0, if index == 0 { 680.0 } else { 340.0 })
   close_up(frame(page, link_moment(index)), Point((from + to) / 2.0, tent_height), width)
 }
 
