@@ -70,6 +70,22 @@ test "a rescue is told link by link, and the next page has its leftovers" {
   ]
 }
 
+test "it's the elephant's spout that bounces, on a prop or on him, and Peek says so too" {
+  tab = open_tab("/")
+  play(tab, "Elephant", 3)
+  expect tab.texts(css("[data-link='2']"))
+    == ["The elephant’s spout bounces on the drum, which booms."]
+
+  tab.click("Try another detail")
+  tab.click("Spot 7")
+  tab.click("Peek")
+  expect status(tab) == ["The elephant’s spout bounces him back onto the wire!"]
+  tab.click("Let him stumble!")
+  tab.click("Skip to the end")
+  expect tab.texts(css(".strip li:last-child p"))
+    == ["The elephant’s spout bounces him back onto the wire!"]
+}
+
 test "with no chain, the story takes the net's branch" {
   tab = open_tab("/")
   play(tab, "Mop", 10)
