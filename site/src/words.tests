@@ -16,7 +16,7 @@ test "each link's caption names its cause, its force and its prop" {
   ]
 }
 
-// These two are written out by hand, so that a slip in words.stet isn't repeated here.
+// These are written out by hand, so that a slip in words.stet isn't repeated here.
 table opening_words(scene: Scene) -> (Str, Str) {
   :bulb or :teacups or :piano or :whale => ("The noise", "frightens")
   :duck or :cake or :boat               => ("His tape measure", "pushes")
@@ -39,6 +39,12 @@ table prop_words(prop: Prop) -> (Str, Str, Str) {
   :jack     => ("jack-in-the-box", "springs out", "bounces on")
 }
 
+// The elephant is drawn standing still, and it's the water that gets there.
+table giver_words(prop: Prop) -> Str {
+  :elephant => "elephant’s spout"
+  else      => prop_words(prop).0
+}
+
 test "every scene and every prop is captioned with the link that it makes" {
   var causes = Set<Prop>(), scenes = Set<Scene>()
   for page in toured_pages() {
@@ -51,7 +57,7 @@ test "every scene and every prop is captioned with the link that it makes" {
         expect captions[i] == "{slip} {does} the {noun}, which {act}."
         _ = scenes.add(page.setup.scene)
       } else {
-        (cause, _, does) = prop_words(chain[i - 1])
+        (cause, does) = (giver_words(chain[i - 1]), prop_words(chain[i - 1]).2)
         expect captions[i] == "The {cause} {does} the {noun}, which {act}."
         _ = causes.add(chain[i - 1])
       }
@@ -78,7 +84,7 @@ test "only a rescue says that he's back on the wire, and it names the last prop"
   for page in toured_pages() {
     if page.is_saved() {
       last = page.accident.chain()[page.accident.links.size - 1]
-      expect outcome(page) == "The {prop_words(last).0} bounces him back onto the wire!"
+      expect outcome(page) == "The {giver_words(last)} bounces him back onto the wire!"
     } else {
       expect not outcome(page).contains("wire")
     }

@@ -31,7 +31,7 @@ test "each page of a comic tells its own accident, from the stumble to the closi
       "His shoe bounces on the mop, which topples.",
       "The mop pushes the balloon, which whizzes off squealing.",
       "The balloon frightens the elephant, which spouts.",
-      "The elephant bounces him back onto the wire!",
+      "The elephant’s spout bounces him back onto the wire!",
       "Bravo! A granny in row three asks for a ride.",
     ],
     [
@@ -53,7 +53,7 @@ test "each page of a comic tells its own accident, from the stumble to the closi
       "Saved by the background!",
       "The whale sings.",
       "The noise frightens the elephant, which spouts.",
-      "The elephant bounces on the barrel, which rolls.",
+      "The elephant’s spout bounces on the barrel, which rolls.",
       "The barrel pushes the cat, which leaps.",
       "The cat bounces him back onto the wire!",
       "And there, right by his nose, is the bulb.",
