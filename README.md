@@ -54,6 +54,8 @@ The page helps, and tells the story, by these rules.
   reached.
 - In every small panel, a noise's word is whole or left out. The first link's close-up shows his
   whole head as well as the prop.
+- Wherever the elephant gives its bounce, to a prop or to him, the sentence begins "The elephant’s
+  spout bounces".
 
 ## Saves and links
 

@@ -26,6 +26,11 @@ table verb(force: Force) -> Str {
   :bounce => "bounces on"
 }
 
+// Names what's drawn giving a prop's force.
+fn giver(prop: Prop) -> Str {
+  if prop == :elephant { "elephant’s spout" } else { prop.noun }
+}
+
 table culprit(slip: Slip) -> Str {
   :noise => "The noise"
   :hat   => "His hat"
@@ -56,7 +61,7 @@ pub fn link_captions(page: Page) -> List<Text> {
   var captions = List<Text>(), cause = "{culprit(slip)} {verb(slip.force)}"
   for prop in page.accident.chain() {
     captions.push("{cause} the {prop.noun}, which {deed(prop)}.")
-    cause = "The {prop.noun} {verb(prop.gives)}"
+    cause = "The {giver(prop)} {verb(prop.gives)}"
   }
 
   captions
@@ -70,7 +75,7 @@ pub fn outcome(page: Page) -> Text {
 
   (noun, length) = (last.prop.noun, page.accident.links.size)
   match page.verdict {
-    :saved => "The {noun} bounces him back onto the wire!"
+    :saved => "The {giver(last.prop)} bounces him back onto the wire!"
     :repeated => "This very chain has saved him before, and no accident works twice."
     :too_short =>
       "That’s only {length.with_noun("prop", "props")}, and this stumble takes {stumble.need}."
