@@ -40,18 +40,18 @@ kept in the browser, and a finished one can be printed or sent as a link.
 - The last prop heads for the spot where he falls if its bounce reaches there, even in a miss.
   Otherwise it stays put.
 
-The page helps, and tells the story, by these rules.
+## Help, pictures and the keyboard
 
 - The planning arrows show the ring as it stands, and Peek shows the true chain. So a chain can use
   a push that had no arrow, once the prop in its way has gone.
 - Hint never moves or changes a detail that would save him. It says that it will, and adds a warning
-  if no detail could then save him on the next page, which page 6 doesn't have.
+  if no detail could then save him on the next page. On page 6 it never warns.
 - When a film ends or is skipped, the focus goes to "Turn the page" only if it was on "Skip to the
   end" or on no control. Otherwise it stays where the reader put it.
 - In a page's last picture, each arrow starts and ends at the props that its caption names, or at
-  their faint copies. A prop has a faint copy if the spot where it began is now empty. If another has
-  taken that spot, the arrows go to where the prop ended up, which may be further than the force
-  reached.
+  their faint copies. A prop has a faint copy if the spot where it began is now empty. If another
+  has taken that spot, the arrows go to where the prop ended up, so they may be longer than a card's
+  reach, or run the other way.
 - In every small panel, a noise's word is whole or left out. The first link's close-up shows his
   whole head as well as the prop.
 - Wherever the elephant gives its bounce, to a prop or to him, the sentence begins "The elephant’s
@@ -60,9 +60,10 @@ The page helps, and tells the story, by these rules.
 ## Saves and links
 
 A save or a link holds only the night and the reader's choices, and the pages are worked out afresh.
-So **a code must always mean the comic that it means today,** and the rules above and the tables of
-props, scenes and nights are part of its format. rules/old_comics.tests fails if they change, and
-says what to do. Codes stay as they are, with no version and no check, for as long as the rules do.
+So **a code must always mean the comic that it means today,** and the rules under "How to play" and
+the tables of props, scenes and nights are part of its format. rules/old_comics.tests fails if they
+change, and says what to do. Codes stay as they are, with no version and no check, for as long as
+the rules do.
 
 A link that can't be read says so, and one that stops short shows the pages that came, under a
 warning. The one cut that can't be seen is a last spot of 10 that has lost its 0.
@@ -97,8 +98,8 @@ These are claims in site/src/rules/, most of them on the types `Accident`, `Setu
 - **The story ends after six pages.** He's a star exactly if he's saved on all of them, and the net
   tester exactly if on none. Otherwise the last page decides the ending.
 - **A hint works,** and there's one whenever some detail would save him. It leaves a detail that
-  would save him as it is, and then warns of the next page exactly if there is one and no detail could
-  save him on it. Putting that advice into words, and acting on it, are only tested.
+  would save him as it is, and then warns of the next page exactly if there is one and no detail
+  could save him on it. Putting that advice into words, and acting on it, are only tested.
 - **The search always ends,** and neither reading a code, whatever is in it, nor finding a hint can
   hang or panic, short of running out of memory. That doesn't say how long they take.
 
