@@ -37,11 +37,13 @@ fn holds(shot: Shot, middle: Point, half: Point, tilt: F64) -> Bool {
     and offset.y.abs() + half.y * across + half.x * down <= shot.camera.width * 3.0 / 8.0
 }
 
-// This takes in his hair and his hat, and enough room to tell them from the panel's border.
+// This takes in his hair and his hat, and enough room to tell them from the panel's border. A word
+// is drawn in front of him, so it has to be off to the side.
 fn shows_his_head(shot: Shot) -> Bool {
   clown = shot.clown
   middle = clown.at.raised(60) + Point(clown.tilt.sin(), -clown.tilt.cos()) * 48.0
   holds(shot, middle, Point(35 + 12, 32 + 12), clown.tilt)
+    and lettering(shot).all(((_, at, half)) => (at.x - middle.x).abs() >= half.x + 35.0)
 }
 
 fn shows_all_of(shot: Shot, prop: Prop) -> Bool {
@@ -59,13 +61,18 @@ table width_of(letter: Char) -> F64 {
   else                     => 0.74
 }
 
-fn cut_words(shot: Shot) -> List<Text> {
+// Gives each word, its middle, and half of its width and height.
+fn lettering(shot: Shot) -> List<(Text, Point, Point)> {
   (shot.marks + shot.effects).filter_map(effect => {
     :word(text, at, _, size) = effect else return none
     var ems = 0.0
     for letter in text.chars { ems += width_of(letter) }
-    if holds(shot, at, Point(ems / 2.0, 0.5) * size, -0.1) { none } else { text }
+    (text, at, Point(ems / 2.0, 0.5) * size)
   })
+}
+
+fn cut_words(shot: Shot) -> List<Text> {
+  lettering(shot).filter(((_, at, half)) => not holds(shot, at, half, -0.1)).map(it => it.0)
 }
 
 test "on two last pages, the first close-up has his whole head, the prop and no part of a word" {
