@@ -124,7 +124,9 @@ fn stumble_effects(page: Page, time: F64) -> List<Effect> {
     :tape => :tape(Arc { from: clown.at.raised(40), to: target, lift: -60 }.points(part, 14))
   }
 
-  word_at = on_wire(scene.starts_at) + Point(clown.facing * 170.0, -105)
+  // The word drifts ahead, so that it's still clear of his head as the first prop is set off.
+  ahead = 170.0 + 24.0 * progress(time, 0.3, impact)
+  word_at = on_wire(scene.starts_at) + Point(clown.facing * ahead, -105)
   word = Effect.word(lines(scene).noise, word_at, scene.slip.force, lettering_size(time) * 1.3)
   has_hit = first is not none and scene.slip != :noise
   (if has_hit { bang_at(target, time) } else { [] }) + [slip, word]
