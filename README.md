@@ -17,9 +17,9 @@ one has only been tried in Chromium.
 
 Pick a card and a spot, or drag the one to the other, and press **Let him stumble!** Arrows show
 what could set off what, and the row along the top shows the disasters to come. **Hint** names a
-prop and then its spot, **Peek** shows the chain beforehand, and **Try another detail** rubs out the
-newest page. There are five nights to choose from, eleven scenes and four endings. Your comic is
-kept in the browser, and a finished one can be printed or sent as a link.
+prop and then its spot, **Peek** shows the chain and its leftovers beforehand, and **Try another
+detail** changes any page that you've drawn. There are five nights to choose from, eleven scenes and
+four endings. Your comic is kept in the browser, and a finished one can be printed or sent as a link.
 
 - A card says what sets its prop off, what it gives, how many spots that reaches on either side, and
   whether the prop moves.
@@ -40,6 +40,31 @@ kept in the browser, and a finished one can be printed or sent as a link.
 - The last prop heads for the spot where he falls if its bounce reaches there, even in a miss.
   Otherwise it stays put.
 
+## Changing a page
+
+- Every drawn page of your own comic has **Try another detail**, even after the ending. It opens the
+  page for planning, with its detail in place. Props that only later pages use can be picked.
+- Nothing is saved before **Let him stumble!** The draft is dropped by **Keep it as it was**, by
+  opening another page, by a reload, and by another tab's change to the comic. A draft for the
+  undrawn page waits meanwhile, until the comic changes.
+- A change keeps the earlier pages and the number of pages. The later ones are worked out afresh, in
+  order, with their own details. If you took a later page's prop, that page gets the one that you
+  gave up. If its spot is now taken, its prop goes on the nearest free spot, the left of two that
+  are as near.
+- While the changed page's film plays, the row along the top shows only the disasters to come from
+  that page on. Then the page lists each later page's new detail, and then its new result if a
+  rescue became a fall or a fall a rescue.
+- **Undo this change** brings back exactly the comic that you had. It and the list last until the
+  comic next changes, or a reload. Letting him stumble with the same detail isn't a change.
+- While you change a page, Peek also makes the row show the comic as it would be, marked "Preview".
+- When no detail can save him on the first undrawn page, a *way out* is a change to one earlier page
+  that saves him there, loses no rescue on a later page, and lets some detail save him on the
+  undrawn one. Hint names the latest page that has one, and the first prop in the box that makes
+  one there. Its button opens that page with the prop in hand.
+- While you change a page, Hint picks the first prop that makes a way out, and the leftmost spot
+  that does, if there is one. It keeps a prop in hand that can save him on that page, even if only
+  another prop makes a way out.
+
 ## Help, pictures and the keyboard
 
 - The planning arrows show the ring as it stands, and Peek shows the true chain. So a chain can use
@@ -52,6 +77,8 @@ kept in the browser, and a finished one can be printed or sent as a link.
   their faint copies. A prop has a faint copy if the spot where it began is now empty. If another
   has taken that spot, the arrows go to where the prop ended up, so they may be longer than a card's
   reach, or run the other way.
+- Nothing covers an arrow's number, in Peek or in a page's last picture.
+- Every button is whole from 320 pixels wide up. On a phone, the cards are a row that scrolls.
 - In every small panel, a noise's word is whole or left out. The first link's close-up shows his
   whole head as well as the prop.
 - Wherever the elephant gives its bounce, to a prop or to him, the sentence begins "The elephant’s
