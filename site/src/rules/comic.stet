@@ -135,6 +135,13 @@ pub fn Comic.of(show: Show, details: [Detail]) -> Comic {
   comic
 }
 
+// Returns the comic as it was before the page with this index was drawn.
+pub fn Comic.up_to(self, index: Int) -> Comic {
+  require 0 <= index <= @pages.size
+
+  Comic { show: @show, pages: @pages[..index] }
+}
+
 pub fn Comic.details(self) -> List<Detail> { @pages.map(page => page.detail) }
 
 // Lists the chains that have saved him.

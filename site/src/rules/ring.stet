@@ -78,6 +78,23 @@ pub fn Ring.is_free(self, spot: Spot) -> Bool {
   @spots.all((_, taken) => taken != spot)
 }
 
+// Returns the nearest free spot, and the left of two that are as near. It's none if the ring is
+// full.
+pub fn Ring.free_spot_near(self, wanted: Spot) -> Spot? {
+  var nearest: Spot? = none
+  for spot in 1..=spot_count {
+    is_nearer = if nearest is some(best) {
+      distance(spot, wanted) < distance(best, wanted)
+    } else {
+      true
+    }
+
+    if is_nearer and @is_free(spot) { nearest = spot }
+  }
+
+  nearest
+}
+
 pub fn Ring.prop_at(self, spot: Spot) -> Prop? {
   claim every prop: Prop { (result == prop) == (@spots.get(prop) == spot) }
 

@@ -50,3 +50,8 @@ test "a prop that travels stops on the nearest free spot" {
 test "a prop that doesn't travel stays put" {
   expect stop_of(:mop, 5, [(:mop, 3), (:goat, 5)]) == 3
 }
+
+test "the free spot near a taken one is the nearest, and the left of two that are as near" {
+  ring = ring_of([(:goat, 1), (:mop, 4), (:cat, 5), (:drum, 8), (:ball, 10)])
+  expect [3, 1, 4, 5, 8, 10].map(spot => ring.free_spot_near(spot)) == [3, 2, 3, 6, 7, 9]
+}
