@@ -40,14 +40,14 @@ view OwnComic() {
   }
 
   if studio.is_book_open {
-    <Book comic={studio.comic}>
+    <Book comic={studio.comic} is_own={true}>
       <ShareButton comic={studio.comic}/>
       <button autofocus on.click={studio.turn_to(studio.comic.pages.size)}>"Back"</button>
     </Book>
+  } else if studio.is_planning and studio.setup is some(setup) {
+    <Planning setup={setup}/>
   } else if studio.open_page is some(page) and studio.reading is some(index) {
     <Reading key={index} page={page} index={index}/>
-  } else if studio.setup is some(setup) {
-    <Planning setup={setup}/>
   } else if studio.comic.ending() is some(ending) {
     <TheEnd key={to_code(studio.comic)} comic={studio.comic} ending={ending}/>
   }

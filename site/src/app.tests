@@ -108,7 +108,7 @@ test "trying another detail keeps the night and the earlier pages, and frees onl
   tab.store(:local, "comic", `"wednesday.drum10.parrot1"`)
   play(tab, "Balloon", 5)
   tab.click("Try another detail")
-  expect tab.stored(:local, "comic") == `"wednesday.drum10.parrot1"`
+  expect tab.stored(:local, "comic") == `"wednesday.drum10.parrot1.balloon5"`
   tab.click("Let him stumble!")
   tab.click("Skip to the end")
   expect tickets(tab)[2] == "Page 3, Out of His Depth: Saved by 3"
@@ -209,7 +209,7 @@ test "a peek follows the draft, and draws no page" {
   expect status(tab) == ["The mop is on spot 2."]
 }
 
-fn tickets(tab: BrowserTab) -> List<Text> {
+pub fn tickets(tab: BrowserTab) -> List<Text> {
   List.filled_by(6, i => tab.name_of(css("nav li:nth-child({i + 1}) button")))
 }
 
@@ -231,7 +231,7 @@ test "the program shows how each page went, and what the rest will need" {
   ]
 }
 
-test "an old page can be read again but not changed, and the draft waits meanwhile" {
+test "an old page can be read again, and the draft waits meanwhile" {
   tab = open_tab("/")
   play(tab, "Mouse", 2)
   tab.click("Turn the page")
@@ -241,7 +241,7 @@ test "an old page can be read again but not changed, and the draft waits meanwhi
   tab.click("Goat")
   tab.click(css("nav li:nth-child(1) button"))
   expect ring_shown(tab) == "In the ring: mouse on spot 2, cat on spot 4, drum on spot 6."
-  expect not tab.is_visible("Try another detail")
+  expect tab.is_visible("Try another detail")
   tab.click("Mouse")
   tab.click(css("nav li:nth-child(3) button"))
   expect status(tab) == ["Now pick a spot for the goat."]
@@ -323,7 +323,7 @@ test "each screen fits a phone" {
   expect not tab.overflows_horizontally(css("html"))
 }
 
-test "a double click draws one page, and doesn't rub it out" {
+test "a double click draws one page, and stays on it" {
   tab = open_tab("/")
   tab.resize(1366, 768)
   tab.click("Mouse")
@@ -334,7 +334,7 @@ test "a double click draws one page, and doesn't rub it out" {
   expect tab.stored(:local, "comic") == `"monday.mouse2"`
 }
 
-test "on a phone, a press that's too late to skip the film doesn't rub out the page" {
+test "on a phone, a press that's too late to skip the film doesn't reopen the page" {
   tab = open_tab("/")
   tab.resize(360, 740)
   tab.set_frame_rate(5)
@@ -345,9 +345,10 @@ test "on a phone, a press that's too late to skip the film doesn't rub out the p
   tab.pointer_down()
   tab.pointer_up()
   expect tab.stored(:local, "comic") == `"monday.mouse2"`
+    and not tab.is_visible("Keep it as it was")
 }
 
-test "at no size does the button that rubs out a page take the place of Skip" {
+test "at no size does the button that changes a page take the place of Skip" {
   set_time_limit(120s)
   tab = open_tab("/")
   tab.set_frame_rate(2)

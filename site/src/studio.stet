@@ -3,6 +3,7 @@ import json
 import storage
 import ./projector
 import ./rules/advice { advise }
+import ./rules/changes { changed }
 import ./rules/codes { from_code, to_code }
 import ./rules/comic { Comic }
 import ./rules/props { Prop }
@@ -18,6 +19,15 @@ pub live is_save_unreadable = @saved.is_unreadable
 // This is the index of the drawn page that's open. It's none while the next one is being planned.
 pub var reading: Int? = none
 
+// While this is true, the open page is being planned again, and the draft is for that page.
+pub var is_changing = false
+
+// This is the draft for the undrawn page, which waits while an earlier one is being changed.
+var waiting: (Prop?, Spot?) = (none, none)
+
+// This is the index of the page that was last changed, until the comic changes in another way.
+pub var last_change: Int? = none
+
 pub var is_book_open = false
 
 // The two halves of a detail, which can be chosen in either order.
@@ -31,9 +41,9 @@ pub var inspected: Prop? = none
 pub var tip: Text? = none
 pub var is_peeking = false
 
-pub live setup = @comic.setup()
 pub live open_page = @comic.pages.get(@reading else -1)
-pub live is_planning = @open_page is none and @setup is not none
+pub live setup = if @is_changing { @open_page?.setup } else { @comic.setup() }
+pub live is_planning = @is_changing or (@open_page is none and @setup is not none)
 pub live draft = draft_of(@held, @spot)
 
 // This is the page that the draft would lead to, if the reader has asked to see it.
@@ -72,13 +82,34 @@ fn set_draft(detail: Detail?) {
 
 pub fn draw_page() {
   detail = @draft else return
-  var longer = copy @comic
-  if not longer.add(detail) { return }
-  @saved.set(to_code(longer))
-  set_draft(none)
-  @reading = @comic.pages.size - 1
+  if @reading is some(index) { save_change(index, detail) } else { save_new_page(detail) }
   if not projector.prefers_stillness() { watch() }
   scroll_to("film")
+}
+
+fn save_new_page(detail: Detail) {
+  var longer = copy @comic
+  if not longer.add(detail) { return }
+  save(longer)
+  @reading = @comic.pages.size - 1
+}
+
+fn save_change(index: Int, detail: Detail) {
+  redrawn = changed(@comic, index, detail) else return
+  stop_changing()
+  if redrawn == @comic { return }
+  save(redrawn)
+  @last_change = index
+}
+
+fn save(newer: Comic) {
+  @saved.set(to_code(newer))
+  forget_old_comic()
+}
+
+fn forget_old_comic() {
+  set_draft(none)
+  @last_change = none
 }
 
 pub fn watch() {
@@ -96,6 +127,7 @@ action scroll_to(id: Text) {
 // An index past the drawn pages opens the one that's being planned.
 pub fn turn_to(index: Int) {
   projector.stop()
+  stop_changing()
   @is_book_open = false
   scroll_to("top")
   @reading = if index < @comic.pages.size { index } else { none }
@@ -112,17 +144,22 @@ pub fn start(show: Show) {
 }
 
 fn catch_up() {
-  set_draft(none)
   turn_to(@comic.pages.size)
+  forget_old_comic()
 }
 
-// Rubs out the last page, and hands its detail back to be changed.
-pub fn redo_page() {
-  var details = @comic.details()
-  last = details.pop() else return
-  @saved.set(to_code(Comic.of(@comic.show, details)))
-  turn_to(details.size)
-  set_draft(last)
+// Opens a drawn page for planning, with its detail in place.
+pub fn change_page(index: Int) {
+  page = @comic.pages.get(index) else return
+  turn_to(index)
+  (@is_changing, @waiting) = (true, (@held, @spot))
+  set_draft(page.detail)
+}
+
+fn stop_changing() {
+  if not @is_changing { return }
+  (@held, @spot) = @waiting
+  (@is_changing, @inspected, @tip) = (false, @held, none)
 }
 
 pub fn toggle_peek() { (@is_peeking, @tip) = (not @is_peeking, none) }

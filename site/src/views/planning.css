@@ -33,6 +33,8 @@ li { margin: 0 }
 
 .controls { display: grid; flex: 0 1 23.5rem; grid-template-columns: auto auto 1fr; align-items: center; gap: 4px 8px; margin-left: auto }
 
+.controls .aside { grid-column: 1 / -1; margin-top: 4px }
+
 .controls p {
   display: grid;
   grid-column: 1 / -1;

@@ -116,5 +116,8 @@ view Controls() {
     <button class="primary" disabled={studio.draft is none} on.click={studio.draw_page()}>
       "Let him stumble!"
     </button>
+    if studio.reading is some(index) {
+      <button class="aside" on.click={studio.turn_to(index)}>"Keep it as it was"</button>
+    }
   </div>
 }

@@ -6,7 +6,7 @@ import ../art/point { Point }
 import ../art/tent { draw_bulb }
 import ../projector
 import ../rules/advice { forecast }
-import ../rules/comic { Page }
+import ../rules/comic { Comic, Page }
 import ../rules/rescue { Stumble }
 import ../rules/story { Scene }
 import ../script { lines }
@@ -14,12 +14,9 @@ import ../studio
 import ./chips { ForceIcon }
 
 pub view Program() {
-  // While the newest page's film plays, the program mustn't give away how it ends.
-  live is_suspense = projector.time is not none and studio.reading == studio.comic.pages.size - 1
-  live known = studio.comic.pages[..studio.comic.pages.size - Int(@is_suspense)]
-  live next = if @is_suspense { studio.open_page?.setup } else { studio.setup }
-  live disasters =
-    @known.map(page => (page.setup.scene, page.setup.stumble)) + (@next.map(forecast) else [])
+  live known = known_comic()
+  live disasters = @known.pages.map(page => (page.setup.scene, page.setup.stumble))
+    + (@known.setup().map(forecast) else [])
 
   // Each page keeps one button however its film ends, so that the button can keep the focus.
   <nav aria-label="The pages">
@@ -29,8 +26,8 @@ pub view Program() {
           <Ticket
             scene={scene}
             stumble={stumble}
-            drawn={@known.get(index)}
-            can_open={index <= @known.size}
+            drawn={@known.pages.get(index)}
+            can_open={index <= @known.pages.size}
           />
         </li>
       }
@@ -38,8 +35,16 @@ pub view Program() {
   </nav>
 }
 
+// While the film of a new or a changed page plays, the program mustn't give away what comes of it.
+fn known_comic() -> Comic {
+  index = studio.reading else return studio.comic
+  is_news = index == studio.comic.pages.size - 1 or index == studio.last_change
+  if is_news and projector.time is not none { studio.comic.up_to(index) } else { studio.comic }
+}
+
 view Ticket(scene: Scene, stumble: Stumble, drawn: Page?, can_open: Bool) {
   (index, start) = (scene.page - 1, stumble.start)
+  is_being_changed = studio.is_changing and studio.reading == index
   needs = "a {start.force.name} from spot {start.from}, a fall at spot {stumble.falls_at}, and {stumble.need} props"
   summary = "{lines(scene).title}: {drawn.map(result_of) else needs}"
 
@@ -50,10 +55,10 @@ view Ticket(scene: Scene, stumble: Stumble, drawn: Page?, can_open: Bool) {
     aria-label="Page {scene.page}, {summary}"
     data-tip={if drawn is none { some(summary) } else { none }}
     aria-current={
-      if drawn is none { can_open and studio.is_planning } else { studio.reading == index }
+      if drawn is none { can_open and studio.reading is none } else { studio.reading == index }
     }
     aria-disabled={not can_open}
-    on.click={if can_open { studio.turn_to(index) }}
+    on.click={if can_open and not is_being_changed { studio.turn_to(index) }}
   >
     <Thumbnail scene={scene}/>
     if drawn is some(page) {

@@ -40,9 +40,7 @@ pub view Reading(page: Page, index: Int) {
           "Turn the page"
         </button>
         <button on.click={studio.watch()}>"Watch again"</button>
-        if index == studio.comic.pages.size - 1 {
-          <button on.click={studio.redo_page()}>"Try another detail"</button>
-        }
+        <button on.click={studio.change_page(index)}>"Try another detail"</button>
       } else {
         // The film may end just as this is pressed, so "Try another detail" never takes its place.
         <button autofocus on.click={projector.stop()}>"Skip to the end"</button>

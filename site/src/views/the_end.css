@@ -12,6 +12,7 @@ h2 { margin: 0; color: var(--red); font-size: 1.7rem; font-weight: 900; text-sha
 .book hgroup { margin-right: auto }
 .book hgroup p { margin: 0; color: inherit }
 .book h3 { margin: 0; font-size: 1.4rem; font-weight: 900 }
+.book .sheet > button { justify-self: end }
 .book p.panel { border: var(--rule); font-weight: 700 }
 
 @media print {

@@ -62,18 +62,19 @@ view FinalPanel(comic: Comic, ending: Ending) {
 }
 
 // The children are buttons, which go beside Print.
-pub view Book(comic: Comic, children: view()) {
+pub view Book(comic: Comic, children: view(), is_own: Bool = false) {
   <div class="book">
     <header class="box">
       <hgroup><h2>"{comic.show.title}’s show"</h2><p>{score(comic)}</p></hgroup>
       <button on.click={Window.print()}><Icon name={icons.printer}/>"Print"</button>
       children()
     </header>
-    for page in comic.pages key page.setup.scene {
+    for index, page in comic.pages key page.setup.scene {
       <article class="sheet">
         <h3>"{page.setup.scene.page}. {lines(page.setup.scene).title}"</h3>
         <DrawnPanels page={page} time={last_moment(page)}/>
         <p class="panel caption">{closing_line(page)}</p>
+        if is_own { <button on.click={studio.change_page(index)}>"Try another detail"</button> }
       </article>
     }
     if comic.ending() is some(ending) { <FinalPanel comic={comic} ending={ending}/> }
