@@ -47,7 +47,7 @@ view OwnComic() {
   } else if studio.is_planning and studio.setup is some(setup) {
     <Planning setup={setup}/>
   } else if studio.open_page is some(page) and studio.reading is some(index) {
-    <Reading key={index} page={page} index={index}/>
+    <Reading key={(index, page.detail)} page={page} index={index}/>
   } else if studio.comic.ending() is some(ending) {
     <TheEnd key={to_code(studio.comic)} comic={studio.comic} ending={ending}/>
   }

@@ -1,5 +1,5 @@
 // These go back to a drawn page, and change it.
-import test_tabs { BrowserTab, becomes_true, css, open_tab }
+import test_tabs { BrowserTab, becomes_true, css, open_tab, wait }
 import ./app { headline, play, ring_shown, start_film, status, tickets }
 import ./rules/changes { star_code }
 
@@ -116,4 +116,123 @@ test "another tab's new comic stops a changed page's film" {
   tab.store(:local, "comic", `"friday"`)
   expect ring_shown(tab) == "In the ring: goat on spot 3, beach ball on spot 8."
   expect tickets(tab)[0].starts_with("Page 1, The Wrong Ladder: a fright")
+}
+
+fn news(tab: BrowserTab) -> List<Text> { tab.texts(css(".closing li")) }
+
+fn ending_shown(tab: BrowserTab) -> List<Text> {
+  open_page(tab, 6)
+  tab.click("Turn the page")
+  tab.texts(css(".finale h2"))
+}
+
+const mouse_news: List<Text> = [
+  "Page 5 now has the goat on spot 5.",
+  "Page 6 now lands him in the net.",
+]
+
+test "a changed page lists what followed once its film ends, and Undo brings the old comic back" {
+  tab = open_comic(star_code)
+  change_page(tab, 1)
+  start_film(tab, "Mouse", 2)
+  expect news(tab).is_empty() and not tab.is_visible("Undo this change")
+  tab.click("Skip to the end")
+  expect save_of(tab) == "monday.mouse2.ball7.elephant3.balloon1.goat5.mop1"
+  expect news(tab) == mouse_news
+  expect ending_shown(tab) == ["A Lucky Drop"]
+
+  open_page(tab, 2)
+  expect news(tab).is_empty() and not tab.is_visible("Undo this change")
+  open_page(tab, 1)
+  expect news(tab) == mouse_news
+  tab.click("Undo this change")
+  expect save_of(tab) == star_code and results(tab) == star_results
+  expect news(tab).is_empty() and not tab.is_visible("Undo this change")
+  expect ring_shown(tab) == "In the ring: goat on spot 1, cat on spot 4, drum on spot 6."
+  expect tab.is_focused("Turn the page")
+  expect ending_shown(tab) == ["A Star Is Born"]
+}
+
+test "a later page's detail is listed before its result, and the story takes its new branch" {
+  tab = open_comic("thursday.goat4.balloon5")
+  change_page(tab, 1)
+  play(tab, "Mop", 5)
+  expect save_of(tab) == "thursday.mop5.balloon4"
+  expect news(tab) == ["Page 2 now has the balloon on spot 4.", "Page 2 now lands him in the net."]
+  tab.click("Turn the page")
+  expect tab.texts(css(".strip li:last-child p"))
+    == ["This very chain has saved him before, and no accident works twice."]
+  tab.click("Turn the page")
+  expect tab.is_visible("The goldfish is called Gerald. Gerald does not like heights.")
+  expect tab.is_visible("3 props or more")
+}
+
+test "a second change is listed against the first, and Undo takes back only the second" {
+  tab = open_comic(star_code)
+  change_page(tab, 1)
+  play(tab, "Mouse", 2)
+  tab.click("Try another detail")
+  play(tab, "Goat", 1)
+  expect news(tab) == ["Page 5 now has the mouse on spot 5.", "Page 6 now saves him."]
+  tab.click("Undo this change")
+  expect save_of(tab) == "monday.mouse2.ball7.elephant3.balloon1.goat5.mop1"
+  expect not tab.is_visible("Undo this change")
+}
+
+test "the list and Undo last until the comic next changes, or a reload" {
+  set_time_limit(120s)
+  step =
+    each("keeping", "the same detail", "a new page", "another change", "another tab", "a reload")
+  tab = open_comic("thursday.goat4.balloon5")
+  change_page(tab, 1)
+  play(tab, "Mop", 5)
+  match step {
+    "keeping" | "the same detail" => {
+      change_page(tab, 2)
+      tab.click(if step == "keeping" { "Keep it as it was" } else { "Let him stumble!" })
+    }
+    "a new page" | "another change" => {
+      if step == "a new page" { open_page(tab, 3) } else { change_page(tab, 2) }
+      play(tab, "Parrot", 10)
+    }
+    "another tab" => play(open_tab("/"), "Parrot", 10)
+    else => tab.reload()
+  }
+
+  open_page(tab, 1)
+  is_kept = step is "keeping" | "the same detail"
+  expect news(tab).size == if is_kept { 2 } else { 0 }
+  expect tab.is_visible("Undo this change") == is_kept
+}
+
+test "Undo drops the undrawn page's draft, which may no longer fit" {
+  tab = open_comic("monday.goat1")
+  change_page(tab, 1)
+  play(tab, "Mouse", 2)
+  open_page(tab, 2)
+  tab.click("Goat")
+  open_page(tab, 1)
+  tab.click("Undo this change")
+  tab.click("Turn the page")
+  expect status(tab) == ["Save him with one harmless detail. Pick a prop!"]
+}
+
+test "at no size does a button that changes a changed page take the place of Skip" {
+  set_time_limit(120s)
+  tab = open_comic(each("monday.goat1", star_code))
+  tab.set_frame_rate(2)
+  change_page(tab, 1)
+  play(tab, "Mouse", 2)
+  for width in [320, 480, 481, 1040, 1041] {
+    for height in [320, 740, 1400] {
+      tab.resize(width, height)
+      tab.click("Watch again")
+      wait(1s)
+      skip = tab.bounding_box("Skip to the end")
+      tab.click("Skip to the end")
+      for button in ["Try another detail", "Undo this change"] {
+        expect (width, height, skip.overlaps(tab.bounding_box(button))) == (width, height, false)
+      }
+    }
+  }
 }

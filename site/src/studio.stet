@@ -10,6 +10,9 @@ import ./rules/props { Prop }
 import ./rules/ring { Detail, Ring, Spot }
 import ./rules/story { Show }
 
+// The page with this index was changed, in the comic `before`.
+pub data Change { index: Int, before: Comic }
+
 // Another tab may go on with the same comic, and then this one catches up.
 live saved = storage.slot("comic", "", from_text: read_save, on.outside_change: catch_up())
 
@@ -25,8 +28,8 @@ pub var is_changing = false
 // This is the draft for the undrawn page, which waits while an earlier one is being changed.
 var waiting: (Prop?, Spot?) = (none, none)
 
-// This is the index of the page that was last changed, until the comic changes in another way.
-pub var last_change: Int? = none
+// This can be undone, until the comic next changes.
+pub var last_change: Change? = none
 
 pub var is_book_open = false
 
@@ -98,8 +101,14 @@ fn save_change(index: Int, detail: Detail) {
   redrawn = changed(@comic, index, detail) else return
   stop_changing()
   if redrawn == @comic { return }
+  change = Change { index, before: @comic }
   save(redrawn)
-  @last_change = index
+  @last_change = change
+}
+
+pub fn undo_change() {
+  before = @last_change?.before else return
+  save(before)
 }
 
 fn save(newer: Comic) {

@@ -85,6 +85,24 @@ pub fn outcome(page: Page) -> Text {
   }
 }
 
+// Says what a change to the page with this index did to the pages after it.
+pub fn later_changes(before: Comic, after: Comic, index: Int) -> List<Text> {
+  var sentences = List<Text>()
+  for i in index + 1..after.pages.size {
+    (was, now) = (before.pages[i], after.pages[i])
+    if now.detail != was.detail {
+      sentences.push("Page {i + 1} now has the {now.detail.prop.noun} on spot {now.detail.spot}.")
+    }
+
+    if now.is_saved() != was.is_saved() {
+      fate = if now.is_saved() { "saves him" } else { "lands him in the net" }
+      sentences.push("Page {i + 1} now {fate}.")
+    }
+  }
+
+  sentences
+}
+
 pub fn score(comic: Comic) -> Text {
   rescues = comic.rescues().size
   falls = comic.pages.size - rescues

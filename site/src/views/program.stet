@@ -38,7 +38,7 @@ pub view Program() {
 // While the film of a new or a changed page plays, the program mustn't give away what comes of it.
 fn known_comic() -> Comic {
   index = studio.reading else return studio.comic
-  is_news = index == studio.comic.pages.size - 1 or index == studio.last_change
+  is_news = index == studio.comic.pages.size - 1 or index == studio.last_change?.index
   if is_news and projector.time is not none { studio.comic.up_to(index) } else { studio.comic }
 }
 

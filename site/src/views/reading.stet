@@ -8,13 +8,15 @@ import ../projector
 import ../rules/comic { Page }
 import ../script { lines }
 import ../studio
-import ../words { link_captions, outcome, ring_description }
+import ../words { later_changes, link_captions, outcome, ring_description }
 import ./panels { EarlierPanel, WidePicture }
 import ./picture { Picture }
 import ./prop_box { PropBox }
 
 pub view Reading(page: Page, index: Int) {
   var may_take_focus = true
+  live change = if studio.last_change?.index == index { studio.last_change } else { none }
+  live news = @change.map(it => later_changes(it.before, studio.comic, index)) else []
 
   // "Turn the page" takes the focus as a page opens, but after a film only if no control has it.
   task leave_focus_to_reader {
@@ -36,13 +38,21 @@ pub view Reading(page: Page, index: Int) {
     <section class="box closing" aria-label="What next">
       if projector.time is none {
         <p>{closing_line(page)}</p>
+        if not @news.is_empty() {
+          <ul aria-label="What changed on later pages">
+            for sentence in @news { <li>{sentence}</li> }
+          </ul>
+        }
         <button class="primary" autofocus={@may_take_focus} on.click={studio.turn_to(index + 1)}>
           "Turn the page"
         </button>
         <button on.click={studio.watch()}>"Watch again"</button>
         <button on.click={studio.change_page(index)}>"Try another detail"</button>
+        if @change is not none {
+          <button class="undo" on.click={studio.undo_change()}>"Undo this change"</button>
+        }
       } else {
-        // The film may end just as this is pressed, so "Try another detail" never takes its place.
+        // The film may end just as this is pressed, so nothing that changes a page takes its place.
         <button autofocus on.click={projector.stop()}>"Skip to the end"</button>
         <p>"The crowd holds its breath…"</p>
       }
