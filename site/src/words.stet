@@ -55,6 +55,8 @@ pub fn ring_description(ring: Ring) -> Text {
     + "."
 }
 
+pub fn leftovers_description(page: Page) -> Text { "Afterward. {ring_description(page.leftovers)}" }
+
 // Returns a sentence for each link of the page's accident.
 pub fn link_captions(page: Page) -> List<Text> {
   slip = page.setup.scene.slip

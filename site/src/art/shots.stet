@@ -1,11 +1,11 @@
 // A shot is everything that one picture shows, as plain data.
 import browser
-import ../rules/comic { Setup }
+import ../rules/comic { Page, Setup }
 import ../rules/ring { Detail, Ring, spot_count }
 import ../rules/story { Scene }
 import ./effects { Effect, draw_effect }
 import ./figures { Figure, draw_figure }
-import ./layout { direction, on_floor, on_wire, spot_x, tent_height, tent_width, wire_y }
+import ./layout { direction, floor_y, on_floor, on_wire, spot_width, spot_x, tent_height, tent_width, wire_y }
 import ./loads { draw_load }
 import ./pen { Pen }
 import ./people { Clown, clown_height, draw_clown, draw_ringmaster }
@@ -69,6 +69,13 @@ pub fn earlier_shot(setup: Setup, ring: Ring, seconds: F64) -> Shot {
     figures: ring.details().map(detail => resting(detail, seconds)),
     is_ringmaster_left: is_ringmaster_left(setup),
   }
+}
+
+// Returns just the floor, as a page leaves it. It's as wide as the row of spots.
+pub fn leftovers_shot(page: Page) -> Shot {
+  center = Point(tent_width / 2.0, floor_y - 52.0)
+  camera = Camera { center, width: F64(spot_count) * spot_width }
+  Shot { ..earlier_shot(page.setup, page.leftovers, 0), camera }
 }
 
 pub fn paint(canvas: HTMLCanvasElement, shot: Shot) {

@@ -102,3 +102,18 @@ test "WHOOPS! is painted in the stumble's panel, and doesn't run off the edge of
 fn has_lettering(tab: BrowserTab, panel: Str, x: F64) -> Bool {
   List.filled_by(45, i => color_in(tab, panel, x, 10.0 * F64(i + 1))).has(bounce_teal)
 }
+
+test "Peek's leftovers are drawn over the numbers of the spots where they'll be" {
+  tab = open_tab("/")
+  tab.click("Peek")
+  tab.click("Mouse")
+  tab.click("Spot 2")
+  (canvas, digits) = (css(".leftovers canvas"), css(".leftovers .digits span"))
+  expect tab.texts(digits) == List.filled_by(10, i => "{i + 1}")
+
+  // The cat leaps from 4 to 5, and its head is about a third of the way down.
+  box = tab.bounding_box(canvas)
+  colors = tab.bounding_boxes(digits)
+    .map(digit => tab.color_at(canvas, digit.x + digit.width / 2.0 - box.x, box.height * 0.35))
+  expect colors.find(cat_orange) == 4 and colors.count(it => it == cat_orange) == 1
+}

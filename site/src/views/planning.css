@@ -46,6 +46,14 @@ li { margin: 0 }
   text-align: center;
 }
 
+.leftovers .caption { padding-block: 2px; font-size: 0.85rem; font-weight: 700 }
+.digits { display: grid; grid-template-columns: repeat(10, minmax(0, 1fr)); background: #fbdf9f; font-size: 0.75rem; font-weight: 800; line-height: 1.3; text-align: center }
+
+/* Beside the page it goes under the cards, so that they stay where they are. */
+@media (min-width: 1041px) {
+  .leftovers { order: 1 }
+}
+
 @media (max-width: 640px) {
   .spots { top: 55% }
   .spot { padding: 0; border-width: 1px; font-size: 1.85cqw }

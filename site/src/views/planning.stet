@@ -2,16 +2,17 @@
 import icons { Icon }
 import ../art/arrows { trace_of }
 import ../art/pencil { fall_marks, ghost_drop, link_marks, reach_marks }
-import ../art/shots { Shot, earlier_shot }
+import ../art/shots { Shot, earlier_shot, leftovers_shot }
 import ../projector
-import ../rules/comic { Setup }
+import ../rules/comic { Page, Setup }
 import ../rules/props { Prop }
 import ../rules/ring { Spot, spot_count }
 import ../script { lines }
 import ../studio
-import ../words { outcome, ring_description }
+import ../words { leftovers_description, outcome, ring_description }
 import ./chips { ForceName, Recipe }
 import ./panels { EarlierPanel }
+import ./picture { Picture }
 import ./prop_box { PropBox }
 
 pub view Planning(setup: Setup) {
@@ -47,7 +48,25 @@ pub view Planning(setup: Setup) {
       <Controls/>
     </section>
   </article>
-  <div class="side"><PropBox title="Prop box" props={Prop.all}/></div>
+  <div class="side">
+    if studio.peeked is some(page) { <Leftovers page={page}/> }
+    <PropBox title="Prop box" props={Prop.all}/>
+  </div>
+}
+
+view Leftovers(page: Page) {
+  <figure class="panel leftovers">
+    <figcaption class="caption">"The leftovers will be…"</figcaption>
+    <Picture
+      shot={leftovers_shot(page)}
+      width={1040}
+      height={140}
+      label={leftovers_description(page)}
+    />
+    <div class="digits" aria-hidden="true">
+      for spot in 1..=spot_count { <span>"{spot}"</span> }
+    </div>
+  </figure>
 }
 
 view SpotButton(spot: Spot) {

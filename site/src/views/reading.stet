@@ -8,7 +8,7 @@ import ../projector
 import ../rules/comic { Page }
 import ../script { lines }
 import ../studio
-import ../words { later_changes, link_captions, outcome, ring_description }
+import ../words { later_changes, leftovers_description, link_captions, outcome, ring_description }
 import ./panels { EarlierPanel, WidePicture }
 import ./picture { Picture }
 import ./prop_box { PropBox }
@@ -94,7 +94,7 @@ pub view DrawnPanels(page: Page, time: F64, film_id: HtmlName? = none) {
   ></EarlierPanel>
   <figure id={film_id} class="panel film" class.saved={@is_over and page.is_saved()}>
     <figcaption class="caption" aria-live="polite">{@headline}</figcaption>
-    <WidePicture shot={frame(page, time)} label="Afterward. {ring_description(page.leftovers)}"/>
+    <WidePicture shot={frame(page, time)} label={leftovers_description(page)}/>
   </figure>
   <ol class="strip" style.--across="{panels_across(@captions.size + 2)}">
     <SmallPanel shot={stumble_still(page)} caption={lines(scene).stumble} is_shown={true}/>
