@@ -56,6 +56,13 @@ pub live peeked = if @is_peeking and @draft is some(detail) {
   none
 }
 
+// This is the whole comic that a change would lead to, if the reader has asked to see it.
+pub live preview = if @peeked is some(page) and @reading is some(index) {
+  changed(@comic, index, page.detail)
+} else {
+  none
+}
+
 // This is the earlier panel as the reader has it now, with their draft in it.
 pub live draft_ring = Ring.of((@setup?.ring.details() else []) + (@draft.map(it => [it]) else []))
 

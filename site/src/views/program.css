@@ -28,6 +28,11 @@ li::before { content: none }
 .saved { background: #c4efe0 }
 .coming { background: white }
 .coming[aria-disabled="true"] { border: 2px dashed var(--pencil); background: var(--paper); opacity: 1; cursor: help }
+
+/* The stamp takes no room, so that Peek doesn't move the page. */
+.preview { position: relative; border-style: dashed; background-image: repeating-linear-gradient(135deg, transparent 0 6px, rgb(255 255 255 / 0.55) 6px 12px) }
+.stamp { position: absolute; top: -8px; right: 6px; padding: 0 3px; border-radius: 4px; color: white; background: var(--ink); font-size: 0.85em; font-weight: 700 }
+
 .ticket[aria-current="true"] { box-shadow: 0 0 0 3px var(--gold), 0 0 0 5px var(--ink) }
 
 @media (max-width: 1160px) {
@@ -38,4 +43,5 @@ li::before { content: none }
   .ticket { grid-template-columns: 1fr; justify-items: center; padding: 2px 0; font-size: 0.68rem }
   .ticket canvas { width: 30px }
   .ticket small { font-size: 0.88em }
+  .stamp { right: 50%; translate: 50% }
 }

@@ -14,7 +14,7 @@ import ../studio
 import ./chips { ForceIcon }
 
 pub view Program() {
-  live known = known_comic()
+  live known = studio.preview else known_comic()
   live disasters = @known.pages.map(page => (page.setup.scene, page.setup.stumble))
     + (@known.setup().map(forecast) else [])
 
@@ -28,6 +28,7 @@ pub view Program() {
             stumble={stumble}
             drawn={@known.pages.get(index)}
             can_open={index <= @known.pages.size}
+            is_preview={studio.preview is not none}
           />
         </li>
       }
@@ -42,7 +43,7 @@ fn known_comic() -> Comic {
   if is_news and projector.time is not none { studio.comic.up_to(index) } else { studio.comic }
 }
 
-view Ticket(scene: Scene, stumble: Stumble, drawn: Page?, can_open: Bool) {
+view Ticket(scene: Scene, stumble: Stumble, drawn: Page?, can_open: Bool, is_preview: Bool) {
   (index, start) = (scene.page - 1, stumble.start)
   is_being_changed = studio.is_changing and studio.reading == index
   needs = "a {start.force.name} from spot {start.from}, a fall at spot {stumble.falls_at}, and {stumble.need} props"
@@ -52,7 +53,8 @@ view Ticket(scene: Scene, stumble: Stumble, drawn: Page?, can_open: Bool) {
     class="plain ticket"
     class.coming={drawn is none}
     class.saved={drawn?.is_saved() == true}
-    aria-label="Page {scene.page}, {summary}"
+    class.preview={is_preview}
+    aria-label="{if is_preview { "Preview: " } else { "" }}Page {scene.page}, {summary}"
     data-tip={if drawn is none { some(summary) } else { none }}
     aria-current={
       if drawn is none { can_open and studio.reading is none } else { studio.reading == index }
@@ -61,6 +63,7 @@ view Ticket(scene: Scene, stumble: Stumble, drawn: Page?, can_open: Bool) {
     on.click={if can_open and not is_being_changed { studio.turn_to(index) }}
   >
     <Thumbnail scene={scene}/>
+    if is_preview { <span class="stamp">"Preview"</span> }
     if drawn is some(page) {
       <strong>"Page {scene.page}"</strong>
       <small>{result_of(page)}</small>
