@@ -2,7 +2,7 @@
 import json
 import storage
 import ./projector
-import ./rules/advice { advise }
+import ./rules/advice { Advice, advise }
 import ./rules/changes { changed }
 import ./rules/codes { from_code, to_code }
 import ./rules/comic { Comic }
@@ -41,7 +41,7 @@ pub var spot: Spot? = none
 pub var inspected: Prop? = none
 
 // This is what the last press of Hint had to say, until the reader changes something.
-pub var tip: Text? = none
+pub var tip: Advice? = none
 pub var is_peeking = false
 
 pub live open_page = @comic.pages.get(@reading else -1)
@@ -181,20 +181,16 @@ fn stop_changing() {
 pub fn toggle_peek() { (@is_peeking, @tip) = (not @is_peeking, none) }
 
 pub fn ask_for_hint() {
-  current = @setup else return
-  match advise(current, @held, @spot) {
-    :keep(detail, is_dead_end) => {
-      warning = if is_dead_end { " But nothing could save him on the next page." } else { "" }
-      @tip = "Psst… the {detail.prop.noun} on spot {detail.spot} will save him!{warning}"
-    }
-    :place(detail) => {
-      set_draft(detail)
-      @tip = "Psst… the {detail.prop.noun} would work on spot {detail.spot}."
-    }
-    :pick(prop) => {
-      (@held, @spot, @inspected) = (prop, none, prop)
-      @tip = "Psst… try the {prop.noun}. But where?"
-    }
-    :give_up => @tip = "Nothing can save him this time. Plant something for later!"
-  }
+  if not @is_planning { return }
+  advice = advise(@comic, @reading else @comic.pages.size, @held, @spot)
+  if advice is :place(detail) { set_draft(detail) }
+  if advice is :pick(prop) { hand_over(prop) }
+  @tip = advice
 }
+
+pub fn go_back(index: Int, prop: Prop) {
+  change_page(index)
+  hand_over(prop)
+}
+
+fn hand_over(prop: Prop) { (@held, @spot, @inspected) = (prop, none, prop) }

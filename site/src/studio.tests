@@ -196,5 +196,5 @@ test "Hint owns up when the leftovers can't save him" {
   tab = open_tab("/")
   tab.store(:local, "comic", `"friday.mop6.parrot4"`)
   tab.click("Hint")
-  expect status(tab) == ["Nothing can save him this time. Plant something for later!"]
+  expect status(tab) == ["Nothing can save him here. Psst… try the mouse on page 2."]
 }

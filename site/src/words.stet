@@ -1,5 +1,6 @@
 // Puts the rules into sentences. These are built from the table of props, so they can't drift from
 // what the props do.
+import ./rules/advice { Advice }
 import ./rules/comic { Comic, Page }
 import ./rules/props { Force, Prop }
 import ./rules/ring { Ring, distance }
@@ -84,6 +85,20 @@ pub fn outcome(page: Page) -> Text {
     :fizzled if last.prop.gives == :bounce => "The {noun} can reach {last.prop.reach} spots, but he falls {distance(last.spot, stumble.falls_at)} away."
     :fizzled =>
       "The {noun}’s {last.prop.gives.name} sets nothing off, and only a bounce can save him."
+  }
+}
+
+pub fn whisper(advice: Advice) -> Text {
+  match advice {
+    :keep(detail, is_dead_end) => {
+      warning = if is_dead_end { " But nothing could save him on the next page." } else { "" }
+      "Psst… the {detail.prop.noun} on spot {detail.spot} will save him!{warning}"
+    }
+    :place(detail) => "Psst… the {detail.prop.noun} would work on spot {detail.spot}."
+    :pick(prop) => "Psst… try the {prop.noun}. But where?"
+    :go_back(index, prop) =>
+      "Nothing can save him here. Psst… try the {prop.noun} on page {index + 1}."
+    :give_up => "Nothing can save him this time. Plant something for later!"
   }
 }
 

@@ -5,7 +5,9 @@ import ../rules/ring { Detail, Ring, spot_count }
 import ../rules/story { Scene }
 import ./effects { Effect, draw_effect }
 import ./figures { Figure, draw_figure }
-import ./layout { direction, floor_y, on_floor, on_wire, spot_width, spot_x, tent_height, tent_width, wire_y }
+import ./layout {
+  direction, floor_y, on_floor, on_wire, spot_width, spot_x, tent_height, tent_width, wire_y,
+}
 import ./loads { draw_load }
 import ./pen { Pen }
 import ./people { Clown, clown_height, draw_clown, draw_ringmaster }

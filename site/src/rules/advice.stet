@@ -1,5 +1,6 @@
 // Helps the reader to plan: what sets off what, what's coming, and which detail would work.
-import ./comic { Setup }
+import ./changes { changed }
+import ./comic { Comic, Setup }
 import ./props { Prop }
 import ./rescue { Stumble, is_rescue }
 import ./ring { Detail, Nudge, Ring, Spot, spot_count }
@@ -56,17 +57,22 @@ pub type Advice =
   | keep(detail: Detail, is_dead_end: Bool)
   | place(detail: Detail)
   | pick(prop: Prop)
+  | go_back(index: Int, prop: Prop)
   | give_up
 
-// Leaves a detail that works as it is. Otherwise it gives away half of one: a spot for the prop in
-// hand if it has one that works, or else a prop.
-pub fn advise(setup: Setup, held: Prop?, spot: Spot?) -> Advice {
+// Advises on the page with this index, which is being changed or is the first undrawn one. It
+// leaves a detail that works as it is. Otherwise it gives away half of one: a spot for the prop in
+// hand if it has one that works, or else a prop, which may have to be for an earlier page.
+pub fn advise(comic: Comic, index: Int, held: Prop?, spot: Spot?) -> Advice {
+  require 0 <= index <= comic.pages.size and index < page_count
   claim terminates
   claim never panics
 
+  spec start = comic.setup_at(index)
+
   // A right answer is never taken away, and nor is a prop that could be part of one.
   claim every detail: Detail {
-    if held == detail.prop and saves(setup, detail) {
+    if held == detail.prop and saves(start, detail) {
       result is :keep(_, _) or (spot != detail.spot and result is :place(_))
     }
   }
@@ -75,23 +81,55 @@ pub fn advise(setup: Setup, held: Prop?, spot: Spot?) -> Advice {
   claim match result {
     :keep(detail, is_dead_end) => held == detail.prop
       and spot == detail.spot
-      and saves(setup, detail)
-      and is_dead_end == dooms_next_page(setup, detail)
-    :place(detail) => held == detail.prop and saves(setup, detail)
-    :pick(prop) => any detail: Detail { detail.prop == prop and saves(setup, detail) }
-    :give_up => every detail: Detail { not saves(setup, detail) }
+      and saves(start, detail)
+      and is_dead_end == dooms_next_page(start, detail)
+    :place(detail) => held == detail.prop and saves(start, detail)
+    :pick(prop) => any detail: Detail { detail.prop == prop and saves(start, detail) }
+    :go_back(_, _) | :give_up => every detail: Detail { not saves(start, detail) }
   }
 
+  setup = comic.setup_at(index)
   if held is some(prop) {
     draft = spot.map(it => Detail { prop, spot: it })
     if draft is some(detail) and saves(setup, detail) {
       return :keep(detail, not leaves_a_way(setup, detail))
     }
 
-    if hint(setup, [prop]) is some(detail) { return :place(detail) }
+    if (way_out(comic, index, [prop]) else hint(setup, [prop])) is some(detail) {
+      return :place(detail)
+    }
   }
 
-  if hint(setup, Prop.all) is some(detail) { :pick(detail.prop) } else { :give_up }
+  if (way_out(comic, index, Prop.all) else hint(setup, Prop.all)) is some(detail) {
+    return :pick(detail.prop)
+  }
+
+  if index < comic.pages.size { return :give_up }
+  for earlier in reverse 0..index {
+    if way_out(comic, earlier, Prop.all) is some(detail) { return :go_back(earlier, detail.prop) }
+  }
+
+  :give_up
+}
+
+// Returns a way out on the page with this index, using the first of these props that makes one, on
+// the leftmost spot that does. There's none unless the undrawn page needs one.
+fn way_out(comic: Comic, index: Int, props: [Prop]) -> Detail? {
+  page = try comic.pages.get(index)
+  if can_be_saved(try comic.setup()) { return none }
+  details_of(props)
+    .filter(detail => saves(page.setup, detail) and clears_the_way(comic, index, detail))
+    .min_by(detail => (Int(detail.prop), detail.spot))
+}
+
+// Says whether a change loses no rescue, and lets some detail save him on the undrawn page.
+fn clears_the_way(comic: Comic, index: Int, detail: Detail) -> Bool {
+  redrawn = changed(comic, index, detail) else return false
+  for later in index + 1..comic.pages.size {
+    if comic.pages[later].is_saved() and not redrawn.pages[later].is_saved() { return false }
+  }
+
+  redrawn.setup() is some(next) and can_be_saved(next)
 }
 
 spec fn dooms_next_page(setup: Setup, detail: Detail) -> Bool {
@@ -124,8 +162,10 @@ fn saves(setup: Setup, detail: Detail) -> Bool {
 
 fn leaves_a_way(setup: Setup, detail: Detail) -> Bool {
   next = setup.page_with(detail)?.next_setup() else return true
-  details_of(Prop.all).any(other => saves(next, other))
+  can_be_saved(next)
 }
+
+fn can_be_saved(setup: Setup) -> Bool { details_of(Prop.all).any(detail => saves(setup, detail)) }
 
 fn details_of(props: [Prop]) -> List<Detail> {
   claim every detail: Detail { result.has(detail) == props.has(detail.prop) }

@@ -1,6 +1,8 @@
+import ./changes { model_change, read_comic }
 import ./comic { Comic, comic_of }
 import ./ring { ring_of }
 import ./story { Ending, Show }
+import ./tours { every_page, tour }
 
 test "a prop's targets mind its force, and are in reach with nothing in the way" {
   ring = ring_of([(:mouse, 1), (:drum, 3), (:goat, 4), (:ball, 6), (:jack, 7)])
@@ -26,4 +28,65 @@ pub fn hinted_comic(show: Show) -> Comic {
 
 test "following the hints saves him on every page of every show" {
   expect hinted_comic(each(Show.all)).ending() == :star
+}
+
+test "on a page that's being changed, a way out comes before a spot that only saves him" {
+  comic = read_comic("monday.elephant8.balloon7")
+  expect hint(comic.setup_at(0), [:elephant]) == Detail { prop: :elephant, spot: 3 }
+  expect advise(comic, 0, :elephant, none) == :place(Detail { prop: :elephant, spot: 5 })
+  expect advise(comic, 0, none, none) == :pick(:elephant)
+  expect advise(comic, 0, :elephant, 3) is :keep(_, _)
+
+  // The goat makes no way out, but it does save him here.
+  expect advise(comic, 0, :goat, none) == :place(Detail { prop: :goat, spot: 1 })
+}
+
+fn is_stuck(comic: Comic) -> Bool {
+  comic.setup() is some(setup) and every_page(setup).all(page => not page.is_saved())
+}
+
+// A slow model, written from the README. It lists a page's ways out in the prop box's order.
+fn model_ways_out(comic: Comic, index: Int) -> List<Detail> {
+  if not is_stuck(comic) { return [] }
+  rescues = every_page(comic.pages[index].setup).filter(page => page.is_saved())
+  ways = rescues.map(page => page.detail).filter(detail => {
+    after = model_change(comic, index, detail)
+    lost =
+      comic.pages.count(it => it.is_saved() and not after.pages[it.setup.scene.page - 1].is_saved())
+    lost == 0 and not is_stuck(after)
+  })
+
+  Prop.all.flat_map(prop => ways.filter(way => way.prop == prop))
+}
+
+test "Hint agrees with the model on every way out, and is as it was where there's none" {
+  set_time_limit(120s)
+  var sent_back = 0, sent_far = 0, given_up = 0
+  for whole in Show.all.flat_map(tour) {
+    for size in 1..page_count {
+      comic = whole.up_to(size)
+      ways = List.filled_by(size, index => model_ways_out(comic, index))
+      advice = advise(comic, size, none, none)
+      if ways.find_last_where(it => not it.is_empty()) is some(index) {
+        expect advice == :go_back(index, ways[index][0].prop)
+        sent_back += 1
+        if index < size - 1 { sent_far += 1 }
+      } else {
+        expect if is_stuck(comic) { advice == :give_up } else { advice is :pick(_) }
+        given_up += Int(is_stuck(comic))
+      }
+
+      for index, page in comic.pages {
+        first = ways[index].first() else hint(page.setup, Prop.all)
+        expect advise(comic, index, none, none)
+          == (first.map(it => Advice.pick(it.prop)) else :give_up)
+        for way in ways[index] {
+          leftmost = ways[index].filter(it => it.prop == way.prop)[0]
+          expect advise(comic, index, way.prop, none) == :place(leftmost)
+        }
+      }
+    }
+  }
+
+  expect sent_back > 10 and sent_far > 0 and given_up > 0
 }

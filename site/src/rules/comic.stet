@@ -161,6 +161,14 @@ pub fn Comic.setup(self) -> Setup? {
   Setup { scene: :bulb, stumble: Scene.bulb.stumble(0), ring: @show.ring(), spent: [] }
 }
 
+// Returns what the page with this index starts from. It's a drawn page, or the first undrawn one.
+pub fn Comic.setup_at(self, index: Int) -> Setup {
+  require 0 <= index <= @pages.size and index < page_count
+
+  if index < @pages.size { return @pages[index].setup }
+  @setup() else panic("the story has a page to come")
+}
+
 // Draws the next page. Returns false if the story is over, or there's no room for the detail.
 pub fn Comic.add(edit self, detail: Detail) -> Bool {
   claim result == ((old self).setup() is some(setup) and setup.ring.has_room_for(detail))

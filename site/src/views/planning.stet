@@ -9,7 +9,7 @@ import ../rules/props { Prop }
 import ../rules/ring { Spot, spot_count }
 import ../script { lines }
 import ../studio
-import ../words { leftovers_description, outcome, ring_description }
+import ../words { leftovers_description, outcome, ring_description, whisper }
 import ./chips { ForceName, Recipe }
 import ./panels { EarlierPanel }
 import ./picture { Picture }
@@ -114,7 +114,7 @@ view Forecast(setup: Setup) {
 }
 
 fn instruction() -> Text {
-  if studio.tip is some(tip) { return tip }
+  if studio.tip is some(tip) { return whisper(tip) }
   if studio.peeked is some(page) { return outcome(page) }
   match (studio.held, studio.spot) {
     (none, none) if studio.is_peeking => "Add a prop, and you’ll see what it would do."
@@ -137,6 +137,11 @@ view Controls() {
     </button>
     if studio.reading is some(index) {
       <button class="aside" on.click={studio.turn_to(index)}>"Keep it as it was"</button>
+    }
+    if studio.tip is some(:go_back(index, prop)) {
+      <button class="aside" on.click={studio.go_back(index, prop)}>
+        "Go back to page {index + 1}"
+      </button>
     }
   </div>
 }

@@ -74,7 +74,9 @@ pub view Book(comic: Comic, children: view(), is_own: Bool = false) {
         <h3>"{page.setup.scene.page}. {lines(page.setup.scene).title}"</h3>
         <DrawnPanels page={page} time={last_moment(page)}/>
         <p class="panel caption">{closing_line(page)}</p>
-        if is_own { <button on.click={studio.change_page(index)}>"Try another detail"</button> }
+        if is_own {
+          <button on.click={studio.change_page(index)}>"Try another detail"</button>
+        }
       </article>
     }
     if comic.ending() is some(ending) { <FinalPanel comic={comic} ending={ending}/> }
