@@ -64,3 +64,10 @@ li { margin: 0 }
   .controls { flex-grow: 1 }
   .controls p { min-height: 2em }
 }
+
+/* The three buttons share a row, so here they're squeezed, and the last may take two lines. */
+@media (max-width: 420px) {
+  .controls { column-gap: 6px }
+  .controls button { gap: 4px; padding-inline: 6px; white-space: normal }
+  .controls .primary { font-size: 0.95rem; line-height: 1.1 }
+}

@@ -45,3 +45,10 @@ li::before { content: none }
   .ticket small { font-size: 0.88em }
   .stamp { right: 50%; translate: 50% }
 }
+
+/* "Saved by 3" takes two lines here. Every ticket has room for them, so that the row keeps its height. */
+@media (max-width: 374px) {
+  ol { gap: 4px }
+  .ticket small { min-height: 2.4em; max-width: 3.8em; text-align: center; white-space: normal }
+  .coming small { max-width: none }
+}

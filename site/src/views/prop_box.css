@@ -3,7 +3,7 @@
 header { display: flex; align-items: center; gap: 10px; font-size: 0.85rem }
 h2 { margin: 0 auto 0 0; font-size: 1.1rem; font-weight: 800 }
 
-.cards { display: grid; grid-template-columns: repeat(auto-fill, minmax(10.5rem, 1fr)); gap: 6px }
+.cards { display: grid; grid-template-columns: repeat(auto-fill, minmax(10.85rem, 1fr)); gap: 6px }
 
 .prop-card {
   display: grid;
