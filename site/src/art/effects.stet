@@ -35,7 +35,7 @@ pub fn draw_effect(pen: Pen, effect: Effect) {
       pen.limb(path_through(path), 8, gold)
       pen.dashes(path_through(path), 2, red)
     }
-    :arrow(force, arc, label) => arrow(pen, force, arc, label)
+    :arrow(force, arc, _) => arrow(pen, force, arc)
     :glow(at, force) =>
       pen.faded(0.5, () => pen.patch(oval_path(at.x, at.y, 47, 12), force_color(force)))
     :ghost(clown) => pen.faded(0.38, () => draw_clown(pen, clown))
@@ -68,7 +68,8 @@ fn bang(pen: Pen) {
 }
 
 // A push is a solid line, a fright is jagged and a bounce is dashed, so color isn't the only clue.
-fn arrow(pen: Pen, force: Force, arc: Arc, label: Str) {
+// Its number is left to badges.stet.
+fn arrow(pen: Pen, force: Force, arc: Arc) {
   color = force_color(force)
   length = (arc.to.x - arc.from.x).hypot(arc.to.y - arc.from.y) + arc.lift
   var points = arc.points(1, (length / 13.0).to_int_clamped(4, 80))
@@ -90,13 +91,6 @@ fn arrow(pen: Pen, force: Force, arc: Arc, label: Str) {
     pen.line("M4 0 l-18 -10 v20z", width: 5.0, color: white)
     pen.patch("M4 0 l-18 -10 v20z", color)
   }, tilt: heading.y.atan2(heading.x))
-
-  if label.is_empty() { return }
-  pen.at(arc.at(0.45).raised(if force == :push { 20.0 } else { 0.0 }), () => {
-    pen.dot(0, 0, 16, color: color)
-    pen.dot(0, 0, 13, color: white)
-    pen.word(label, 18, color)
-  })
 }
 
 fn confetti(pen: Pen, age: F64) {

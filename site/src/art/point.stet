@@ -6,6 +6,8 @@ pub fn Point.new(x: F64, y: F64) -> Point { Point { x, y } }
 
 pub fn Point.toward(self, other: Point, part: F64) -> Point { self + (other - self) * part }
 
+pub fn Point.distance_to(self, other: Point) -> F64 { (other.x - @x).hypot(other.y - @y) }
+
 pub fn Point.raised(self, height: F64) -> Point { Point(@x, @y - height) }
 
 // The path of something that's thrown. Halfway along, it's `lift` above the straight line.

@@ -3,6 +3,7 @@ import browser
 import ../rules/comic { Page, Setup }
 import ../rules/ring { Detail, Ring, spot_count }
 import ../rules/story { Scene }
+import ./badges { badges_for, draw_badge }
 import ./effects { Effect, draw_effect }
 import ./figures { Figure, draw_figure }
 import ./layout {
@@ -94,4 +95,5 @@ pub fn paint(canvas: HTMLCanvasElement, shot: Shot) {
   for mark in shot.marks { draw_effect(pen, mark) }
   for figure in shot.figures { draw_figure(pen, figure) }
   for effect in shot.effects { draw_effect(pen, effect) }
+  for badge in badges_for(shot.effects) { draw_badge(pen, badge) }
 }

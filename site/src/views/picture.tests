@@ -1,6 +1,13 @@
 // These read pixels back from the canvases. Positions are in the tent's units, 1200 across.
 import test_tabs { BrowserTab, TestColor, css, open_tab }
 import ../app { play }
+import ../art/arrows { trace_of }
+import ../art/badges { Badge, badges_for }
+import ../art/pencil { ghost_drop }
+import ../changing { open_comic }
+import ../film/frames { frame }
+import ../film/timing { last_moment }
+import ../rules/changes { read_comic }
 
 with test_tabs
 
@@ -116,4 +123,32 @@ test "Peek's leftovers are drawn over the numbers of the spots where they'll be"
   colors = tab.bounding_boxes(digits)
     .map(digit => tab.color_at(canvas, digit.x + digit.width / 2.0 - box.x, box.height * 0.35))
   expect colors.find(cat_orange) == 4 and colors.count(it => it == cat_orange) == 1
+}
+
+// Lists the numbers whose discs show nothing but white, in a circle round the digit.
+fn uncovered(tab: BrowserTab, panel: Str, badges: [Badge]) -> List<Text> {
+  white = TestColor { r: 255, g: 253, b: 247, a: 255 }
+  around = [(10, 0), (-10, 0), (8, 6), (8, -6), (-8, 6), (-8, -6)]
+  badges
+    .filter(
+      it => around.all(
+        ((x, y)) => color_in(tab, panel, it.at.x + F64(x), it.at.y + F64(y)) == white
+      )
+    )
+    .map(it => it.label)
+}
+
+test "nothing is painted over the eight numbers of a long chain, in Peek or in the last picture" {
+  set_time_limit(120s)
+  code = "monday.goat1.ball7.elephant3.balloon1.mouse5"
+  (tab, page) = (open_comic(code), read_comic("{code}.parrot10").pages[5])
+  numbers = List.filled_by(8, i => "{i + 1}")
+  tab.click("Parrot")
+  tab.click("Spot 10")
+  tab.click("Peek")
+  peeked = trace_of(page, it => it.spot, ends_below: ghost_drop)
+  expect uncovered(tab, ".earlier", badges_for(peeked)) == numbers
+  tab.click("Let him stumble!")
+  tab.click("Skip to the end")
+  expect uncovered(tab, ".film", badges_for(frame(page, last_moment(page)).effects)) == numbers
 }
