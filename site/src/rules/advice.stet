@@ -88,6 +88,37 @@ pub fn advise(comic: Comic, index: Int, held: Prop?, spot: Spot?) -> Advice {
     :go_back(_, _) | :give_up => every detail: Detail { not saves(start, detail) }
   }
 
+  // It sends her back only from the undrawn page, to the latest way out, and whenever there is one.
+  claim if result is :go_back(earlier, prop) {
+    index == comic.pages.size
+      and is_first_way_out(comic, earlier, prop)
+      and every later in earlier + 1..index { not has_way_out(comic, later) }
+  }
+
+  claim if result == :give_up and index == comic.pages.size {
+    every earlier in 0..index { not has_way_out(comic, earlier) }
+  }
+
+  // Going back as it says needn't cost her a rescue on any page.
+  claim if result is :go_back(earlier, prop) {
+    any detail: Detail {
+      detail.prop == prop
+        and changed(comic, earlier, detail) is some(after)
+        and every i, page in comic.pages { not page.is_saved() or after.pages[i].is_saved() }
+    }
+  }
+
+  // What it picks on a page that's being changed is a way out, if it can be.
+  claim if result is :pick(prop) and has_way_out(comic, index) {
+    is_first_way_out(comic, index, prop)
+  }
+
+  claim every way: Detail {
+    if result is :place(detail) and way.prop == detail.prop and is_way_out(comic, index, way) {
+      is_way_out(comic, index, detail) and detail.spot <= way.spot
+    }
+  }
+
   setup = comic.setup_at(index)
   if held is some(prop) {
     draft = spot.map(it => Detail { prop, spot: it })
@@ -112,18 +143,71 @@ pub fn advise(comic: Comic, index: Int, held: Prop?, spot: Spot?) -> Advice {
   :give_up
 }
 
+// Nothing can save him on the undrawn page. This change saves him on its own page, loses no later
+// rescue, and lets some detail save him on the undrawn one.
+spec fn is_way_out(comic: Comic, index: Int, detail: Detail) -> Bool {
+  after = changed(comic, index, detail) else return false
+  comic.setup() is some(stuck)
+    and (every other: Detail { not saves(stuck, other) })
+    and after.pages[index].verdict == :saved
+    and is_way_clear(comic, after, index)
+}
+
+spec fn is_way_clear(before: Comic, after: Comic, index: Int) -> Bool {
+  (every i in index + 1..before.pages.size {
+    before.pages[i].verdict != :saved or after.pages[i].verdict == :saved
+  })
+    and after.setup() is some(freed)
+    and any other: Detail { saves(freed, other) }
+}
+
+spec fn has_way_out(comic: Comic, index: Int) -> Bool {
+  any detail: Detail { is_way_out(comic, index, detail) }
+}
+
+// The prop makes a way out on this page, and none before it in the prop box does.
+spec fn is_first_way_out(comic: Comic, index: Int, prop: Prop) -> Bool {
+  (any detail: Detail { detail.prop == prop and is_way_out(comic, index, detail) })
+    and every other: Detail {
+      Int(other.prop) >= Int(prop) or not is_way_out(comic, index, other)
+    }
+}
+
 // Returns a way out on the page with this index, using the first of these props that makes one, on
 // the leftmost spot that does. There's none unless the undrawn page needs one.
 fn way_out(comic: Comic, index: Int, props: [Prop]) -> Detail? {
+  claim terminates
+  claim never panics
+  claim if result is some(detail) { props.has(detail.prop) and is_way_out(comic, index, detail) }
+  claim every other: Detail {
+    if props.has(other.prop) and is_way_out(comic, index, other) {
+      result is some(detail)
+        and (Int(detail.prop) < Int(other.prop)
+          or (detail.prop == other.prop and detail.spot <= other.spot))
+    }
+  }
+
   page = try comic.pages.get(index)
   if can_be_saved(try comic.setup()) { return none }
-  details_of(props)
+  ways = details_of(props)
     .filter(detail => saves(page.setup, detail) and clears_the_way(comic, index, detail))
-    .min_by(detail => (Int(detail.prop), detail.spot))
+  prove every other: Detail {
+    if props.has(other.prop) and is_way_out(comic, index, other) { ways.has(other) }
+  } by {
+    if props.has(other.prop) and is_way_out(comic, index, other) {
+      prove saves(page.setup, other)
+      prove clears_the_way(comic, index, other)
+    }
+  }
+
+  ways.min_by(detail => (Int(detail.prop), detail.spot))
 }
 
 // Says whether a change loses no rescue, and lets some detail save him on the undrawn page.
 fn clears_the_way(comic: Comic, index: Int, detail: Detail) -> Bool {
+  claim result
+    == (changed(comic, index, detail) is some(after) and is_way_clear(comic, after, index))
+
   redrawn = changed(comic, index, detail) else return false
   for later in index + 1..comic.pages.size {
     if comic.pages[later].is_saved() and not redrawn.pages[later].is_saved() { return false }
@@ -165,7 +249,11 @@ fn leaves_a_way(setup: Setup, detail: Detail) -> Bool {
   can_be_saved(next)
 }
 
-fn can_be_saved(setup: Setup) -> Bool { details_of(Prop.all).any(detail => saves(setup, detail)) }
+fn can_be_saved(setup: Setup) -> Bool {
+  claim result == any detail: Detail { saves(setup, detail) }
+
+  details_of(Prop.all).any(detail => saves(setup, detail))
+}
 
 fn details_of(props: [Prop]) -> List<Detail> {
   claim every detail: Detail { result.has(detail) == props.has(detail.prop) }

@@ -67,6 +67,8 @@ pub type Comic { pub readonly show: Show, pub readonly pages: List<Page> }
   // Each page begins with the last one's leftovers, on the branch that the last one took.
   claim every i in 1..@pages.size { is_next(@pages[i - 1], @pages[i].setup) }
   claim every i, page in @pages { page.setup.scene.page == i + 1 }
+  // Each page is the very one that its detail leads to, which is the one that Peek shows.
+  claim every page in @pages { identical(some(page), page.setup.page_with(page.detail)) }
 
 spec fn is_same_rescue(a: Page, b: Page) -> Bool {
   a.verdict == :saved and b.verdict == :saved and a.accident.chain() == b.accident.chain()
@@ -135,9 +137,37 @@ pub fn Comic.of(show: Show, details: [Detail]) -> Comic {
   comic
 }
 
+// However a comic was made or changed, it's exactly what its details give when played from page 1.
+pub proof fn is_its_own_replay(comic: Comic) {
+  claim identical(Comic.of(comic.show, comic.details()), comic)
+
+  replay = Comic.of(comic.show, comic.details())
+  pages_agree(replay, comic, replay.pages.size)
+}
+
+proof fn pages_agree(a: Comic, b: Comic, count: Int) {
+  require a.show == b.show and 0 <= count <= min(a.pages.size, b.pages.size)
+  require every i in 0..count { a.pages[i].detail == b.pages[i].detail }
+  claim every i in 0..count { identical(a.pages[i], b.pages[i]) }
+  decreases count
+
+  proof maps_go_by_entries()
+
+  if count > 0 {
+    pages_agree(a, b, count - 1)
+    (own, other) = (a.pages[count - 1].setup, b.pages[count - 1].setup)
+    prove own.scene == other.scene
+    prove own.spent == other.spent
+    prove own.stumble == other.stumble
+    prove identical(own.ring, other.ring)
+    prove identical(own, other)
+  }
+}
+
 // Returns the comic as it was before the page with this index was drawn.
 pub fn Comic.up_to(self, index: Int) -> Comic {
   require 0 <= index <= @pages.size
+  claim result.show == @show and identical(result.pages[..], @pages[..index])
 
   Comic { show: @show, pages: @pages[..index] }
 }

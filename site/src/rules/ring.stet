@@ -81,6 +81,11 @@ pub fn Ring.is_free(self, spot: Spot) -> Bool {
 // Returns the nearest free spot, and the left of two that are as near. It's none if the ring is
 // full.
 pub fn Ring.free_spot_near(self, wanted: Spot) -> Spot? {
+  claim match result {
+    some(spot) => @is_nearest_free(spot, wanted)
+    none => every spot: Spot { not @is_free(spot) }
+  }
+
   var nearest: Spot? = none
   for spot in 1..=spot_count {
     is_nearer = if nearest is some(best) {
@@ -93,6 +98,13 @@ pub fn Ring.free_spot_near(self, wanted: Spot) -> Spot? {
   }
 
   nearest
+}
+
+pub spec fn Ring.is_nearest_free(self, spot: Spot, wanted: Spot) -> Bool {
+  @is_free(spot) and every other: Spot {
+    (gap, other_gap) = (distance(spot, wanted), distance(other, wanted))
+    not @is_free(other) or gap < other_gap or (gap == other_gap and spot <= other)
+  }
 }
 
 pub fn Ring.prop_at(self, spot: Spot) -> Prop? {
