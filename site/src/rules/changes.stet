@@ -56,11 +56,9 @@ pub fn changed(comic: Comic, index: Int, detail: Detail) -> Comic? {
     page = comic.pages[i]
     ring = redrawn.setup()?.ring else panic("the story ends no sooner than it did")
     prop = if page.detail.prop == detail.prop { given_up } else { page.detail.prop }
-    prove prop == swap(page.detail.prop, detail.prop, given_up)
     prove not ring.has(prop)
     proof has_a_free_spot(page.setup.ring, ring, detail.prop, given_up, page.detail.spot)
     spot = ring.free_spot_near(page.detail.spot) else panic("the ring is no fuller than it was")
-    prove ring.has_room_for(Detail { prop, spot })
     if not redrawn.add(Detail { prop, spot }) { panic("no prop is added twice") }
   }
 

@@ -45,9 +45,7 @@ pub fn Ring.of(details: [Detail]) -> Ring {
   for i, detail in details {
     invariant every tried in details[..i] { ring.shows(tried) or has_rival(tried, details) }
 
-    prove every prop, spot in ring.spots { details.has(Detail { prop, spot }) } by {
-      prove ring.shows(Detail { prop, spot })
-    }
+    prove every prop, spot in ring.spots { details.has(Detail { prop, spot }) }
 
     if ring.has_room_for(detail) { ring.add(detail) }
   }
