@@ -334,3 +334,18 @@ test "the way back goes with Hint's words, as when another tab changes the comic
   tab.store(:local, "comic", `"friday.mop6.mouse3"`)
   expect not tab.is_visible("Go back to page 2")
 }
+
+test "with no film, a double click that saves a change doesn't also undo it" {
+  tab = open_comic(star_code)
+  tab.set_reduced_motion(true)
+  change_page(tab, 1)
+  tab.click("Mouse")
+  tab.click("Spot 2")
+
+  // At this size, Undo comes up just where the button was.
+  tab.resize(360, 620)
+  pressed = tab.bounding_box("Let him stumble!")
+  tab.double_click("Let him stumble!")
+  expect save_of(tab) == "monday.mouse2.ball7.elephant3.balloon1.goat5.mop1"
+  expect pressed.overlaps(tab.bounding_box("Undo this change"))
+}
