@@ -42,8 +42,9 @@ four endings. Your comic is kept in the browser, and a finished one can be print
 
 ## Changing a page
 
-- Every drawn page of your own comic has **Try another detail**, even after the ending. It opens the
-  page for planning, with its detail in place. Props that only later pages use can be picked.
+- Every drawn page of your own comic has **Try another detail**, even after the ending and in "Read
+  your whole comic". It opens the page for planning, with its detail in place. Props that only later
+  pages use can be picked.
 - Nothing is saved before **Let him stumble!** The draft is dropped by **Keep it as it was**, by
   opening another page, by a reload, and by another tab's change to the comic. A draft for the
   undrawn page waits meanwhile, until the comic changes.
@@ -124,16 +125,26 @@ These are claims in site/src/rules/, most of them on the types `Accident`, `Setu
   rules give, even in a tie or as the last of a chain.
 - **The story ends after six pages.** He's a star exactly if he's saved on all of them, and the net
   tester exactly if on none. Otherwise the last page decides the ending.
+- **A change loses no page.** It's made whenever the detail fits on that page. The night, the earlier
+  pages and the number of pages stay, and each later page gets just the prop and the spot that the
+  rules above give.
+- **A comic is exactly what its details give when played from page 1,** even after a change. Each
+  page, new or changed, is the very one that the rules work out for Peek.
 - **A hint works,** and there's one whenever some detail would save him. It leaves a detail that
   would save him as it is, and then warns of the next page exactly if there is one and no detail
   could save him on it. Putting that advice into words, and acting on it, are only tested.
-- **The search always ends,** and neither reading a code, whatever is in it, nor finding a hint can
-  hang or panic, short of running out of memory. That doesn't say how long they take.
+- **Hint sends you back exactly when there's a way out,** and only from the undrawn page. It names
+  the latest page with one, and the first prop. On a page that's being changed, a prop that it picks
+  is the first that makes a way out, if any does, and a spot is the leftmost that makes one with
+  the prop in hand. A way out loses no rescue on any page.
+- **The search always ends,** and reading a code, whatever is in it, changing a page and finding a
+  hint can't hang or panic, short of running out of memory. That doesn't say how long they take.
 
 The proofs stop at the edge of rules/. They take its tables as given, so they'd still pass if a
 prop's reach were changed. They don't say which comic a code gives, or that a good code is read at
 all. They say nothing about what's drawn or written on the screen, what's saved, or which values the
-buttons pass to the rules.
+buttons pass to the rules. So Undo, the list of changes, Peek's pictures and saving nothing before he
+stumbles are only tested.
 
 ## What's only tested
 
@@ -145,6 +156,8 @@ lost.
 - A slow model tries every order of the props, and shares only the tables with the real rules. It
   agrees on every rescue and miss, on which is drawn and on where each prop ends up, both in random
   rings with chains spent and through the 320 comics.
+- Two more slow models go over those comics. One changes a page by trying codes until one can be
+  read, for an eighth of the details on each page. The other lists every way out, for Hint.
 - There's room for a detail on every page. Following the hints wins all five nights, and each ending
   can be reached.
 - All twelve cards, and the forecast and ticket of all eleven scenes, are read back from the page.
@@ -154,10 +167,15 @@ lost.
   close-up shows its prop. In the last frame, both ends of each arrow are at what its caption
   names, and at no other prop. No small panel cuts a word, and the first link's has his whole head.
   That's all checked on the data that is painted, and on only a few pixels.
-- Page tests also cover redoing a page, reloads, two tabs, full storage, damaged saves, every cut of
-  one link, dragging, double clicks and a phone's width. No dialog goes on warning of a comic that
-  another tab has replaced, and "Try another detail" never appears where "Skip to the end" was.
-  Every other button keeps the focus through the end of a film.
+- Each arrow's number touches its arrow and no other number, for every detail that could have gone
+  on those pages. That nothing is painted over one is checked in the pixels of one chain of eight.
+- Page tests also cover changing a page, its list, Undo, Peek's preview and leftovers, reloads, two
+  tabs, full storage, damaged saves, every cut of one link, dragging, double clicks and a phone's
+  width. No dialog goes on warning of a comic that another tab has replaced, and neither "Try
+  another detail" nor "Undo this change" appears where "Skip to the end" was. Every other button
+  keeps the focus through the end of a film.
+- The buttons for planning, changing and reading a page, and the ending's, are whole at ten widths
+  from 320 to 1366, in the tests' fonts.
 - With any length of chain, a printed page fits one sheet of US Letter, in the tests' fonts.
 
 No test knows whether the goat looks like a goat. The sounds' timing is tested, but nobody has
@@ -167,7 +185,7 @@ listened to them. Printing has been tried to PDF, but not on paper.
 
 | In site/src/ | |
 |-|-|
-| rules/ | The props, the ring, the search and the story. It has no vars or views |
+| rules/ | The props, the ring, the search, the story and changes to it. It has no vars or views |
 | film/ | Where everything is at each moment of an accident, as plain data |
 | art/ | The drawings, which paint that data on a canvas |
 | script.stet, words.stet | The story's lines, and the sentences that are built from the rules |
@@ -176,5 +194,5 @@ listened to them. Printing has been tried to PDF, but not on paper.
 
 It uses Stet's look, icons, dialogs and tooltips. It leaves out extra/sortable, which reorders a
 list where this drops a card on a picture, and widgets/tabs, since the row of pages is mostly a
-forecast and the ending and the whole comic have no tab. It leaves out extra/undo too, because a
-comic is a list of choices, and the only undo is to drop the last.
+forecast and the ending and the whole comic have no tab. It leaves out extra/undo too, which keeps a
+history of steps where this has one change to take back, and no redo.
