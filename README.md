@@ -23,6 +23,8 @@ four endings. Your comic is kept in the browser, and a finished one can be print
 
 - A card says what sets its prop off, what it gives, how many spots that reaches on either side, and
   whether the prop moves.
+- A push or any bounce sets off the unicycle, and a fright doesn't. In a comic that was begun before
+  that rule came in, only a push does (see "Saves and links").
 - A push stops at the first prop in its way. Frights and bounces pass over things.
 - Each prop takes one turn, and sets off one thing. If it moves, it stops on the free spot nearest
   to that thing, and of two that are as near, on the one nearer to where it began.
@@ -79,7 +81,8 @@ four endings. Your comic is kept in the browser, and a finished one can be print
   has taken that spot, the arrows go to where the prop ended up, so they may be longer than a card's
   reach, or run the other way.
 - Nothing covers an arrow's number, in Peek or in a page's last picture.
-- Every button is whole from 320 pixels wide up. On a phone, the cards are a row that scrolls.
+- Every button is whole from 320 pixels wide up. On a phone, the cards are a row that scrolls, and
+  the line above Hint and Peek is set apart from the numbered list.
 - In every small panel, a noise's word is whole or left out. The first link's close-up shows his
   whole head as well as the prop.
 - Wherever the elephant gives its bounce, to a prop or to him, the sentence begins "The elephant’s
@@ -87,11 +90,20 @@ four endings. Your comic is kept in the browser, and a finished one can be print
 
 ## Saves and links
 
-A save or a link holds only the night and the reader's choices, and the pages are worked out afresh.
-So **a code must always mean the comic that it means today,** and the rules under "How to play" and
-the tables of props, scenes and nights are part of its format. rules/old_comics.tests fails if they
-change, and says what to do. Codes stay as they are, with no version and no check, for as long as
-the rules do.
+A save or a link holds only the edition of the rules, the night and the reader's choices, and the
+pages are worked out afresh. So **a code must always mean the comic that it means today,** and the
+rules under "How to play" and the tables of props, scenes and nights are part of its format.
+rules/old_comics.tests fails if they change, and says what to do.
+
+| Edition | A code | What sets off the unicycle |
+|-|-|-|
+| First | `thursday.unicycle5` | a push |
+| Second | `v2.thursday.unicycle5` | a push or a bounce |
+
+- Every new comic is in the second edition. So is a saved one that has no page drawn yet.
+- A comic keeps its edition for good: when it's read, gone on with, changed or sent. The cards, the
+  signs in the ring, the arrows, Peek and Hint all follow the edition of the comic that's open. So a
+  reader who is partway through an old comic meets the new unicycle in her next one.
 
 A link that can't be read says so, and one that stops short shows the pages that came, under a
 warning. The one cut that can't be seen is a last spot of 10 that has lost its 0.
