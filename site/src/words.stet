@@ -2,7 +2,7 @@
 // what the props do.
 import ./rules/advice { Advice }
 import ./rules/comic { Comic, Page }
-import ./rules/props { Force, Prop }
+import ./rules/props { Edition, Force, Prop }
 import ./rules/ring { Ring, distance }
 import ./rules/story { Slip }
 
@@ -42,8 +42,8 @@ table culprit(slip: Slip) -> Str {
 pub fn capitalized(text: Str) -> Text { text[..1].upper_ascii() + text[1..] }
 
 // States all of a prop's properties.
-pub fn properties(prop: Prop) -> Text {
-  causes = prop.temper.forces.map(force => force.participle).join(" or ")
+pub fn properties(prop: Prop, edition: Edition) -> Text {
+  causes = prop.causes(edition).map(force => force.participle).join(" or ")
   ending = if prop.travels { "It stays wherever it ends up." } else { "It never leaves its spot." }
   "If the {prop.noun} is {causes}, it {deed(prop)}, and gives a {prop.gives.name} "
     + "up to {prop.reach} spots away. {ending}"

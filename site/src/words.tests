@@ -108,16 +108,17 @@ test "a miss says what went wrong" {
 }
 
 test properties {
-  :goat     => "If the goat is pushed or frightened, it charges, and gives a push up to 3 spots away. It stays wherever it ends up."
-  :mop      => "If the mop is pushed or bounced on, it topples, and gives a push up to 2 spots away. It never leaves its spot."
-  :unicycle => "If the unicycle is pushed, it freewheels, and gives a push up to 5 spots away. It stays wherever it ends up."
-  :barrel   => "If the barrel is bounced on, it rolls, and gives a push up to 4 spots away. It stays wherever it ends up."
-  :balloon  => "If the balloon is pushed or bounced on, it whizzes off squealing, and gives a fright up to 2 spots away. It stays wherever it ends up."
-  :mouse    => "If the mouse is pushed or frightened, it scurries off squeaking, and gives a fright up to 2 spots away. It stays wherever it ends up."
-  :parrot   => "If the parrot is frightened, it squawks, and gives a fright up to 4 spots away. It never leaves its spot."
-  :drum     => "If the drum is bounced on, it booms, and gives a fright up to 4 spots away. It never leaves its spot."
-  :cat      => "If the cat is pushed or frightened, it leaps, and gives a bounce up to 2 spots away. It stays wherever it ends up."
-  :ball     => "If the beach ball is pushed or bounced on, it boings, and gives a bounce up to 3 spots away. It stays wherever it ends up."
-  :elephant => "If the elephant is frightened, it spouts, and gives a bounce up to 3 spots away. It never leaves its spot."
-  :jack     => "If the jack-in-the-box is pushed, it springs out, and gives a bounce up to 4 spots away. It never leaves its spot."
+  :goat, :second     => "If the goat is pushed or frightened, it charges, and gives a push up to 3 spots away. It stays wherever it ends up."
+  :mop, :second      => "If the mop is pushed or bounced on, it topples, and gives a push up to 2 spots away. It never leaves its spot."
+  :unicycle, :second => "If the unicycle is pushed or bounced on, it freewheels, and gives a push up to 5 spots away. It stays wherever it ends up."
+  :unicycle, :first  => "If the unicycle is pushed, it freewheels, and gives a push up to 5 spots away. It stays wherever it ends up."
+  :barrel, :second   => "If the barrel is bounced on, it rolls, and gives a push up to 4 spots away. It stays wherever it ends up."
+  :balloon, :second  => "If the balloon is pushed or bounced on, it whizzes off squealing, and gives a fright up to 2 spots away. It stays wherever it ends up."
+  :mouse, :second    => "If the mouse is pushed or frightened, it scurries off squeaking, and gives a fright up to 2 spots away. It stays wherever it ends up."
+  :parrot, :second   => "If the parrot is frightened, it squawks, and gives a fright up to 4 spots away. It never leaves its spot."
+  :drum, :second     => "If the drum is bounced on, it booms, and gives a fright up to 4 spots away. It never leaves its spot."
+  :cat, :second      => "If the cat is pushed or frightened, it leaps, and gives a bounce up to 2 spots away. It stays wherever it ends up."
+  :ball, :second     => "If the beach ball is pushed or bounced on, it boings, and gives a bounce up to 3 spots away. It stays wherever it ends up."
+  :elephant, :second => "If the elephant is frightened, it spouts, and gives a bounce up to 3 spots away. It never leaves its spot."
+  :jack, :second     => "If the jack-in-the-box is pushed, it springs out, and gives a bounce up to 4 spots away. It never leaves its spot."
 }

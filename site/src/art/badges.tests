@@ -1,5 +1,6 @@
 import ../film/frames { frame }
 import ../film/timing { last_moment }
+import ../rules/props { Edition }
 import ../rules/story { Show }
 import ../rules/tours { every_page, tour }
 import ./arrows { trace_of }
@@ -23,7 +24,7 @@ fn expect_readable(effects: [Effect], links: Int) {
 
 test "each link has a number on its own arrow and off the others, in Peek and in the last picture" {
   set_time_limit(120s)
-  for drawn in tour(each(Show.all)).flat_map(comic => comic.pages) {
+  for drawn in tour(each(Show.all), each(Edition.all)).flat_map(comic => comic.pages) {
     for page in every_page(drawn.setup) {
       links = page.accident.links.size
       expect_readable(trace_of(page, it => it.spot, ends_below: ghost_drop), links)

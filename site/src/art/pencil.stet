@@ -34,9 +34,10 @@ pub fn fall_marks(setup: Setup) -> List<Effect> {
 // Shows what the stumble could set off, and what could set off or be set off by the inspected prop.
 pub fn link_marks(setup: Setup, ring: Ring, inspected: Prop?) -> List<Effect> {
   start = setup.stumble.start
-  var marks = targets(ring, start, none).map(target => arrow_from_wire(start, target.spot))
+  var marks =
+    targets(ring, start, none, setup.edition).map(target => arrow_from_wire(start, target.spot))
   for sender in ring.details() {
-    for target in targets(ring, sender.nudge(), sender.prop) {
+    for target in targets(ring, sender.nudge(), sender.prop, setup.edition) {
       if inspected == sender.prop or inspected == target.prop {
         marks.push(arrow_between(sender.prop.gives, sender.spot, target.spot))
       }

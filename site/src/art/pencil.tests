@@ -77,7 +77,8 @@ test "in every scene, a trace numbers the links in order, and leads to where he 
 test "while planning, arrows show just the props that could start a chain or end one" {
   for page in toured_pages() {
     (scene, ring) = (page.setup.scene, page.accident.earlier)
-    firsts = every_accident(ring, page.accident.start).filter(it => it.links.size == 1)
+    firsts =
+      every_accident(ring, page.accident.start, page.setup.edition).filter(it => it.links.size == 1)
     lasts = ring.details()
       .filter(it => it.prop.gives == :bounce and (it.spot - scene.falls_at).abs() <= it.prop.reach)
     starts: List<(Force, Int, Int)> =

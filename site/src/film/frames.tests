@@ -1,12 +1,13 @@
 import random
 import ../art/shots { earlier_shot }
 import ../rules/comic { Comic, comic_of }
+import ../rules/props { Edition }
 import ../rules/ring { Detail }
 import ../rules/story { Show }
 import ../rules/tours { toured_pages }
 
-pub fn random_pages(show: Show, seed: u32) -> List<Page> {
-  var comic = Comic(show), rng = random.new(seed)
+pub fn random_pages(show: Show, edition: Edition, seed: u32) -> List<Page> {
+  var comic = Comic(show, edition: edition), rng = random.new(seed)
   while comic.setup() is not none {
     _ = comic.add(Detail { prop: Prop.all[rng.below(12)], spot: 1 + rng.below(10) })
   }
@@ -24,8 +25,12 @@ pub fn places_of(details: [Detail]) -> List<(F64, F64, Int)> {
   details.map(detail => (x_of(detail.spot), 572.0, Int(detail.prop)))
 }
 
-test "a film begins with the earlier panel, and ends with the leftovers" (show: Show, seed: u32) {
-  for page in random_pages(show, seed) {
+test "a film begins with the earlier panel, and ends with the leftovers" (
+  show: Show,
+  edition: Edition,
+  seed: u32,
+) {
+  for page in random_pages(show, edition, seed) {
     expect places(frame(page, 0)) == places_of(page.accident.earlier.details())
     end = frame(page, last_moment(page))
     expect places(end) == places_of(page.leftovers.details())
@@ -34,8 +39,12 @@ test "a film begins with the earlier panel, and ends with the leftovers" (show: 
   }
 }
 
-test "nothing moves before it's set off, and nothing jumps between frames" (show: Show, seed: u32) {
-  for page in random_pages(show, seed) {
+test "nothing moves before it's set off, and nothing jumps between frames" (
+  show: Show,
+  edition: Edition,
+  seed: u32,
+) {
+  for page in random_pages(show, edition, seed) {
     var before = frame(page, 0)
     for step in 1..=(page.accident.links.size + 3) * 25 {
       after = frame(page, F64(step) / 25.0)
@@ -227,6 +236,10 @@ test "in every scene, each arrow joins what its caption names, and is at nothing
   for page in toured_pages() { expect_true_arrows(page) }
 }
 
-test "in any comic, each arrow joins what its caption names" (show: Show, seed: u32) {
-  for page in random_pages(show, seed) { expect_true_arrows(page) }
+test "in any comic, each arrow joins what its caption names" (
+  show: Show,
+  edition: Edition,
+  seed: u32,
+) {
+  for page in random_pages(show, edition, seed) { expect_true_arrows(page) }
 }

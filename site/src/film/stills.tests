@@ -1,6 +1,6 @@
 import ../art/layout { floor_y }
 import ../rules/codes { from_code }
-import ../rules/props { Prop }
+import ../rules/props { Edition, Prop }
 import ../rules/story { Show }
 import ../rules/tours { toured_pages }
 import ./frames { random_pages, words_in }
@@ -12,9 +12,10 @@ fn sees(camera: Camera, point: Point) -> Bool {
 
 test "each close-up shows the prop that its caption names, just as it's set off" (
   show: Show,
+  edition: Edition,
   seed: u32,
 ) {
-  for page in random_pages(show, seed) {
+  for page in random_pages(show, edition, seed) {
     for i, link in page.accident.links {
       shot = link_still(page, i)
       figure =

@@ -1,12 +1,13 @@
 // An accident is a chain of props, each set off by the one before. Only this file can make one, and
 // the claims on the type hold for all of them, so no search can come up with a chain that cheats.
-import ./props { Prop }
+import ./props { Edition, Prop }
 import ./ring { Detail, Nudge, Ring }
 
 // One prop being set off, and the ring as it stands at that moment.
 pub data Link { detail: Detail, ring: Ring }
 
 pub type Accident {
+  pub readonly edition: Edition,
   pub readonly earlier: Ring,
   pub readonly start: Nudge,
   pub readonly links: List<Link>,
@@ -18,8 +19,8 @@ pub type Accident {
     every sooner in 0..later { @links[sooner].detail.prop != @links[later].detail.prop }
   }
   // Each link follows from the one before, and the first from the stumble.
-  claim if @links.size > 0 { opens(@earlier, @start, @links[0]) }
-  claim every i in 1..@links.size { follows(@links[i - 1], @links[i]) }
+  claim if @links.size > 0 { opens(@earlier, @start, @links[0], @edition) }
+  claim every i in 1..@links.size { follows(@links[i - 1], @links[i], @edition) }
   // Nothing appears or vanishes along the way, and only a traveler that was set off moves.
   claim every i in 0..@links.size { is_left_over(@links[i].ring, @earlier, @links[..i]) }
 
@@ -31,25 +32,26 @@ pub spec fn is_left_over(ring: Ring, earlier: Ring, links: [Link]) -> Bool {
   }
 }
 
-spec fn opens(earlier: Ring, start: Nudge, first: Link) -> Bool {
-  first.detail.prop.is_set_off_by(start.force)
+spec fn opens(earlier: Ring, start: Nudge, first: Link, edition: Edition) -> Bool {
+  first.detail.prop.is_set_off_by(start.force, edition)
     and earlier.carries(start, first.detail.spot, none)
     and identical(first.ring, earlier)
 }
 
-spec fn follows(cause: Link, effect: Link) -> Bool {
+spec fn follows(cause: Link, effect: Link, edition: Edition) -> Bool {
   (prop, target) = (cause.detail.prop, effect.detail)
   nudge = Nudge { force: prop.gives, from: cause.detail.spot, reach: prop.reach }
-  target.prop.is_set_off_by(prop.gives)
+  target.prop.is_set_off_by(prop.gives, edition)
     and cause.ring.carries(nudge, target.spot, prop)
     and identical(effect.ring, cause.ring.after_acting(prop, target.spot))
 }
 
 // Returns the accident in which he has stumbled, and nothing else has happened yet.
-pub fn Accident.new(take earlier: Ring, start: Nudge) -> Accident {
+pub fn Accident.new(take earlier: Ring, start: Nudge, edition: Edition) -> Accident {
   claim identical(result.earlier, earlier) and result.start == start and result.links.is_empty()
+  claim result.edition == edition
 
-  Accident { earlier, start, links: [] }
+  Accident { edition, earlier, start, links: [] }
 }
 
 // Lists the props in the order that they're set off. Two accidents are the same chain if these are
@@ -76,7 +78,7 @@ pub fn Accident.can_set_off(self, detail: Detail) -> Bool {
   @earlier.shows(detail)
     and @ring().shows(detail)
     and @links.all(link => link.detail.prop != detail.prop)
-    and detail.prop.is_set_off_by(@nudge().force)
+    and detail.prop.is_set_off_by(@nudge().force, @edition)
     and @ring().carries(@nudge(), detail.spot, @last_prop())
 }
 
@@ -120,10 +122,10 @@ fn Accident.sequels(self) -> List<Accident> {
 }
 
 // Lists every accident that a stumble could lead to, the shortest first.
-pub fn every_accident(earlier: Ring, start: Nudge) -> List<Accident> {
+pub fn every_accident(earlier: Ring, start: Nudge, edition: Edition) -> List<Accident> {
   claim terminates
-  claim every accident in result { accident.begins_like(Accident(earlier, start)) }
-  claim is_among(Accident(earlier, start), result)
+  claim every accident in result { accident.begins_like(Accident(earlier, start, edition)) }
+  claim is_among(Accident(earlier, start, edition), result)
   claim every accident in result {
     every other: Accident {
       if other.is_sequel_of(accident) { is_among(other, result) }
@@ -131,7 +133,7 @@ pub fn every_accident(earlier: Ring, start: Nudge) -> List<Accident> {
   }
 
   // Each round makes the accidents of the round before one link longer.
-  var found: List<Accident> = [Accident(earlier, start)]
+  var found: List<Accident> = [Accident(earlier, start, edition)]
   var explored = 0, length = 0
   while explored < found.size {
     invariant every i in explored..found.size { found[i].links.size == length }
@@ -164,7 +166,7 @@ proof fn runs_out_of_props(accident: Accident) {
 
 // The search is complete: any accident that keeps the claims on its type is among those it lists.
 pub proof fn none_is_missed(accident: Accident) {
-  claim is_among(accident, every_accident(accident.earlier, accident.start))
+  claim is_among(accident, every_accident(accident.earlier, accident.start, accident.edition))
   decreases accident.links.size
 
   if accident.links.size > 0 {
@@ -185,7 +187,7 @@ pub spec fn is_among(accident: Accident, accidents: [Accident]) -> Bool {
 }
 
 pub spec fn Accident.begins_like(self, other: Accident) -> Bool {
-  identical(@earlier, other.earlier) and @start == other.start
+  identical(@earlier, other.earlier) and @start == other.start and @edition == other.edition
 }
 
 pub spec fn Accident.is_sequel_of(self, other: Accident) -> Bool {

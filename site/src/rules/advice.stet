@@ -1,24 +1,24 @@
 // Helps the reader to plan: what sets off what, what's coming, and which detail would work.
 import ./changes { changed }
 import ./comic { Comic, Setup }
-import ./props { Prop }
+import ./props { Edition, Prop }
 import ./rescue { Stumble, is_rescue }
 import ./ring { Detail, Nudge, Ring, Spot, spot_count }
 import ./story { Scene, is_stumble_of, page_count }
 
 // Lists the props that a nudge could set off, as the ring stands now.
-pub fn targets(ring: Ring, nudge: Nudge, sender: Prop?) -> List<Detail> {
+pub fn targets(ring: Ring, nudge: Nudge, sender: Prop?, edition: Edition) -> List<Detail> {
   claim every detail: Detail {
     result.has(detail)
       == (ring.shows(detail)
         and detail.prop != sender
-        and detail.prop.is_set_off_by(nudge.force)
+        and detail.prop.is_set_off_by(nudge.force, edition)
         and ring.carries(nudge, detail.spot, sender))
   }
 
   ring.details().filter(detail => {
     detail.prop != sender
-      and detail.prop.is_set_off_by(nudge.force)
+      and detail.prop.is_set_off_by(nudge.force, edition)
       and ring.carries(nudge, detail.spot, sender)
   })
 }

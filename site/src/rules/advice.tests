@@ -2,12 +2,12 @@ import ./changes { model_change, read_comic }
 import ./comic { Comic, comic_of }
 import ./ring { ring_of }
 import ./story { Ending, Show }
-import ./tours { every_page, tour }
+import ./tours { every_page, toured_comics }
 
 test "a prop's targets mind its force, and are in reach with nothing in the way" {
   ring = ring_of([(:mouse, 1), (:drum, 3), (:goat, 4), (:ball, 6), (:jack, 7)])
   nudge = Detail { prop: :goat, spot: 4 }.nudge()
-  expect targets(ring, nudge, :goat) == [Detail { prop: :ball, spot: 6 }]
+  expect targets(ring, nudge, :goat, each(Edition.all)) == [Detail { prop: :ball, spot: 6 }]
 }
 
 test "there's no hint for a prop that can't help" {
@@ -17,8 +17,8 @@ test "there's no hint for a prop that can't help" {
 }
 
 // Follows the hints for a whole show.
-pub fn hinted_comic(show: Show) -> Comic {
-  var comic = Comic(show)
+pub fn hinted_comic(show: Show, edition: Edition) -> Comic {
+  var comic = Comic(show, edition: edition)
   while comic.setup() is some(setup) and hint(setup, Prop.all) is some(detail) {
     _ = comic.add(detail)
   }
@@ -27,7 +27,7 @@ pub fn hinted_comic(show: Show) -> Comic {
 }
 
 test "following the hints saves him on every page of every show" {
-  expect hinted_comic(each(Show.all)).ending() == :star
+  expect hinted_comic(each(Show.all), each(Edition.all)).ending() == :star
 }
 
 test "on a page that's being changed, a way out comes before a spot that only saves him" {
@@ -62,7 +62,7 @@ fn model_ways_out(comic: Comic, index: Int) -> List<Detail> {
 test "Hint agrees with the model on every way out, and is as it was where there's none" {
   set_time_limit(120s)
   var sent_back = 0, sent_far = 0, given_up = 0
-  for whole in Show.all.flat_map(tour) {
+  for whole in toured_comics(:first) {
     for size in 1..page_count {
       comic = whole.up_to(size)
       ways = List.filled_by(size, index => model_ways_out(comic, index))

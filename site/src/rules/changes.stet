@@ -12,7 +12,8 @@ pub fn changed(comic: Comic, index: Int, detail: Detail) -> Comic? {
 
   // No page is lost, and the earlier ones are untouched.
   claim if result is some(after) {
-    after.show == comic.show
+    after.edition == comic.edition
+      and after.show == comic.show
       and after.pages.size == comic.pages.size
       and every i in 0..index { identical(after.pages[i], comic.pages[i]) }
   }
@@ -38,7 +39,8 @@ pub fn changed(comic: Comic, index: Int, detail: Detail) -> Comic? {
   var redrawn = comic.up_to(index)
   if not redrawn.add(detail) { return none }
   for i in index + 1..comic.pages.size {
-    invariant redrawn.show == comic.show and redrawn.pages.size == i
+    invariant redrawn.edition == comic.edition and redrawn.show == comic.show
+    invariant redrawn.pages.size == i
     invariant every earlier in 0..index { identical(redrawn.pages[earlier], comic.pages[earlier]) }
     invariant redrawn.pages[index].detail == detail
     invariant identical(redrawn.pages[index].setup, comic.pages[index].setup)

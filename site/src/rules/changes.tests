@@ -47,7 +47,7 @@ pub fn model_change(comic: Comic, index: Int, detail: Detail) -> Comic {
 test "any change agrees with the model, and is the comic that its code gives" {
   set_time_limit(120s)
   var swaps = 0, moves = 0
-  for route, comic in tour(each(Show.all)) {
+  for route, comic in tour(each(Show.all), :first) {
     for index, page in comic.pages {
       expect changed(comic, index, page.detail) == comic
 

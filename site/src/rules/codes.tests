@@ -6,7 +6,7 @@ test "a code has the show and each detail" {
 }
 
 test "a comic reads back from its code" (show: Show, details: List<Detail>) {
-  comic = Comic.of(show, details)
+  comic = Comic.of(show, details, :first)
   expect from_code(to_code(comic)) == comic
 }
 

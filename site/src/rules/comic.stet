@@ -1,7 +1,7 @@
 // A comic is the pages that have been drawn so far. The brief's rules are claims on its type, so
 // they hold whatever a handler does, and whatever was in a link or in storage.
 import ./accident { Accident, is_left_over }
-import ./props { Prop }
+import ./props { Edition, Prop, newest_edition }
 import ./rescue {
   Stumble, Verdict, beats, best_accident, is_rescue, is_verdict_on, judge, leftovers,
 }
@@ -10,6 +10,7 @@ import ./story { Ending, Scene, Show, ending, is_stumble_of, page_count }
 
 // What the reader has in front of them before they add a detail.
 pub type Setup {
+  pub readonly edition: Edition,
   pub readonly scene: Scene,
   pub readonly stumble: Stumble,
   pub readonly ring: Ring,
@@ -32,7 +33,7 @@ pub type Page {
       == if prop == @detail.prop { some(@detail.spot) } else { @setup.ring.spots.get(prop) }
   }
   // He's saved by a rescue, and lands in the net only if there's no rescue to be found.
-  claim @accident.start == @setup.stumble.start
+  claim @accident.start == @setup.stumble.start and @accident.edition == @setup.edition
   claim (@verdict == :saved) == is_rescue(@accident, @setup.stumble, @setup.spent)
   claim every other: Accident {
     if other.begins_like(@accident) and is_rescue(other, @setup.stumble, @setup.spent) {
@@ -52,7 +53,13 @@ pub type Page {
   claim is_left_over(@leftovers, @accident.earlier, @accident.links)
   claim identical(@leftovers, leftovers(@accident, @setup.stumble))
 
-pub type Comic { pub readonly show: Show, pub readonly pages: List<Page> }
+pub type Comic {
+  pub readonly edition: Edition,
+  pub readonly show: Show,
+  pub readonly pages: List<Page>,
+}
+  // The rules never change partway through.
+  claim every page in @pages { page.setup.edition == @edition }
   // The same chain never saves him twice, since the last page remembers all that have.
   claim every later in 0..@pages.size {
     every sooner in 0..later { not is_same_rescue(@pages[sooner], @pages[later]) }
@@ -100,7 +107,7 @@ pub fn Setup.page_with(self, detail: Detail) -> Page? {
   if not @ring.has_room_for(detail) { return none }
   var earlier = @ring
   earlier.add(detail)
-  accident = best_accident(earlier, @stumble, @spent)
+  accident = best_accident(earlier, @stumble, @spent, @edition)
   verdict = judge(accident, @stumble, @spent)
   Page { setup: self, detail, accident, verdict, leftovers: leftovers(accident, @stumble) }
 }
@@ -115,21 +122,29 @@ fn Page.spent_after(self) -> List<List<Prop>> {
 pub fn Page.next_setup(self) -> Setup? {
   scene = try @setup.scene.next(@is_saved())
   spent = @spent_after()
-  Setup { scene, stumble: scene.stumble(spent.size), ring: @leftovers, spent }
+  Setup {
+    edition: @setup.edition,
+    scene,
+    stumble: scene.stumble(spent.size),
+    ring: @leftovers,
+    spent,
+  }
 }
 
-pub fn Comic.new(show: Show) -> Comic { Comic { show, pages: [] } }
+pub fn Comic.new(show: Show, edition: Edition = newest_edition) -> Comic {
+  Comic { edition, show, pages: [] }
+}
 
 // Draws a comic again from its details, as far as the first that doesn't fit.
-pub fn Comic.of(show: Show, details: [Detail]) -> Comic {
-  claim result.show == show and result.details().is_prefix_of(details)
+pub fn Comic.of(show: Show, details: [Detail], edition: Edition) -> Comic {
+  claim result.edition == edition and result.show == show and result.details().is_prefix_of(details)
   claim if details.get(result.pages.size) is some(next) and result.setup() is some(setup) {
     not setup.ring.has_room_for(next)
   }
 
-  var comic = Comic(show)
+  var comic = Comic(show, edition: edition)
   for i, detail in details {
-    invariant comic.show == show and comic.details() == details[..i]
+    invariant comic.edition == edition and comic.show == show and comic.details() == details[..i]
 
     if not comic.add(detail) { break }
   }
@@ -139,14 +154,15 @@ pub fn Comic.of(show: Show, details: [Detail]) -> Comic {
 
 // However a comic was made or changed, it's exactly what its details give when played from page 1.
 pub proof fn is_its_own_replay(comic: Comic) {
-  claim identical(Comic.of(comic.show, comic.details()), comic)
+  claim identical(Comic.of(comic.show, comic.details(), comic.edition), comic)
 
-  replay = Comic.of(comic.show, comic.details())
+  replay = Comic.of(comic.show, comic.details(), comic.edition)
   pages_agree(replay, comic, replay.pages.size)
 }
 
 proof fn pages_agree(a: Comic, b: Comic, count: Int) {
-  require a.show == b.show and 0 <= count <= min(a.pages.size, b.pages.size)
+  require a.edition == b.edition and a.show == b.show
+  require 0 <= count <= min(a.pages.size, b.pages.size)
   require every i in 0..count { a.pages[i].detail == b.pages[i].detail }
   claim every i in 0..count { identical(a.pages[i], b.pages[i]) }
   decreases count
@@ -167,9 +183,10 @@ proof fn pages_agree(a: Comic, b: Comic, count: Int) {
 // Returns the comic as it was before the page with this index was drawn.
 pub fn Comic.up_to(self, index: Int) -> Comic {
   require 0 <= index <= @pages.size
-  claim result.show == @show and identical(result.pages[..], @pages[..index])
+  claim result.edition == @edition and result.show == @show
+  claim identical(result.pages[..], @pages[..index])
 
-  Comic { show: @show, pages: @pages[..index] }
+  Comic { edition: @edition, show: @show, pages: @pages[..index] }
 }
 
 pub fn Comic.details(self) -> List<Detail> { @pages.map(page => page.detail) }
@@ -184,11 +201,18 @@ pub fn Comic.rescues(self) -> List<List<Prop>> {
 // Returns what the next page starts from, or none if the story is over.
 pub fn Comic.setup(self) -> Setup? {
   claim (result is none) == (@pages.size == page_count)
+  claim if result is some(setup) { setup.edition == @edition }
   claim if result is some(setup) and @pages.last() is some(last) { is_next(last, setup) }
   claim if result is some(setup) and @pages.is_empty() { is_opening(setup, @show) }
 
   if @pages.last() is some(last) { return last.next_setup() }
-  Setup { scene: :bulb, stumble: Scene.bulb.stumble(0), ring: @show.ring(), spent: [] }
+  Setup {
+    edition: @edition,
+    scene: :bulb,
+    stumble: Scene.bulb.stumble(0),
+    ring: @show.ring(),
+    spent: [],
+  }
 }
 
 // Returns what the page with this index starts from. It's a drawn page, or the first undrawn one.
@@ -204,7 +228,8 @@ pub fn Comic.add(edit self, detail: Detail) -> Bool {
   claim result == ((old self).setup() is some(setup) and setup.ring.has_room_for(detail))
   claim @pages.size == old @pages.size + (if result { 1 } else { 0 })
   claim every i in 0..old @pages.size { identical(@pages[i], (old @pages)[i]) }
-  claim @show == old @show and if result { @pages[old @pages.size].detail == detail }
+  claim @edition == old @edition and @show == old @show
+  claim if result { @pages[old @pages.size].detail == detail }
 
   page = @setup()?.page_with(detail) else return false
   @pages.push(page)

@@ -3,7 +3,7 @@ import ./ring { Spot, ring_of }
 import ./story { page_count }
 
 pub fn comic_of(show: Show, placed: [(Prop, Spot)]) -> Comic {
-  Comic.of(show, placed.map(((prop, spot)) => Detail { prop, spot }))
+  Comic.of(show, placed.map(((prop, spot)) => Detail { prop, spot }), newest_edition)
 }
 
 test "a rescue leads to the tea party, with the leftovers and a grander disaster" {
@@ -30,10 +30,11 @@ test "a detail is refused if its spot is taken, or its prop is already there" {
 }
 
 test "every comic has room for a detail on each of six pages, and then ends" (
+  edition: Edition,
   show: Show,
   seed: u32,
 ) {
-  var comic = Comic(show), rng = random.new(seed)
+  var comic = Comic(show, edition: edition), rng = random.new(seed)
   for page in 1..=page_count {
     setup = comic.setup() else panic("the story ended early")
     expect setup.scene.page == page and comic.ending() is none

@@ -3,7 +3,7 @@
 import random
 import ./accident { Accident, every_accident }
 import ./comic { Comic }
-import ./props { Force, Prop }
+import ./props { Edition, Force, Prop }
 import ./rescue { Stumble, Verdict, best_accident, judge, leftovers }
 import ./ring { Detail, Nudge, Ring }
 import ./story { Scene, Show }
@@ -23,12 +23,23 @@ fn move(edit row: Row, from: Int, toward: Int) {
   }
 }
 
+fn minds(prop: Prop, force: Force, edition: Edition) -> Bool {
+  if prop != :unicycle { return prop.temper.forces.has(force) }
+  force == :push or (force == :bounce and edition == :second)
+}
+
 // Returns none if the props can't be set off in this order.
-fn play(take row: Row, chain: [Prop], stumble: Stumble, spent: [List<Prop>]) -> Outcome? {
+fn play(
+  take row: Row,
+  chain: [Prop],
+  stumble: Stumble,
+  spent: [List<Prop>],
+  edition: Edition,
+) -> Outcome? {
   var force = stumble.start.force, from: Int = stumble.start.from, reach = stumble.start.reach
   for turn, prop in chain {
     at = try row.find(some(prop))
-    if (at - from).abs() > reach or not prop.temper.forces.has(force) { return none }
+    if (at - from).abs() > reach or not minds(prop, force, edition) { return none }
 
     // The prop that's hit is in this stretch, and so is the one that pushes it.
     in_stretch = row[min(from, at)..max(from, at) + 1].count(spot => spot is not none)
@@ -55,8 +66,9 @@ fn orders(props: [Prop]) -> List<List<Prop>> {
   all
 }
 
-fn outcomes(row: Row, stumble: Stumble, spent: [List<Prop>]) -> List<Outcome> {
-  orders(row.filter_map(spot => spot)).filter_map(order => play(row, order, stumble, spent))
+fn outcomes(row: Row, stumble: Stumble, spent: [List<Prop>], edition: Edition) -> List<Outcome> {
+  orders(row.filter_map(spot => spot))
+    .filter_map(order => play(row, order, stumble, spent, edition))
 }
 
 // A rescue is drawn before a repeat, and a repeat before any other miss.
@@ -99,6 +111,7 @@ fn real_outcome(accident: Accident, stumble: Stumble, spent: [List<Prop>]) -> Ou
 
 test "the search agrees with trying every order of the props, and draws the same one" {
   set_time_limit(120s)
+  edition = each(Edition.all)
   var rng = random.new(1), rescues = 0, drawn = List<Verdict>(), tied = List<Verdict>()
   for _ in 0..10_000 {
     ring = Ring.of(List.filled_by(7, _ => Detail {
@@ -111,13 +124,15 @@ test "the search agrees with trying every order of the props, and draws the same
     row = row_of(ring.details())
 
     // A spent chain only matters if it could happen again.
-    spent = outcomes(row, stumble, []).map(it => it.chain).filter(_ => rng.below(3) == 0)
-    expected = outcomes(row, stumble, spent)
-    found = every_accident(ring, start).map(accident => real_outcome(accident, stumble, spent))
+    spent = outcomes(row, stumble, [], edition).map(it => it.chain).filter(_ => rng.below(3) == 0)
+    expected = outcomes(row, stumble, spent, edition)
+    found =
+      every_accident(ring, start, edition).map(accident => real_outcome(accident, stumble, spent))
     expect found.size == expected.size and expected.all(it => found.has(it))
 
     best = finalists(expected)
-    expect real_outcome(best_accident(ring, stumble, spent), stumble, spent) == leftmost(best, row)
+    expect real_outcome(best_accident(ring, stumble, spent, edition), stumble, spent)
+      == leftmost(best, row)
     rescues += expected.count(it => it.verdict == :saved)
     drawn.push(best[0].verdict)
     if best.size > 1 { tied.push(best[0].verdict) }
@@ -132,15 +147,15 @@ test "the search agrees with trying every order of the props, and draws the same
 
 test "whole comics agree with the model, page by page" {
   set_time_limit(120s)
-  show = each(Show.all)
-  for comic in tour(show) {
+  (show, edition) = (each(Show.all), each(Edition.all))
+  for comic in tour(show, edition) {
     var row = row_of(show.clutter), spent = List<List<Prop>>(), is_after_net = false
     for i, page in comic.pages {
       scene = Scene.all.filter(it => it.page == i + 1 and it.is_after_net == is_after_net)[0]
       start = Nudge { force: scene.slip.force, from: scene.starts_at, reach: scene.reach }
       stumble = Stumble { start, falls_at: scene.falls_at, need: 2 + spent.size }
       row[page.detail.spot] = page.detail.prop
-      expected = leftmost(finalists(outcomes(row, stumble, spent)), row)
+      expected = leftmost(finalists(outcomes(row, stumble, spent, edition)), row)
 
       expect page.setup.scene == scene and row_of(page.accident.earlier.details()) == row
       expect page.accident.chain() == expected.chain and page.verdict == expected.verdict

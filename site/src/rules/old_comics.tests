@@ -30,7 +30,7 @@ fn reread(code: Str) -> List<Text> {
 // been added to each of its pages.
 fn fingerprint(show: Show) -> Text {
   var hash = sha256.Sha256()
-  for comic in tour(show) {
+  for comic in tour(show, :first) {
     code = to_code(comic)
     hash.add("{code}\n{reread(code).join("\n")}\n")
     for page in comic.pages {

@@ -1,5 +1,10 @@
 // The props and their stated properties. The cards on the page and the rules of a chain both read
-// this one table, so what a card says is what the prop does.
+// them from here, so what a card says is what the prop does.
+
+// A comic is always played by the rules that it was begun with, so that a kept one never changes.
+pub type Edition = first | second
+
+pub const newest_edition = Edition.first
 
 // A push runs along the floor, a fright is heard over everything, and a bounce flies through the
 // air.
@@ -19,11 +24,12 @@ pub table Temper | forces: List<Force> {
 }
 
 // Once it's set off, a prop gives its force to one thing within `reach` spots. One that `travels`
-// goes there itself, and stays where it ends up.
+// goes there itself, and stays where it ends up. The tempers are the newest edition's, so ask
+// `causes` what sets a prop off.
 pub table Prop | temper: Temper | gives: Force | reach: Int | travels: Bool | noun: Str = name {
   goat         | :touchy        | :push        | 3          | true
   mop          | :wobbly        | :push        | 2          | false
-  unicycle     | :loose         | :push        | 5          | true
+  unicycle     | :wobbly        | :push        | 5          | true
   barrel       | :hollow        | :push        | 4          | true
   balloon      | :wobbly        | :fright      | 2          | true
   mouse        | :touchy        | :fright      | 2          | true
@@ -35,8 +41,13 @@ pub table Prop | temper: Temper | gives: Force | reach: Int | travels: Bool | no
   jack         | :loose         | :bounce      | 4          | false         | "jack-in-the-box"
 }
 
-pub fn Prop.is_set_off_by(self, force: Force) -> Bool {
-  claim result == any stated in @temper.forces { stated == force }
+// Lists the forces that set a prop off, as its card shows them.
+pub fn Prop.causes(self, edition: Edition) -> List<Force> {
+  if self == :unicycle and edition == :first { Temper.loose.forces } else { @temper.forces }
+}
 
-  @temper.forces.has(force)
+pub fn Prop.is_set_off_by(self, force: Force, edition: Edition) -> Bool {
+  claim result == any stated in @causes(edition) { stated == force }
+
+  @causes(edition).has(force)
 }

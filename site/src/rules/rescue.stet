@@ -1,6 +1,6 @@
 // Decides whether an accident saves the clown, and picks the one that the page will draw.
 import ./accident { Accident, every_accident, is_among, is_left_over, none_is_missed }
-import ./props { Prop }
+import ./props { Edition, Prop }
 import ./ring { Detail, Nudge, Ring, Spot, distance }
 
 // He sets something off, staggers along the wire, and tips over at `falls_at`. It takes a chain of
@@ -91,8 +91,14 @@ spec fn forks_left(a: Accident, b: Accident) -> Bool {
 }
 
 // Returns the longest rescue if there is one, and otherwise the nearest miss.
-pub fn best_accident(earlier: Ring, stumble: Stumble, spent: [List<Prop>]) -> Accident {
+pub fn best_accident(
+  earlier: Ring,
+  stumble: Stumble,
+  spent: [List<Prop>],
+  edition: Edition,
+) -> Accident {
   claim identical(result.earlier, earlier) and result.start == stumble.start
+  claim result.edition == edition
   claim every other: Accident {
     if other.begins_like(result) and is_rescue(other, stumble, spent) {
       is_rescue(result, stumble, spent) and result.links.size >= other.links.size
@@ -103,9 +109,11 @@ pub fn best_accident(earlier: Ring, stumble: Stumble, spent: [List<Prop>]) -> Ac
     if other.begins_like(result) { not beats(other, result, stumble, spent) }
   }
 
-  accidents = every_accident(earlier, stumble.start)
+  accidents = every_accident(earlier, stumble.start, edition)
   prove every other: Accident {
-    if identical(other.earlier, earlier) and other.start == stumble.start {
+    if identical(other.earlier, earlier)
+        and other.start == stumble.start
+        and other.edition == edition {
       is_among(other, accidents)
     }
   } by {

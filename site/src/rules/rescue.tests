@@ -1,3 +1,4 @@
+import ./props { newest_edition }
 import ./ring { ring_of }
 
 fn sneeze(falls_at: Spot, need: Int) -> Stumble {
@@ -5,7 +6,7 @@ fn sneeze(falls_at: Spot, need: Int) -> Stumble {
 }
 
 fn outcome(ring: Ring, stumble: Stumble, spent: [List<Prop>] = []) -> (Verdict, List<Prop>) {
-  accident = best_accident(ring, stumble, spent)
+  accident = best_accident(ring, stumble, spent, newest_edition)
   (judge(accident, stumble, spent), accident.chain())
 }
 
@@ -58,13 +59,16 @@ test "the longest rescue is chosen, unless it has saved him before" {
 
 test "whatever traveled stays where it stopped" {
   stumble = sneeze(8, 2)
-  accident = best_accident(ring_of([(:goat, 2), (:ball, 5), (:drum, 10)]), stumble, [])
+  accident =
+    best_accident(ring_of([(:goat, 2), (:ball, 5), (:drum, 10)]), stumble, [], newest_edition)
   expect leftovers(accident, stumble) == ring_of([(:goat, 4), (:ball, 8), (:drum, 10)])
 }
 
 test "the last prop of a miss sets out only if its bounce gets to him" {
   ring = ring_of([(:goat, 2), (:ball, 5)])
   (short, far) = (sneeze(8, 3), sneeze(9, 2))
-  expect leftovers(best_accident(ring, short, []), short) == ring_of([(:goat, 4), (:ball, 8)])
-  expect leftovers(best_accident(ring, far, []), far) == ring_of([(:goat, 4), (:ball, 5)])
+  expect leftovers(best_accident(ring, short, [], newest_edition), short)
+    == ring_of([(:goat, 4), (:ball, 8)])
+  expect leftovers(best_accident(ring, far, [], newest_edition), far)
+    == ring_of([(:goat, 4), (:ball, 5)])
 }

@@ -1,7 +1,7 @@
 // Plays the same comics on every run, for tests that need every scene and every kind of outcome.
 // Random play seldom saves him twice running, and so seldom gets to the grander scenes.
 import ./comic { Comic, Page, Setup }
-import ./props { Prop }
+import ./props { Edition, Prop }
 import ./ring { Detail }
 import ./story { Show }
 
@@ -18,8 +18,8 @@ pub fn every_page(setup: Setup) -> List<Page> {
 }
 
 // Each of a route's six bits says whether to save him on that page, if there's the choice.
-fn comic_along(show: Show, route: Int) -> Comic {
-  var comic = Comic(show)
+fn comic_along(show: Show, edition: Edition, route: Int) -> Comic {
+  var comic = Comic(show, edition: edition)
   while comic.setup() is some(setup) {
     should_save = (route >> comic.pages.size) % 2 == 1
     pages = every_page(setup)
@@ -33,12 +33,20 @@ fn comic_along(show: Show, route: Int) -> Comic {
 }
 
 // Returns a finished comic for each of the 64 ways to be saved or not on six pages.
-pub fn tour(show: Show) -> List<Comic> { List.filled_by(64, route => comic_along(show, route)) }
+pub fn tour(show: Show, edition: Edition) -> List<Comic> {
+  List.filled_by(64, route => comic_along(show, edition, route))
+}
 
-pub fn toured_pages() -> List<Page> { Show.all.flat_map(tour).flat_map(comic => comic.pages) }
+pub fn toured_comics(edition: Edition) -> List<Comic> {
+  Show.all.flat_map(show => tour(show, edition))
+}
 
-test "the tours have every scene both won and lost, every verdict and every prop" {
-  pages = toured_pages()
+pub fn toured_pages() -> List<Page> {
+  Edition.all.flat_map(toured_comics).flat_map(comic => comic.pages)
+}
+
+test "each edition's tours have every scene both won and lost, every verdict and every prop" {
+  pages = toured_comics(each(Edition.all)).flat_map(comic => comic.pages)
   expect Set.of(pages.map(page => (page.setup.scene, page.is_saved()))).size == 22
   expect Set.of(pages.map(page => page.verdict)).size == 4
   expect Set.of(pages.flat_map(page => page.accident.chain())).size == 12

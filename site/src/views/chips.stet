@@ -1,6 +1,6 @@
 // The colored signs for the three forces, and the row of them that sums up a prop.
 import icons { Icon }
-import ../rules/props { Force, Prop }
+import ../rules/props { Edition, Force, Prop }
 
 pub view ForceIcon(force: Force) {
   <span class="force {force.name}" aria-hidden="true">
@@ -17,10 +17,10 @@ pub view ForceName(force: Force) {
 }
 
 // Shows what sets a prop off, and then what it gives.
-pub view Recipe(prop: Prop) {
+pub view Recipe(prop: Prop, edition: Edition) {
   <span class="recipe" aria-hidden="true">
     <span class="causes">
-      for force in prop.temper.forces { <ForceIcon force={force}/> }
+      for force in prop.causes(edition) { <ForceIcon force={force}/> }
     </span>
     <span class="arrow">"▸"</span>
     <ForceIcon force={prop.gives}/>

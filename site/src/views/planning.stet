@@ -82,7 +82,7 @@ view SpotButton(spot: Spot) {
     on.drop.prevent={studio.pick_spot(spot)}
   >
     <span class="tag">
-      if @prop is some(prop) { <Recipe prop={prop}/> }
+      if @prop is some(prop) { <Recipe prop={prop} edition={studio.comic.edition}/> }
     </span>
     <span class="digit">"{spot}"</span>
   </button>

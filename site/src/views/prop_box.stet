@@ -19,7 +19,7 @@ pub view PropBox(title: Str, props: [Prop]) {
     </div>
     <p class="properties">
       if studio.inspected is some(prop) {
-        {properties(prop)}
+        {properties(prop, studio.comic.edition)}
       } else {
         "A card shows what sets the prop off ▸ and what it gives to the next one."
       }
@@ -41,7 +41,7 @@ view Card(prop: Prop) {
   >
     <Portrait prop={prop}/>
     <strong>{capitalized(prop.noun)}</strong>
-    <Recipe prop={prop}/>
+    <Recipe prop={prop} edition={studio.comic.edition}/>
     <small>"Reach {prop.reach} · {if prop.travels { "moves" } else { "stays" }}"</small>
   </button>
 }

@@ -46,7 +46,7 @@ test "pressing any card spells out that prop's properties" {
   tab = open_tab("/")
   for i, prop in Prop.all {
     tab.click(css(".prop-card:nth-child({i + 1})"))
-    expect tab.texts(css(".properties")) == [properties(prop)]
+    expect tab.texts(css(".properties")) == [properties(prop, :first)]
   }
 }
 
