@@ -62,7 +62,7 @@ fn model_ways_out(comic: Comic, index: Int) -> List<Detail> {
 test "Hint agrees with the model on every way out, and is as it was where there's none" {
   set_time_limit(120s)
   var sent_back = 0, sent_far = 0, given_up = 0
-  for whole in toured_comics(:first) {
+  for whole in toured_comics(each(Edition.all)) {
     for size in 1..page_count {
       comic = whole.up_to(size)
       ways = List.filled_by(size, index => model_ways_out(comic, index))

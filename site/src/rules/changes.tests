@@ -1,4 +1,5 @@
 import ./codes { from_code, to_code }
+import ./props { Edition }
 import ./ring { Spot }
 import ./story { Show }
 import ./tours { every_page, tour }
@@ -30,7 +31,7 @@ test "a change is refused if there's no such page, or no room on it" {
 // A slow model, written from the README. It knows only which codes can be read.
 pub fn model_change(comic: Comic, index: Int, detail: Detail) -> Comic {
   details = comic.details()
-  var code = Text(comic.show.name)
+  var code = to_code(comic.up_to(0))
   for i, own in details {
     wanted = if i == index { detail } else { own }
     prop = if i > index and own.prop == detail.prop { details[index].prop } else { wanted.prop }
@@ -47,7 +48,7 @@ pub fn model_change(comic: Comic, index: Int, detail: Detail) -> Comic {
 test "any change agrees with the model, and is the comic that its code gives" {
   set_time_limit(120s)
   var swaps = 0, moves = 0
-  for route, comic in tour(each(Show.all), :first) {
+  for route, comic in tour(each(Show.all), each(Edition.all)) {
     for index, page in comic.pages {
       expect changed(comic, index, page.detail) == comic
 
@@ -66,4 +67,15 @@ test "any change agrees with the model, and is the comic that its code gives" {
   }
 
   expect swaps > 100 and moves > 100
+}
+
+test "a change is worked out by the comic's own edition" {
+  detail = Detail { prop: :unicycle, spot: 5 }
+  results = ["thursday.goat4.balloon5", "v2.thursday.goat4.balloon5"].map(code => {
+    after = changed(read_comic(code), 0, detail) else panic("there's room for it")
+    (to_code(after), after.pages[0].is_saved())
+  })
+
+  expect results
+    == [("thursday.unicycle5.balloon4", false), ("v2.thursday.unicycle5.balloon5", true)]
 }

@@ -1,12 +1,21 @@
-// Writes a comic as a short code, such as "monday.goat1.ball7", for storage and for links. A code
-// holds only the reader's choices, and the pages are worked out afresh, so it can't forge a rescue.
+// Writes a comic as a short code, such as "v2.monday.goat1.ball7", for storage and for links. A
+// code holds only the edition and the reader's choices, and the pages are worked out afresh, so it
+// can't forge a rescue.
 import ./comic { Comic }
-import ./props { Prop }
+import ./props { Edition, Prop }
 import ./ring { Detail, Spot }
 import ./story { Show }
 
+// The mark comes first, so that a link that's cut short can't turn into an older edition's comic.
+table mark(edition: Edition) -> Str {
+  :first  => ""
+  :second => "v2."
+}
+
 pub fn to_code(comic: Comic) -> Text {
-  comic.show.name + comic.details().map(detail => ".{detail.prop.name}{detail.spot}").join("")
+  mark(comic.edition)
+    + comic.show.name
+    + comic.details().map(detail => ".{detail.prop.name}{detail.spot}").join("")
 }
 
 // Returns none unless all of the code makes sense.
@@ -14,8 +23,9 @@ pub fn from_code(code: Str) -> Comic? {
   claim terminates
   claim never panics
 
-  parts = code.split('.').list()
-  var comic = Comic(try Show.from_name(try parts.first()))
+  edition = try Edition.all.last_where(it => code.starts_with(mark(it)))
+  parts = (try code.strip_prefix(mark(edition))).split('.').list()
+  var comic = Comic(try Show.from_name(try parts.first()), edition: edition)
   for part in parts[1..] {
     if not comic.add(try parse_detail(part)) { return none }
   }

@@ -5,8 +5,16 @@ test "a code has the show and each detail" {
   expect to_code(Comic(:monday)) == "monday"
 }
 
-test "a comic reads back from its code" (show: Show, details: List<Detail>) {
-  comic = Comic.of(show, details, :first)
+test "the same choices are one comic with the second edition's mark, and another without it" {
+  details = [Detail { prop: :unicycle, spot: 5 }]
+  (older, newer) = (Comic.of(:thursday, details, :first), Comic.of(:thursday, details, :second))
+  expect to_code(older) == "thursday.unicycle5" and to_code(newer) == "v2.thursday.unicycle5"
+  expect from_code("thursday.unicycle5")?.rescues() == some([])
+  expect from_code("v2.thursday.unicycle5")?.rescues() == some([[:elephant, :unicycle, :jack]])
+}
+
+test "a comic reads back from its code" (show: Show, details: List<Detail>, edition: Edition) {
+  comic = Comic.of(show, details, edition)
   expect from_code(to_code(comic)) == comic
 }
 
@@ -23,7 +31,11 @@ test "a code is refused if any of it is wrong" {
     "monday.goat4",
     "monday.goat1.goat2",
   )
-  expect from_code(code) is none
+  expect from_code(code) is none and from_code("v2.{code}") is none
+}
+
+test "a mark that isn't known is refused, and never read by some other rules" {
+  expect from_code("{each("v1.", "v3.", "v2", "v22.", "v2.v2.", ".")}monday.goat1") is none
 }
 
 test "a code can't go on past the last page" {

@@ -1,5 +1,6 @@
 import test_tabs { BrowserTab, css, open_blank_tab }
 import ../rules/codes { to_code }
+import ../rules/props { Edition }
 import ../rules/tours { toured_comics }
 
 with test_tabs
@@ -32,7 +33,7 @@ test "a page prints on one sheet whatever the length of its chain, even under th
   set_time_limit(120s)
   tab = open_blank_tab()
   var tried = Set<(Int, Bool)>()
-  for comic in toured_comics(:first) {
+  for comic in Edition.all.flat_map(toured_comics) {
     shapes: List<(Int, Bool)> =
       comic.pages.map(page => (Int(page.accident.links.size), page.setup.scene == :bulb))
     if shapes.all(shape => tried.has(shape)) { continue }
