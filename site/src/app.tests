@@ -331,7 +331,7 @@ test "a double click draws one page, and stays on it" {
   tab.double_click("Let him stumble!")
   tab.double_click("Skip to the end")
   expect headline(tab) == ["Saved by the background!"]
-  expect tab.stored(:local, "comic") == `"monday.mouse2"`
+  expect tab.stored(:local, "comic") == `"v2.monday.mouse2"`
 }
 
 test "on a phone, a press that's too late to skip the film doesn't reopen the page" {
@@ -344,7 +344,7 @@ test "on a phone, a press that's too late to skip the film doesn't reopen the pa
   expect becomes_true(10s, () => tab.is_visible("Turn the page"))
   tab.pointer_down()
   tab.pointer_up()
-  expect tab.stored(:local, "comic") == `"monday.mouse2"`
+  expect tab.stored(:local, "comic") == `"v2.monday.mouse2"`
     and not tab.is_visible("Keep it as it was")
 }
 

@@ -20,9 +20,11 @@ pub fn change_page(tab: BrowserTab, number: Int) {
   tab.click("Try another detail")
 }
 
-fn save_of(tab: BrowserTab) -> Text? { tab.stored(:local, "comic").map(it => it.replace("\"", "")) }
+pub fn save_of(tab: BrowserTab) -> Text? {
+  tab.stored(:local, "comic").map(it => it.replace("\"", ""))
+}
 
-fn results(tab: BrowserTab) -> List<Text> { tab.texts(css(".ticket:not(.coming) small")) }
+pub fn results(tab: BrowserTab) -> List<Text> { tab.texts(css(".ticket:not(.coming) small")) }
 
 const star_results: List<Text> = List.filled_by(6, i => "Saved by {i + 2}")
 
@@ -118,7 +120,7 @@ test "another tab's new comic stops a changed page's film" {
   expect tickets(tab)[0].starts_with("Page 1, The Wrong Ladder: a fright")
 }
 
-fn news(tab: BrowserTab) -> List<Text> { tab.texts(css(".closing li")) }
+pub fn news(tab: BrowserTab) -> List<Text> { tab.texts(css(".closing li")) }
 
 fn ending_shown(tab: BrowserTab) -> List<Text> {
   open_page(tab, 6)

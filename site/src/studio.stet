@@ -16,7 +16,7 @@ pub data Change { index: Int, before: Comic }
 // Another tab may go on with the same comic, and then this one catches up.
 live saved = storage.slot("comic", "", from_text: read_save, on.outside_change: catch_up())
 
-pub live comic = from_code(@saved.value) else Comic(:monday)
+pub live comic = comic_from(@saved.value)
 pub live is_save_unreadable = @saved.is_unreadable
 
 // This is the index of the drawn page that's open. It's none while the next one is being planned.
@@ -70,6 +70,12 @@ pub live draft_ring = Ring.of((@setup?.ring.details() else []) + (@draft.map(it 
 fn read_save(text: Str) -> Text? {
   code = try json.try_decode<Text>(text)
   if from_code(code) is none { none } else { code }
+}
+
+// An older comic keeps its own rules, unless it has no page yet that newer ones could change.
+fn comic_from(code: Str) -> Comic {
+  kept = from_code(code) else return Comic(:monday)
+  if kept.pages.is_empty() { Comic(kept.show) } else { kept }
 }
 
 fn draft_of(prop: Prop?, place: Spot?) -> Detail? { Detail { prop: try prop, spot: try place } }

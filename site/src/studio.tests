@@ -21,7 +21,7 @@ test "a second tab drops its draft when the first draws a page, and they share o
   expect ring_shown(second) == "In the ring: mouse on spot 3, cat on spot 5, drum on spot 6."
   expect second.is_disabled("Let him stumble!")
   play(second, "Mop", 1)
-  expect first.stored(:local, "comic") == `"monday.mouse2.mop1"`
+  expect first.stored(:local, "comic") == `"v2.monday.mouse2.mop1"`
   expect first.is_visible("The goldfish is called Gerald. Gerald does not like heights.")
 }
 
@@ -33,7 +33,7 @@ test "a yes to rubbing out a finished comic doesn't rub out one begun since in a
   second.click("Friday")
   play(second, "Parrot", 5)
   if first.is_visible("Start") { first.click("Start") }
-  expect second.stored(:local, "comic") == `"friday.parrot5"`
+  expect second.stored(:local, "comic") == `"v2.friday.parrot5"`
 }
 
 test "whatever another tab does, an open dialog goes or warns of the comic as it is now" {

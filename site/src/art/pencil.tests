@@ -1,6 +1,6 @@
 import ../rules/accident { every_accident }
 import ../rules/comic { Comic, comic_of }
-import ../rules/props { Force }
+import ../rules/props { Edition, Force }
 import ../rules/ring { ring_of }
 import ../rules/tours { toured_pages }
 import ./arrows { trace_of }
@@ -87,4 +87,14 @@ test "while planning, arrows show just the props that could start a chain or end
       lasts.map(it => (Force.bounce, Int(it.spot), Int(scene.falls_at)))
     expect arrows(link_marks(page.setup, ring, none)) == starts + ends
   }
+}
+
+test "a bounce has an arrow to the unicycle, except in the first edition" {
+  ring = ring_of([(:elephant, 3), (:unicycle, 5), (:jack, 7)])
+  drawn = Edition.all.map(edition => {
+    setup = Comic(:thursday, edition: edition).setup_at(0)
+    arrows(link_marks(setup, ring, :unicycle)).filter(((_, from, to)) => from == 5 or to == 5)
+  })
+
+  expect drawn == [[(:push, 5, 7)], [(:bounce, 3, 5), (:push, 5, 7), (:bounce, 7, 5)]]
 }

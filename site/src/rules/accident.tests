@@ -27,7 +27,8 @@ test "props that could set each other off take one turn each" {
 test "a prop that has landed in the way stops a later push" {
   // The cat comes down on spot 4, between the barrel and the unicycle.
   ring = ring_of([(:unicycle, 1), (:cat, 3), (:barrel, 5), (:jack, 8)])
-  expect chains(ring) == [[], [:cat], [:cat, :barrel], [:cat, :barrel, :jack]]
+  expect chains(ring, edition: :first) == [[], [:cat], [:cat, :barrel], [:cat, :barrel, :jack]]
+  expect chains(ring) == [[], [:cat], [:cat, :unicycle], [:cat, :barrel], [:cat, :barrel, :jack]]
 }
 
 test "a prop's bounce sets off the unicycle, except in the first edition" {

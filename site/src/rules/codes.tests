@@ -1,8 +1,8 @@
 import ./comic { comic_of }
 
 test "a code has the show and each detail" {
-  expect to_code(comic_of(:friday, [(:balloon, 10), (:mop, 1)])) == "friday.balloon10.mop1"
-  expect to_code(Comic(:monday)) == "monday"
+  expect to_code(comic_of(:friday, [(:balloon, 10), (:mop, 1)])) == "v2.friday.balloon10.mop1"
+  expect to_code(Comic(:monday)) == "v2.monday"
 }
 
 test "the same choices are one comic with the second edition's mark, and another without it" {

@@ -1,12 +1,12 @@
 // Saves and links hold only the reader's choices, so the rules are part of their format. This file
 // records what today's codes mean. If a test here fails, the change would rewrite comics that
-// readers have kept or sent, or make them unreadable. So don't record a new answer. Give codes made
-// by the new rules a mark of their own, and go on reading unmarked ones by these rules.
+// readers have kept or sent, or make them unreadable. So don't record a new answer. Add an Edition
+// for the new rules, with a mark of its own in codes.stet, and leave the older ones as they are.
 import codec
 import sha256
 import ./codes { from_code, to_code }
 import ./comic { Comic, Page }
-import ./props { Prop }
+import ./props { Edition, Prop }
 import ./ring { Ring }
 import ./story { Scene, Show }
 import ./tours { every_page, tour }
@@ -28,9 +28,9 @@ fn reread(code: Str) -> List<Text> {
 
 // This takes in each toured comic, as read from its code, and every other detail that could have
 // been added to each of its pages.
-fn fingerprint(show: Show) -> Text {
+fn fingerprint(show: Show, edition: Edition) -> Text {
   var hash = sha256.Sha256()
-  for comic in tour(show, :first) {
+  for comic in tour(show, edition) {
     code = to_code(comic)
     hash.add("{code}\n{reread(code).join("\n")}\n")
     for page in comic.pages {
@@ -83,14 +83,25 @@ test reread {
     "whale fizzled [mouse parrot goat unicycle] elephant2 goat3 unicycle4 parrot5 mouse6 jack7 ball8 cat10",
     "net_tester",
   ]
+  "v2.wednesday.jack5.goat2.unicycle9"                    => [
+    "bulb saved [elephant mop jack] elephant4 jack5 mop6",
+    "teacups repeated [elephant mop jack] goat2 elephant4 jack5 mop6",
+    "goldfish saved [unicycle mop jack] goat2 elephant4 jack5 mop6 unicycle7",
+    "unfinished",
+  ]
 }
 
 test fingerprint {
-  :monday    => "9d40a0c4b09ec2c6"
-  :tuesday   => "afb1d76fc21f4fe0"
-  :wednesday => "2430bf2729ffecb5"
-  :thursday  => "46289c234cb44e15"
-  :friday    => "a00b314a00219fa9"
+  :monday, :first     => "9d40a0c4b09ec2c6"
+  :tuesday, :first    => "afb1d76fc21f4fe0"
+  :wednesday, :first  => "2430bf2729ffecb5"
+  :thursday, :first   => "46289c234cb44e15"
+  :friday, :first     => "a00b314a00219fa9"
+  :monday, :second    => "29a04f1050d8b153"
+  :tuesday, :second   => "b425ddd82e811e51"
+  :wednesday, :second => "56cf32fb549e9981"
+  :thursday, :second  => "d349d5a48661a2d8"
+  :friday, :second    => "c03262036b49d7e3"
 }
 
 // A long push seldom has a clear run, so even the fingerprints miss some changes to a reach.

@@ -4,7 +4,7 @@
 // A comic is always played by the rules that it was begun with, so that a kept one never changes.
 pub type Edition = first | second
 
-pub const newest_edition = Edition.first
+pub const newest_edition = Edition.second
 
 // A push runs along the floor, a fright is heard over everything, and a bounce flies through the
 // air.

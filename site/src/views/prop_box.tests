@@ -8,7 +8,7 @@ fn signs(tab: BrowserTab, selector: Str) -> Text {
   ["push", "fright", "bounce"].filter(it => tab.count(css("{selector}.{it}")) == 1).join(" or ")
 }
 
-fn recipe(tab: BrowserTab, within: Str) -> Text {
+pub fn recipe(tab: BrowserTab, within: Str) -> Text {
   "{signs(tab, "{within} .causes > ")} ▸ {signs(tab, "{within} .recipe > ")}"
 }
 
@@ -28,7 +28,7 @@ test "every card states its prop's properties, and so does its tag in the ring" 
   expect cards == [
     "Goat: push or fright ▸ push. Reach 3 · moves",
     "Mop: push or bounce ▸ push. Reach 2 · stays",
-    "Unicycle: push ▸ push. Reach 5 · moves",
+    "Unicycle: push or bounce ▸ push. Reach 5 · moves",
     "Barrel: bounce ▸ push. Reach 4 · moves",
     "Balloon: push or bounce ▸ fright. Reach 2 · moves",
     "Mouse: push or fright ▸ fright. Reach 2 · moves",
@@ -46,7 +46,7 @@ test "pressing any card spells out that prop's properties" {
   tab = open_tab("/")
   for i, prop in Prop.all {
     tab.click(css(".prop-card:nth-child({i + 1})"))
-    expect tab.texts(css(".properties")) == [properties(prop, :first)]
+    expect tab.texts(css(".properties")) == [properties(prop, :second)]
   }
 }
 

@@ -1,0 +1,133 @@
+// A bounce sets off the unicycle in a new comic, and doesn't in one from the first edition.
+import test_tabs { BrowserTab, css, open_tab }
+import ./app { headline, play, ring_shown, status }
+import ./changing { change_page, news, open_comic, open_page, results, save_of }
+import ./views/prop_box { recipe }
+
+with test_tabs
+
+const new_sentence = "If the unicycle is pushed or bounced on, it freewheels, and gives a push up to 5 spots away. It stays wherever it ends up."
+
+fn start_night(tab: BrowserTab, night: Str) {
+  tab.click("New comic")
+  tab.click(night)
+}
+
+// Plays these details on a new comic, and stays on the last page.
+fn new_comic(night: Str, details: [(Str, Int)]) -> BrowserTab {
+  tab = open_tab("/")
+  start_night(tab, night)
+  for i, (card, spot) in details {
+    if i > 0 { tab.click("Turn the page") }
+    play(tab, card, spot)
+  }
+
+  tab
+}
+
+fn card_signs(tab: BrowserTab) -> Text { recipe(tab, "[aria-label^=Unicycle]") }
+
+fn ring_signs(tab: BrowserTab) -> Text { recipe(tab, ".spot[aria-label$=unicycle]") }
+
+// Lists the captions of the links, and then the outcome's.
+fn told(tab: BrowserTab) -> List<Text> { tab.texts(css(".strip li:not(:first-child) p")) }
+
+test "the unicycle's card has a push and a bounce, and a fright still doesn't set it off" {
+  set_time_limit(120s)
+  tab = new_comic("Monday", [])
+  expect card_signs(tab) == "push or bounce ▸ push"
+  expect tab.texts(css("[aria-label^=Unicycle] small")) == ["Reach 5 · moves"]
+  tab.click("Unicycle")
+  expect tab.texts(css(".properties")) == [new_sentence]
+  play(tab, "Unicycle", 2)
+  expect told(tab) == [
+    "The noise frightens the cat, which leaps.",
+    "That’s only 1 prop, and this stumble takes 2.",
+  ]
+}
+
+test "the elephant's spout sets off the unicycle, just as Peek showed" {
+  set_time_limit(120s)
+  tab = new_comic("Thursday", [])
+  tab.click("Unicycle")
+  tab.click("Spot 5")
+  tab.click("Peek")
+  ring = "In the ring: elephant on spot 3, unicycle on spot 6, jack-in-the-box on spot 7."
+  expect ring_signs(tab) == "push or bounce ▸ push"
+  expect status(tab) == ["The jack-in-the-box bounces him back onto the wire!"]
+  expect tab.name_of(css(".leftovers canvas")) == "Afterward. {ring}"
+  tab.click("Let him stumble!")
+  tab.click("Skip to the end")
+  expect told(tab) == [
+    "The noise frightens the elephant, which spouts.",
+    "The elephant’s spout bounces on the unicycle, which freewheels.",
+    "The unicycle pushes the jack-in-the-box, which springs out.",
+    "The jack-in-the-box bounces him back onto the wire!",
+  ]
+
+  tab.reload()
+  expect ring_shown(tab) == ring and save_of(tab) == "v2.thursday.unicycle5"
+}
+
+test "Hint finds the unicycle a spot, and on one behind the elephant its push is stopped" {
+  set_time_limit(120s)
+  tab = new_comic("Thursday", [])
+  tab.click("Unicycle")
+  tab.click("Hint")
+  expect status(tab) == ["Psst… the unicycle would work on spot 4."]
+  tab.click("Let him stumble!")
+  tab.click("Skip to the end")
+  expect headline(tab) == ["Saved by the background!"]
+  tab.click("Try another detail")
+  play(tab, "Unicycle", 2)
+  expect headline(tab) == ["Into the net!"]
+}
+
+test "his shoe sets off the unicycle" {
+  set_time_limit(120s)
+  tab = new_comic("Wednesday", [("Jack-in-the-box", 5), ("Goat", 2), ("Unicycle", 9)])
+  expect told(tab) == [
+    "His shoe bounces on the unicycle, which freewheels.",
+    "The unicycle pushes the mop, which topples.",
+    "The mop pushes the jack-in-the-box, which springs out.",
+    "The jack-in-the-box bounces him back onto the wire!",
+  ]
+
+  expect tab.name_of(css(".film canvas")).ends_with("mop on spot 6, unicycle on spot 7.")
+}
+
+test "a push still sets off the unicycle" {
+  expect told(new_comic("Friday", [("Unicycle", 6)])) == [
+    "The noise frightens the goat, which charges.",
+    "The goat pushes the unicycle, which freewheels.",
+    "The unicycle pushes the beach ball, which boings.",
+    "The beach ball bounces him back onto the wire!",
+  ]
+}
+
+test "a change to the unicycle spends the chain that page 2 would use, and can be undone" {
+  set_time_limit(120s)
+  tab = new_comic("Thursday", [("Goat", 4), ("Balloon", 5)])
+  before = results(tab)
+  expect before.size == 2 and before.all(it => it.starts_with("Saved by"))
+  change_page(tab, 1)
+  play(tab, "Unicycle", 5)
+  expect news(tab) == ["Page 2 now lands him in the net."]
+  tab.click("Turn the page")
+  expect told(tab)[1..] == [
+    "The elephant’s spout bounces on the unicycle, which freewheels.",
+    "The unicycle pushes the jack-in-the-box, which springs out.",
+    "This very chain has saved him before, and no accident works twice.",
+  ]
+
+  open_page(tab, 1)
+  tab.click("Undo this change")
+  expect results(tab) == before and save_of(tab) == "v2.thursday.goat4.balloon5"
+}
+
+test "a save with no page drawn keeps its night, and gets the new unicycle" {
+  tab = open_comic("thursday")
+  expect card_signs(tab) == "push or bounce ▸ push"
+  play(tab, "Unicycle", 5)
+  expect headline(tab) == ["Saved by the background!"] and save_of(tab) == "v2.thursday.unicycle5"
+}
