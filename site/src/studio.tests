@@ -147,7 +147,7 @@ test "a link that's cut off between two pages shows those that came, and says so
 // A last spot of 10 that loses its 0 is another finished comic, so this one doesn't end that way.
 test "wherever a link is cut, the page says so, and it says nothing of a whole one" {
   set_time_limit(120s)
-  code = "monday.mop10.jack1.unicycle2.barrel8.goat9.mouse3"
+  code = "{each("", "v2.")}monday.mop10.jack1.unicycle2.barrel8.goat9.mouse3"
   tab = open_blank_tab()
   for size in 0..=code.size {
     tab.visit("/?comic={code[..size]}")

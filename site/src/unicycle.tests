@@ -7,6 +7,7 @@ import ./views/prop_box { recipe }
 with test_tabs
 
 const new_sentence = "If the unicycle is pushed or bounced on, it freewheels, and gives a push up to 5 spots away. It stays wherever it ends up."
+const old_sentence = "If the unicycle is pushed, it freewheels, and gives a push up to 5 spots away. It stays wherever it ends up."
 
 fn start_night(tab: BrowserTab, night: Str) {
   tab.click("New comic")
@@ -130,4 +131,74 @@ test "a save with no page drawn keeps its night, and gets the new unicycle" {
   expect card_signs(tab) == "push or bounce ▸ push"
   play(tab, "Unicycle", 5)
   expect headline(tab) == ["Saved by the background!"] and save_of(tab) == "v2.thursday.unicycle5"
+}
+
+test "an old save's pages are as they were, and its card says what its unicycle does" {
+  set_time_limit(120s)
+  tab = open_comic("wednesday.jack5.goat2.unicycle9")
+  expect results(tab) == ["Saved by 3", "In the net", "In the net"]
+  expect ring_shown(tab).ends_with("mop on spot 6, unicycle on spot 9.")
+  expect card_signs(tab) == "push ▸ push" and ring_signs(tab) == "push ▸ push"
+  open_page(tab, 3)
+  tab.click("Unicycle")
+  expect card_signs(tab) == "push ▸ push" and tab.texts(css(".properties")) == [old_sentence]
+  expect told(tab)[0] == "His shoe bounces on the mop, which topples."
+  expect save_of(tab) == "wednesday.jack5.goat2.unicycle9"
+}
+
+test "an old comic goes on by its own rules, as Peek foretells, and the next one has the new" {
+  set_time_limit(120s)
+  miss = "That’s only 2 props, and this stumble takes 3."
+  tab = open_comic("wednesday.jack5.goat2")
+  tab.click("Peek")
+  tab.click("Unicycle")
+  tab.click("Spot 9")
+  expect status(tab) == [miss]
+  tab.click("Let him stumble!")
+  tab.click("Skip to the end")
+  expect told(tab)[2] == miss and save_of(tab) == "wednesday.jack5.goat2.unicycle9"
+  start_night(tab, "Wednesday")
+  expect card_signs(tab) == "push or bounce ▸ push" and save_of(tab) == "v2.wednesday"
+}
+
+test "an old comic's first page is hinted at, changed and brought back by its own rules" {
+  set_time_limit(120s)
+  tab = open_comic("thursday.goat4.balloon5")
+  change_page(tab, 1)
+  tab.click("Unicycle")
+  tab.click("Hint")
+  expect card_signs(tab) == "push ▸ push" and status(tab) == ["Psst… try the goat. But where?"]
+  play(tab, "Unicycle", 5)
+  expect headline(tab) == ["Into the net!"] and save_of(tab) == "thursday.unicycle5.balloon4"
+  tab.click("Undo this change")
+  expect save_of(tab) == "thursday.goat4.balloon5"
+}
+
+test "the cards follow when another tab swaps an old comic for a new one" {
+  (first, second) = (open_comic("thursday.goat4"), open_tab("/"))
+  first.click("Unicycle")
+  expect card_signs(first) == "push ▸ push"
+  start_night(second, "Thursday")
+  first.click("Unicycle")
+  expect card_signs(first) == "push or bounce ▸ push"
+  expect first.texts(css(".properties")) == [new_sentence]
+}
+
+test "a link is sent and read in its own edition, whichever the friend's own comic is in" {
+  set_time_limit(120s)
+  (mark, friends_code, first_link) = each(
+    ("", "v2.monday.goat1", "His shoe bounces on the beach ball, which boings."),
+    ("v2.", "monday.goat1", "His shoe bounces on the unicycle, which freewheels."),
+  )
+
+  code = "{mark}friday.parrot5.unicycle4.jack7.elephant2.cat10.mouse6"
+  tab = open_comic(code)
+  tab.click("Copy a link for a friend")
+  expect tab.copied()?.ends_with("/?comic={code}") == true
+
+  friend = open_tab("/", browser: "friend")
+  friend.store(:local, "comic", "\"{friends_code}\"")
+  friend.visit("/?comic={code}")
+  expect friend.texts(css(".book article:nth-of-type(3) [data-link='1']")) == [first_link]
+  expect save_of(friend) == friends_code
 }

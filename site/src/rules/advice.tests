@@ -30,6 +30,17 @@ test "following the hints saves him on every page of every show" {
   expect hinted_comic(each(Show.all), each(Edition.all)).ending() == :star
 }
 
+test "pressing Hint twice on each page, as a reader does, saves him on all six" {
+  var comic = Comic(each(Show.all), edition: each(Edition.all))
+  for index in 0..page_count {
+    :pick(prop) = advise(comic, index, none, none) else panic("Hint names no prop")
+    :place(detail) = advise(comic, index, prop, none) else panic("Hint names no spot")
+    expect comic.add(detail)
+  }
+
+  expect comic.ending() == :star
+}
+
 test "on a page that's being changed, a way out comes before a spot that only saves him" {
   comic = read_comic("monday.elephant8.balloon7")
   expect hint(comic.setup_at(0), [:elephant]) == Detail { prop: :elephant, spot: 3 }
