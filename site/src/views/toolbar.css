@@ -19,3 +19,8 @@ ul { padding: 0; list-style: none }
 
 .shows button:hover { background: var(--gold) }
 .shows strong { grid-column: span 2 }
+
+/* A dialog that's taller than the screen opens at its button, with its title out of sight. */
+@media (max-width: 420px) {
+  p, ul { font-size: 0.9rem; line-height: 1.35 }
+}

@@ -59,6 +59,7 @@ view Help(on.close) {
     <p>
       "After each rescue, he needs one more prop in the chain. And the same props in the same order never save him twice!"
     </p>
+    <p>"Stuck? Ask for a Hint, or open an earlier page and try another detail."</p>
     <button class="primary" on.click={on.close()}>"Got it"</button>
   </dialog.Dialog>
 }
