@@ -59,9 +59,9 @@ li { margin: 0 }
   .spot { padding: 0; border-width: 1px; font-size: 1.85cqw }
   .inviting .free { margin-inline: 1px }
   .digit { font-size: 10px; line-height: 1 }
-  .forecast { gap: 0; padding: 6px 8px 8px }
+  .forecast { gap: 8px; padding: 6px 8px 8px }
   h2, ol, .controls p { font-size: 0.85rem }
-  .controls { flex-grow: 1 }
+  .controls { flex-grow: 1; padding-top: 6px; border-top: 2px dashed var(--pencil) }
   .controls p { min-height: 2em }
 }
 

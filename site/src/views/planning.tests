@@ -74,3 +74,12 @@ test "Peek shows the leftovers of the last page, and of one that's being changed
   expect tab.name_of(css(".leftovers canvas"))
     == "Afterward. In the ring: mouse on spot 3, cat on spot 5, drum on spot 6."
 }
+
+test "on a phone, the line above Hint and Peek stands apart from the numbered list" {
+  tab = open_tab("/")
+  for width in [320, 360, 390, 640] {
+    tab.resize(width, 740)
+    (list, line) = (tab.bounding_box(css(".facts ol")), tab.bounding_box(css(".controls p")))
+    expect (width, line.y - (list.y + list.height) >= 12.0) == (width, true)
+  }
+}
