@@ -51,3 +51,16 @@ pub fn Prop.is_set_off_by(self, force: Force, edition: Edition) -> Bool {
 
   @causes(edition).has(force)
 }
+
+// A push or a bounce sets off the unicycle, and a fright doesn't.
+claim every force: Force {
+  Prop.unicycle.is_set_off_by(force, newest_edition) == (force != :fright)
+}
+
+// The unicycle's bounce is all that the two editions' cards differ in.
+claim every prop: Prop {
+  every force: Force {
+    (prop.is_set_off_by(force, :first) != prop.is_set_off_by(force, :second))
+      == (prop == :unicycle and force == :bounce)
+  }
+}
