@@ -121,6 +121,12 @@ These are claims in site/src/rules/, most of them on the types `Accident`, `Setu
   each once. That panel is the ring as it was, with exactly one prop added.
 - **Each link follows from the stated properties.** The prop minds the force that it's given, it's
   in reach, and nothing is in the way of a push.
+- **A push or a bounce sets off the unicycle, and a fright doesn't.** That bounce is all that the two
+  editions differ in, as to what sets a prop off.
+- **A comic is in one edition throughout,** even after a change. Its code has the mark exactly if
+  that's the second, and is read in the edition that it's marked with. So in an unmarked code, only a
+  push ever sets off the unicycle. That the rest of an old comic is as it was is only tested, and so
+  is which edition a new comic or an empty save gets, and which one the cards show.
 - **A page's stumble is its scene's:** the same force, reach, start and fall. It takes two props,
   and one more for each rescue so far. The forecast has the later scenes' own stumbles too, as
   they'll be if he's saved each time.
@@ -153,25 +159,25 @@ These are claims in site/src/rules/, most of them on the types `Accident`, `Setu
   hint can't hang or panic, short of running out of memory. That doesn't say how long they take.
 
 The proofs stop at the edge of rules/. They take its tables as given, so they'd still pass if a
-prop's reach were changed. They don't say which comic a code gives, or that a good code is read at
-all. They say nothing about what's drawn or written on the screen, what's saved, or which values the
-buttons pass to the rules. So Undo, the list of changes, Peek's pictures and saving nothing before he
-stumbles are only tested.
+prop's reach were changed. They don't say which night and details a code gives, or that a good code
+is read at all. They say nothing about what's drawn or written on the screen, what's saved, or which
+values the buttons pass to the rules. So Undo, the list of changes, Peek's pictures and saving nothing
+before he stumbles are only tested.
 
 ## What's only tested
 
-Several tests go over the same 320 comics (rules/tours.tests), in which every scene is both won and
-lost.
+Several tests go over the same 640 comics (rules/tours.tests), 320 in each edition, in which every
+scene is both won and lost.
 
-- Old codes mean what they did. Five comics are written out, and a fingerprint covers those 320 and
+- Old codes mean what they did. Six comics are written out, and fingerprints cover those 640 and
   every other detail that could have gone on their pages. A comic reads back from its code.
 - A slow model tries every order of the props, and shares only the tables with the real rules. It
   agrees on every rescue and miss, on which is drawn and on where each prop ends up, both in random
-  rings with chains spent and through the 320 comics.
+  rings with chains spent and through the 640 comics.
 - Two more slow models go over those comics. One changes a page by trying codes until one can be
   read, for an eighth of the details on each page. The other lists every way out, for Hint.
-- There's room for a detail on every page. Following the hints wins all five nights, and each ending
-  can be reached.
+- There's room for a detail on every page. Following the hints wins all five nights in either
+  edition, and each ending can be reached.
 - All twelve cards, and the forecast and ticket of all eleven scenes, are read back from the page.
   The captions of every slip and prop are compared with words that were written out by hand.
 - In every scene, he's drawn starting and falling where the search has him, and the film and the
@@ -186,6 +192,10 @@ lost.
   width. No dialog goes on warning of a comic that another tab has replaced, and neither "Try
   another detail" nor "Undo this change" appears where "Skip to the end" was. Every other button
   keeps the focus through the end of a film.
+- On the page, an old save is read, gone on with, hinted at, changed and sent by its own rules, with
+  a card that says so.
+- On a phone, the line above Hint and Peek stands clear of the list, and all of "How to play" fits a
+  screen that's 640 pixels high.
 - The buttons for planning, changing and reading a page, and the ending's, are whole at ten widths
   from 320 to 1366, in the tests' fonts.
 - With any length of chain, a printed page fits one sheet of US Letter, in the tests' fonts.
