@@ -161,8 +161,8 @@ These are claims in site/src/rules/, most of them on the types `Accident`, `Setu
 The proofs stop at the edge of rules/. They take its tables as given, so they'd still pass if a
 prop's reach were changed. They don't say which night and details a code gives, or that a good code
 is read at all. They say nothing about what's drawn or written on the screen, what's saved, or which
-values the buttons pass to the rules. So Undo, the list of changes, Peek's pictures and saving nothing
-before he stumbles are only tested.
+values the buttons pass to the rules. So Undo, the list of changes, Peek's pictures and saving
+nothing before he stumbles are only tested.
 
 ## What's only tested
 
