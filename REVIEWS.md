@@ -1,0 +1,46 @@
+# Reviews
+
+## 2027-01-09, of 8f6c8bf
+
+I tried the built page in Chromium. Some 15,000 random presses (cards, spots, Hint, Peek, tickets,
+changes, Undo and new comics, in both editions) were compared with a separate model of README's
+rules. Apart from bug 1, every chain, leftover, hint, list of changes, ending and save agreed, and
+no hint took over 0.3 seconds. I also tried odd and cut links, two unreadable saves in a row, the
+browser's Back after another tab had gone on, a change and Undo with the film on, dark mode,
+printing to PDF, six screens at 31 widths, and double clicks on the buttons that rub out a comic.
+
+A code such as `v2.monday.goat1` below is a comic: its night, and each page's prop and spot.
+
+### Bugs
+
+1. **With Peek on, rereading an earlier page puts false results in the row of pages.**
+   - Input: start a new Monday comic. Put the goat on spot 1, let him stumble and turn the page. On
+     page 2, press Peek and put the parrot on spot 10. Now press page 1 in the row along the top.
+   - Right answer: the row still has page 1 as "Saved by 2", and page 2 as "Tea for Nine". README
+     has the row show a preview only "while you change a page", and she's only reading one.
+   - What it did: every ticket is stamped "Preview". Page 1's says "In the net", above a page that
+     says "Saved by the background!". Page 2 becomes "A Sitting Duck", with the wrong stumble and 2
+     props in place of 3. That screen has no Peek button to turn it off. "Try another detail" puts
+     the row right, and "Keep it as it was" makes it wrong again. The save isn't harmed.
+2. **On the last page, Hint tells her to plan for a later one.** This is a small one.
+   - Input: play `v2.wednesday.mouse8.balloon3.parrot7.ball5.unicycle10`, and press Hint on page 6.
+     Or finish `v2.monday.mouse2.ball7.elephant1.goat9.parrot10.unicycle7`, open page 6, and press
+     "Try another detail" and Hint.
+   - Right answer: it says that nothing can save him, and gives no advice about later, since the
+     story ends on page 6.
+   - What it did: "Nothing can save him this time. Plant something for later!"
+
+### For the owner to decide
+
+README allows each of these, but a reader could be hurt by them.
+
+- **Going back as Hint says can cost a rescue, if she picks the spot herself.** After
+  `v2.monday.barrel8.jack2`, Hint says "try the elephant on page 1". She goes back and tries spot 9,
+  and Hint says "the elephant on spot 9 will save him!", with no warning. Then "Page 2 now lands him
+  in the net." The way out was spot 5. Undo brings the rescue back, until a reload.
+- **A link that loses its last 0 shows another ending, with no warning.**
+  `?comic=v2.tuesday.cat1.ball7.drum6.unicycle8.goat9.jack10` ends with "A Star Is Born", and without
+  the 0 it ends with "A Lucky Drop".
+- **A save that can't be read is kept, but a child can't get it back.** After `v3.monday.goat1` or
+  `v2.friday.mo`, the page warns her and begins a Monday comic. The old text is then only in the
+  browser's storage.
