@@ -119,24 +119,23 @@ These are claims in site/src/rules/, most of them on the types `Accident`, `Setu
 
 - **A rescue uses only props that the earlier panel shows,** each on the spot where it's shown, and
   each once. That panel is the ring as it was, with exactly one prop added.
-- **Each link follows from the stated properties.** The prop minds the force that it's given, it's
+- **Each link follows from the stated properties.** The prop is given a force that sets it off, it's
   in reach, and nothing is in the way of a push.
-- **A push or a bounce sets off the unicycle, and a fright doesn't.** That bounce is all that the two
-  editions differ in, as to what sets a prop off.
-- **A comic is in one edition throughout,** even after a change. Its code has the mark exactly if
-  that's the second, and is read in the edition that it's marked with. So in an unmarked code, only a
-  push ever sets off the unicycle. That the rest of an old comic is as it was is only tested, and so
-  is which edition a new comic or an empty save gets, and which one the cards show.
+- **In the second edition, a push or a bounce sets off the unicycle.** In the first, only a push
+  does. A fright does in neither. Every other prop is set off by the same things in both.
+- **A comic is in one edition throughout,** even after a change. Its code begins "v2." exactly if
+  that's the second, and a code without "v2." is always read as the first. That the rest of an old
+  comic is as it was is only tested. So is the edition of a new comic, or of a save with no pages.
 - **A page's stumble is its scene's:** the same force, reach, start and fall. It takes two props,
-  and one more for each rescue so far. The forecast has the later scenes' own stumbles too, as
+  and one more for each rescue so far. The disasters to come are the later scenes' own too, as
   they'll be if he's saved each time.
 - **The same chain never saves him twice.**
 - **He lands in the net only if there's no rescue.** The search misses no chain that keeps the
-  rules, and a chain is spent only by saving him. The next scene is on the net's branch exactly
-  when he landed there.
+  rules, and a chain is used up only by saving him. The story takes the net's branch exactly when
+  he landed there.
 - **The accident that's drawn is the one that the rules above choose,** whether it's a rescue, a
-  miss or a tie. A miss is put down to a repeat, too few props or not getting to him only if
-  that's so, and one that doesn't get to him has nothing left that it could set off.
+  miss or a tie. The reason for a miss is the true one: a repeat, too few props, or not getting to
+  him. A chain that doesn't get to him stops only when it has nothing left to set off.
 - **Props stay where they end up.** The first page begins with exactly the night's clutter, and each
   later one with the last one's leftovers. Nothing appears, vanishes or shares a spot. A prop is only
   displaced if its card says that it moves and it was set off, and it stops on just the spot that the
@@ -145,24 +144,25 @@ These are claims in site/src/rules/, most of them on the types `Accident`, `Setu
   tester exactly if on none. Otherwise the last page decides the ending.
 - **A change loses no page.** It's made whenever the detail fits on that page. The night, the earlier
   pages and the number of pages stay, and each later page gets just the prop and the spot that the
-  rules above give.
-- **A comic is exactly what its details give when played from page 1,** even after a change. Each
-  page, new or changed, is the very one that the rules work out for Peek.
-- **A hint works,** and there's one whenever some detail would save him. It leaves a detail that
-  would save him as it is, and then warns of the next page exactly if there is one and no detail
-  could save him on it. Putting that advice into words, and acting on it, are only tested.
-- **Hint sends you back exactly when there's a way out,** and only from the undrawn page. It names
-  the latest page with one, and the first prop. On a page that's being changed, a prop that it picks
-  is the first that makes a way out, if any does, and a spot is the leftmost that makes one with
-  the prop in hand. A way out loses no rescue on any page.
+  rules above give. A later rescue may still become a fall.
+- **A comic is exactly what its details give when played from page 1,** even after a change. A page
+  that's drawn is the one that Peek works out for the same detail.
+- **Hint's prop or spot can save him on the open page,** and it has one whenever some detail would.
+  It leaves a detail that would save him as it is. It then warns exactly if there's a next page and
+  no detail could save him there. That following the hints wins a whole night is only tested.
+- **Hint sends you back exactly when there's a way out** (see "Changing a page"), and only from the
+  undrawn page. It names the latest page that has one, and the first prop that makes one there.
+- **On a page that's being changed, Hint picks a way out if it can:** the first prop that makes one,
+  or the leftmost spot that makes one with the prop in hand. A way out loses no rescue on any page.
+  The same prop on another spot may lose one, even if Hint says that it will save him.
 - **The search always ends,** and reading a code, whatever is in it, changing a page and finding a
   hint can't hang or panic, short of running out of memory. That doesn't say how long they take.
 
-The proofs stop at the edge of rules/. They take its tables as given, so they'd still pass if a
-prop's reach were changed. They don't say which night and details a code gives, or that a good code
-is read at all. They say nothing about what's drawn or written on the screen, what's saved, or which
-values the buttons pass to the rules. So Undo, the list of changes, Peek's pictures and saving
-nothing before he stumbles are only tested.
+The proofs cover only rules/. They take its tables as given, so they'd still pass if a prop's reach
+were changed. They don't say which night and details a code gives, or that a good code is read at
+all. They say nothing about what's drawn or written on the screen, what's saved, or which values the
+buttons pass to the rules. So the cards, the row of pages, Hint's words, Peek's pictures and
+preview, the list of changes, Undo, and saving nothing before he stumbles are only tested.
 
 ## What's only tested
 
