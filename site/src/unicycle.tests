@@ -15,7 +15,7 @@ fn start_night(tab: BrowserTab, night: Str) {
 }
 
 // Plays these details on a new comic, and stays on the last page.
-fn new_comic(night: Str, details: [(Str, Int)]) -> BrowserTab {
+pub fn new_comic(night: Str, details: [(Str, Int)]) -> BrowserTab {
   tab = open_tab("/")
   start_night(tab, night)
   for i, (card, spot) in details {
