@@ -98,7 +98,8 @@ pub fn whisper(advice: Advice) -> Text {
     :pick(prop) => "Psst… try the {prop.noun}. But where?"
     :go_back(index, prop) =>
       "Nothing can save him here. Psst… try the {prop.noun} on page {index + 1}."
-    :give_up => "Nothing can save him this time. Plant something for later!"
+    :give_up(true) => "Nothing can save him this time. Plant something for later!"
+    :give_up(false) => "Nothing can save him this time."
   }
 }
 

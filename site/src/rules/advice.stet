@@ -58,7 +58,7 @@ pub type Advice =
   | place(detail: Detail)
   | pick(prop: Prop)
   | go_back(index: Int, prop: Prop)
-  | give_up
+  | give_up(should_plan_ahead: Bool)
 
 // Advises on the page with this index, which is being changed or is the first undrawn one. It
 // leaves a detail that works as it is. Otherwise it gives away half of one: a spot for the prop in
@@ -85,7 +85,14 @@ pub fn advise(comic: Comic, index: Int, held: Prop?, spot: Spot?) -> Advice {
       and is_dead_end == dooms_next_page(start, detail)
     :place(detail) => held == detail.prop and saves(start, detail)
     :pick(prop) => any detail: Detail { detail.prop == prop and saves(start, detail) }
-    :go_back(_, _) | :give_up => every detail: Detail { not saves(start, detail) }
+    :go_back(_, _) | :give_up(_) => every detail: Detail { not saves(start, detail) }
+  }
+
+  // It has her plan ahead exactly if the story goes on, whatever she puts on this page.
+  claim every detail: Detail {
+    if result is :give_up(should_plan_ahead) and start.page_with(detail) is some(page) {
+      should_plan_ahead == (page.next_setup() is not none)
+    }
   }
 
   // It sends her back only from the undrawn page, to the latest way out, and whenever there is one.
@@ -95,7 +102,7 @@ pub fn advise(comic: Comic, index: Int, held: Prop?, spot: Spot?) -> Advice {
       and every later in earlier + 1..index { not has_way_out(comic, later) }
   }
 
-  claim if result == :give_up and index == comic.pages.size {
+  claim if result is :give_up(_) and index == comic.pages.size {
     every earlier in 0..index { not has_way_out(comic, earlier) }
   }
 
@@ -135,12 +142,12 @@ pub fn advise(comic: Comic, index: Int, held: Prop?, spot: Spot?) -> Advice {
     return :pick(detail.prop)
   }
 
-  if index < comic.pages.size { return :give_up }
+  if index < comic.pages.size { return :give_up(true) }
   for earlier in reverse 0..index {
     if way_out(comic, earlier, Prop.all) is some(detail) { return :go_back(earlier, detail.prop) }
   }
 
-  :give_up
+  :give_up(true)
 }
 
 // Nothing can save him on the undrawn page. This change saves him on its own page, loses no later

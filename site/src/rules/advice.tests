@@ -83,14 +83,14 @@ test "Hint agrees with the model on every way out, and is as it was where there'
         sent_back += 1
         if index < size - 1 { sent_far += 1 }
       } else {
-        expect if is_stuck(comic) { advice == :give_up } else { advice is :pick(_) }
+        expect if is_stuck(comic) { advice == :give_up(true) } else { advice is :pick(_) }
         given_up += Int(is_stuck(comic))
       }
 
       for index, page in comic.pages {
         first = ways[index].first() else hint(page.setup, Prop.all)
         expect advise(comic, index, none, none)
-          == (first.map(it => Advice.pick(it.prop)) else :give_up)
+          == (first.map(it => Advice.pick(it.prop)) else :give_up(true))
         for way in ways[index] {
           leftmost = ways[index].filter(it => it.prop == way.prop)[0]
           expect advise(comic, index, way.prop, none) == :place(leftmost)
