@@ -74,6 +74,8 @@ four endings. Your comic is kept in the browser, and a finished one can be print
   a push that had no arrow, once the prop in its way has gone.
 - Hint never moves or changes a detail that would save him. It says that it will, and adds a warning
   if no detail could then save him on the next page. On page 6 it never warns.
+- When nothing can save him and there's no way out, Hint says so. It adds "Plant something for
+  later!" on every page but the last.
 - When a film ends or is skipped, the focus goes to "Turn the page" only if it was on "Skip to the
   end" or on no control. Otherwise it stays where the reader put it.
 - In a page's last picture, each arrow starts and ends at the props that its caption names, or at

@@ -142,12 +142,13 @@ pub fn advise(comic: Comic, index: Int, held: Prop?, spot: Spot?) -> Advice {
     return :pick(detail.prop)
   }
 
-  if index < comic.pages.size { return :give_up(true) }
+  has_later_page = index + 1 < page_count
+  if index < comic.pages.size { return :give_up(has_later_page) }
   for earlier in reverse 0..index {
     if way_out(comic, earlier, Prop.all) is some(detail) { return :go_back(earlier, detail.prop) }
   }
 
-  :give_up(true)
+  :give_up(has_later_page)
 }
 
 // Nothing can save him on the undrawn page. This change saves him on its own page, loses no later

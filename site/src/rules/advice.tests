@@ -83,7 +83,7 @@ test "Hint agrees with the model on every way out, and is as it was where there'
         sent_back += 1
         if index < size - 1 { sent_far += 1 }
       } else {
-        expect if is_stuck(comic) { advice == :give_up(true) } else { advice is :pick(_) }
+        expect if is_stuck(comic) { advice == :give_up(size < 5) } else { advice is :pick(_) }
         given_up += Int(is_stuck(comic))
       }
 
