@@ -88,6 +88,11 @@ pub fn advise(comic: Comic, index: Int, held: Prop?, spot: Spot?) -> Advice {
     :go_back(_, _) | :give_up(_) => every detail: Detail { not saves(start, detail) }
   }
 
+  // A detail that it approves with no warning costs her no rescue on any page.
+  claim if result is :keep(detail, false) and changed(comic, index, detail) is some(after) {
+    every i, page in comic.pages { not page.is_saved() or after.pages[i].is_saved() }
+  }
+
   // It has her plan ahead exactly if the story goes on, whatever she puts on this page.
   claim every detail: Detail {
     if result is :give_up(should_plan_ahead) and start.page_with(detail) is some(page) {
