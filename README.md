@@ -72,8 +72,14 @@ four endings. Your comic is kept in the browser, and a finished one can be print
 
 - The planning arrows show the ring as it stands, and Peek shows the true chain. So a chain can use
   a push that had no arrow, once the prop in its way has gone.
-- Hint never moves or changes a detail that would save him. It says that it will, and adds a warning
-  if no detail could then save him on the next page. On page 6 it never warns.
+- Hint never moves or changes a detail that would save him. It says that it will, and adds the
+  first of these warnings that's true. The last two are only for a page that's being changed, and on
+  page 6 it never warns.
+  1. No detail could then save him on the next page.
+  2. A later rescue would become a fall. It names the first such page.
+  3. No detail could then save him on the first undrawn page, which it names.
+- When Hint chooses the spot itself, it says that the prop "would work" there, which is about that
+  page alone. Another press gives any warning.
 - When nothing can save him and there's no way out, Hint says so. It adds "Plant something for
   later!" on every page but the last.
 - When a film ends or is skipped, the focus goes to "Turn the page" only if it was on "Skip to the
@@ -150,13 +156,16 @@ These are claims in site/src/rules/, most of them on the types `Accident`, `Setu
 - **A comic is exactly what its details give when played from page 1,** even after a change. A page
   that's drawn is the one that Peek works out for the same detail.
 - **Hint's prop or spot can save him on the open page,** and it has one whenever some detail would.
-  It leaves a detail that would save him as it is. It then warns exactly if there's a next page and
-  no detail could save him there. That following the hints wins a whole night is only tested.
+  It leaves a detail that would save him as it is. When it gives up, it has you plan ahead exactly
+  if there's a later page. That following the hints wins a whole night is only tested.
+- **If Hint says that your detail will save him, and gives no warning, using it loses no rescue on
+  any page.** It gives the first of its three warnings that's true, with the right page, and gives
+  none only if none is true.
 - **Hint sends you back exactly when there's a way out** (see "Changing a page"), and only from the
   undrawn page. It names the latest page that has one, and the first prop that makes one there.
 - **On a page that's being changed, Hint picks a way out if it can:** the first prop that makes one,
   or the leftmost spot that makes one with the prop in hand. A way out loses no rescue on any page.
-  The same prop on another spot may lose one, even if Hint says that it will save him.
+  Any other prop or spot that Hint picks may lose one, and it warns of that only on the next press.
 - **The search always ends,** and reading a code, whatever is in it, changing a page and finding a
   hint can't hang or panic, short of running out of memory. That doesn't say how long they take.
 
@@ -176,8 +185,8 @@ scene is both won and lost.
 - A slow model tries every order of the props, and shares only the tables with the real rules. It
   agrees on every rescue and miss, on which is drawn and on where each prop ends up, both in random
   rings with chains spent and through the 640 comics.
-- Two more slow models go over those comics. One changes a page by trying codes until one can be
-  read, for an eighth of the details on each page. The other lists every way out, for Hint.
+- Three more slow models go over those comics. One changes a page by trying codes until one can be
+  read, for an eighth of the details on each page. The others list Hint's ways out and its warnings.
 - There's room for a detail on every page. Following the hints wins all five nights in either
   edition, and each ending can be reached.
 - All twelve cards, and the forecast and ticket of all eleven scenes, are read back from the page.

@@ -1,6 +1,6 @@
 // Puts the rules into sentences. These are built from the table of props, so they can't drift from
 // what the props do.
-import ./rules/advice { Advice }
+import ./rules/advice { Advice, Warning }
 import ./rules/comic { Comic, Page }
 import ./rules/props { Edition, Force, Prop }
 import ./rules/ring { Ring, distance }
@@ -88,11 +88,19 @@ pub fn outcome(page: Page) -> Text {
   }
 }
 
+fn warning_sentence(warning: Warning) -> Text {
+  match warning {
+    :next_page_doomed => "But nothing could save him on the next page."
+    :rescue_lost(index) => "But page {index + 1} would then land him in the net."
+    :undrawn_page_doomed(index) => "But nothing could save him on page {index + 1}."
+  }
+}
+
 pub fn whisper(advice: Advice) -> Text {
   match advice {
-    :keep(detail, is_dead_end) => {
-      warning = if is_dead_end { " But nothing could save him on the next page." } else { "" }
-      "Psst… the {detail.prop.noun} on spot {detail.spot} will save him!{warning}"
+    :keep(detail, warning) => {
+      caveat = warning.map(it => " {warning_sentence(it)}") else ""
+      "Psst… the {detail.prop.noun} on spot {detail.spot} will save him!{caveat}"
     }
     :place(detail) => "Psst… the {detail.prop.noun} would work on spot {detail.spot}."
     :pick(prop) => "Psst… try the {prop.noun}. But where?"

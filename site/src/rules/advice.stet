@@ -52,9 +52,13 @@ spec fn is_ahead(scene: Scene, current: Scene, pages: Int) -> Bool {
   }
 }
 
-// What a press of Hint has to say. After a dead end, nothing could save him on the next page.
+// What a detail that saves him would cost on a later page. On a doomed page, nothing could save
+// him.
+pub type Warning = next_page_doomed | rescue_lost(index: Int) | undrawn_page_doomed(index: Int)
+
+// What a press of Hint has to say.
 pub type Advice =
-  | keep(detail: Detail, is_dead_end: Bool)
+  | keep(detail: Detail, warning: Warning?)
   | place(detail: Detail)
   | pick(prop: Prop)
   | go_back(index: Int, prop: Prop)
@@ -79,17 +83,17 @@ pub fn advise(comic: Comic, index: Int, held: Prop?, spot: Spot?) -> Advice {
 
   // Whatever it says is true.
   claim match result {
-    :keep(detail, is_dead_end) => held == detail.prop
+    :keep(detail, warning) => held == detail.prop
       and spot == detail.spot
       and saves(start, detail)
-      and is_dead_end == dooms_next_page(start, detail)
+      and is_first_warning(warning, comic, index, detail)
     :place(detail) => held == detail.prop and saves(start, detail)
     :pick(prop) => any detail: Detail { detail.prop == prop and saves(start, detail) }
     :go_back(_, _) | :give_up(_) => every detail: Detail { not saves(start, detail) }
   }
 
   // A detail that it approves with no warning costs her no rescue on any page.
-  claim if result is :keep(detail, false) and changed(comic, index, detail) is some(after) {
+  claim if result is :keep(detail, none) and changed(comic, index, detail) is some(after) {
     every i, page in comic.pages { not page.is_saved() or after.pages[i].is_saved() }
   }
 
@@ -135,7 +139,7 @@ pub fn advise(comic: Comic, index: Int, held: Prop?, spot: Spot?) -> Advice {
   if held is some(prop) {
     draft = spot.map(it => Detail { prop, spot: it })
     if draft is some(detail) and saves(setup, detail) {
-      return :keep(detail, not leaves_a_way(setup, detail))
+      return :keep(detail, warning_for(comic, index, detail))
     }
 
     if (way_out(comic, index, [prop]) else hint(setup, [prop])) is some(detail) {
@@ -156,6 +160,62 @@ pub fn advise(comic: Comic, index: Int, held: Prop?, spot: Spot?) -> Advice {
   :give_up(has_later_page)
 }
 
+// The warning is true, and none that comes before it is. With no warning, none is true.
+spec fn is_first_warning(warning: Warning?, comic: Comic, index: Int, detail: Detail) -> Bool {
+  if dooms_next_page(comic.setup_at(index), detail) { return warning == :next_page_doomed }
+  after = changed(comic, index, detail) else return warning is none
+  is_undrawn_page_doomed = after.setup() is some(next)
+    and every other: Detail { not saves(next, other) }
+  match warning {
+    some(:next_page_doomed) => false
+    some(:rescue_lost(lost)) => index < lost < comic.pages.size
+      and comic.pages[lost].verdict == :saved
+      and after.pages[lost].verdict != :saved
+      and keeps_rescues(comic, after, index + 1, lost)
+    some(:undrawn_page_doomed(undrawn)) => undrawn == comic.pages.size
+      and is_undrawn_page_doomed
+      and keeps_rescues(comic, after, index + 1, comic.pages.size)
+    none => not is_undrawn_page_doomed and keeps_rescues(comic, after, index + 1, comic.pages.size)
+  }
+}
+
+spec fn keeps_rescues(before: Comic, after: Comic, from: Int, to: Int) -> Bool {
+  every i in from..to {
+    before.pages[i].verdict != :saved or after.pages[i].verdict == :saved
+  }
+}
+
+// Returns the first warning that's true of this detail on the page with this index.
+fn warning_for(comic: Comic, index: Int, detail: Detail) -> Warning? {
+  require 0 <= index <= comic.pages.size and index < page_count
+  require comic.setup_at(index).ring.has_room_for(detail)
+  claim is_first_warning(result, comic, index, detail)
+
+  if not leaves_a_way(comic.setup_at(index), detail) { return :next_page_doomed }
+
+  // The undrawn page has no drawn ones after it to change.
+  redrawn = try changed(comic, index, detail)
+  if first_lost_rescue(comic, redrawn, index) is some(lost) { return :rescue_lost(lost) }
+  if can_be_saved(try redrawn.setup()) { none } else { :undrawn_page_doomed(comic.pages.size) }
+}
+
+// Returns the index of the first page after this one whose rescue has become a fall.
+fn first_lost_rescue(before: Comic, after: Comic, index: Int) -> Int? {
+  require 0 <= index and before.pages.size == after.pages.size
+  claim keeps_rescues(before, after, index + 1, result else before.pages.size)
+  claim if result is some(lost) {
+    index < lost < before.pages.size
+      and before.pages[lost].verdict == :saved
+      and after.pages[lost].verdict != :saved
+  }
+
+  for later in index + 1..before.pages.size {
+    if before.pages[later].is_saved() and not after.pages[later].is_saved() { return later }
+  }
+
+  none
+}
+
 // Nothing can save him on the undrawn page. This change saves him on its own page, loses no later
 // rescue, and lets some detail save him on the undrawn one.
 spec fn is_way_out(comic: Comic, index: Int, detail: Detail) -> Bool {
@@ -167,9 +227,7 @@ spec fn is_way_out(comic: Comic, index: Int, detail: Detail) -> Bool {
 }
 
 spec fn is_way_clear(before: Comic, after: Comic, index: Int) -> Bool {
-  (every i in index + 1..before.pages.size {
-    before.pages[i].verdict != :saved or after.pages[i].verdict == :saved
-  })
+  keeps_rescues(before, after, index + 1, before.pages.size)
     and after.setup() is some(freed)
     and any other: Detail { saves(freed, other) }
 }
@@ -222,11 +280,9 @@ fn clears_the_way(comic: Comic, index: Int, detail: Detail) -> Bool {
     == (changed(comic, index, detail) is some(after) and is_way_clear(comic, after, index))
 
   redrawn = changed(comic, index, detail) else return false
-  for later in index + 1..comic.pages.size {
-    if comic.pages[later].is_saved() and not redrawn.pages[later].is_saved() { return false }
-  }
-
-  redrawn.setup() is some(next) and can_be_saved(next)
+  first_lost_rescue(comic, redrawn, index) is none
+    and redrawn.setup() is some(next)
+    and can_be_saved(next)
 }
 
 spec fn dooms_next_page(setup: Setup, detail: Detail) -> Bool {

@@ -46,7 +46,8 @@ test "on a page that's being changed, a way out comes before a spot that only sa
   expect hint(comic.setup_at(0), [:elephant]) == Detail { prop: :elephant, spot: 3 }
   expect advise(comic, 0, :elephant, none) == :place(Detail { prop: :elephant, spot: 5 })
   expect advise(comic, 0, none, none) == :pick(:elephant)
-  expect advise(comic, 0, :elephant, 3) is :keep(_, _)
+  expect advise(comic, 0, :elephant, 3)
+    == :keep(Detail { prop: :elephant, spot: 3 }, :rescue_lost(1))
 
   // The goat makes no way out, but it does save him here.
   expect advise(comic, 0, :goat, none) == :place(Detail { prop: :goat, spot: 1 })
@@ -100,4 +101,38 @@ test "Hint agrees with the model on every way out, and is as it was where there'
   }
 
   expect sent_back > 10 and sent_far > 0 and given_up > 0
+}
+
+// A slow model, written from the README. It lists every warning that's true, in their order.
+fn model_warnings(comic: Comic, index: Int, detail: Detail) -> List<Warning> {
+  after = model_change(comic, index, detail)
+  var warnings = List<Warning>()
+  if is_stuck(after.up_to(index + 1)) { warnings.push(:next_page_doomed) }
+  for i, page in comic.pages {
+    if page.is_saved() and not after.pages[i].is_saved() { warnings.push(:rescue_lost(i)) }
+  }
+
+  if is_stuck(after) { warnings.push(:undrawn_page_doomed(after.pages.size)) }
+  warnings
+}
+
+test "on a page that's being changed, Hint gives the model's first warning, or none" {
+  set_time_limit(120s)
+  var given = Set<Warning?>()
+  for route, whole in toured_comics(each(Edition.all)) {
+    // Each comic is cut to a length of its own, to keep the test quick.
+    comic = whole.up_to(route % 5 + 2)
+    for index, page in comic.pages {
+      for rescue in every_page(page.setup).filter(it => it.is_saved()) {
+        detail = rescue.detail
+        warning = model_warnings(comic, index, detail).first()
+        expect advise(comic, index, detail.prop, detail.spot) == :keep(detail, warning)
+        _ = given.add(warning)
+      }
+    }
+  }
+
+  expect given.has(none) and given.has(:next_page_doomed)
+  expect [1, 2, 3, 4, 5].all(index => given.has(:rescue_lost(index)))
+  expect [2, 3, 4, 5].all(index => given.has(:undrawn_page_doomed(index)))
 }
