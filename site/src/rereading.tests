@@ -1,8 +1,11 @@
 // These read a drawn page while a draft for another one waits.
-import test_tabs { BrowserTab, css }
+import random
+import test_tabs { BrowserTab, css, open_tab }
 import ./app { ring_shown, tickets }
-import ./changing { open_page }
+import ./changing { open_comic, open_page, save_of }
+import ./rules/changes { read_comic }
 import ./unicycle { new_comic }
+import ./words { properties, ring_description }
 
 with test_tabs
 
@@ -51,4 +54,56 @@ test "the row has a preview for just as long as that page is being changed" {
   expect_true_row(tab)
   expect tab.texts(css(".properties")) == [no_prop_described]
   expect_parrot_still_waits(tab)
+}
+
+// A page that's being read has the ring that was saved, and tells of no prop but that ring's.
+fn expect_only_its_own(tab: BrowserTab, code: Str) {
+  comic = read_comic(code)
+  index = tickets(tab).find(tab.name_of(css(".ticket[aria-current=true]"))) else panic("no ticket")
+  ring = comic.pages[index].accident.earlier
+  expect ring_shown(tab) == ring_description(ring)
+  expect tab.count(css(".prop-card:is(.in-ring, [aria-pressed=true]), .leftovers")) == 0
+  described = tab.texts(css(".properties"))[0]
+  expect described == no_prop_described
+    or ring.details().any(it => described == properties(it.prop, comic.edition))
+}
+
+// Each kind of control is tried as often as another, so that drafts are often whole.
+fn press_any_control(tab: BrowserTab, edit rng: random.Rng) {
+  loop {
+    control = match rng.below(5) {
+      0 => "nav li:nth-child({1 + rng.below(6)}) [aria-disabled=false]"
+      1 => ".prop-card:nth-child({1 + rng.below(12)})"
+      2 => ".spot:nth-child({1 + rng.below(10)})"
+      3 => ".controls button:enabled:nth-of-type({1 + rng.below(4)})"
+      else => ".closing button:nth-of-type({1 + rng.below(4)})"
+    }
+
+    if tab.count(css(control)) == 1 { return tab.click(css(control)) }
+  }
+}
+
+test "whatever she presses, only a peek at a change alters the row, and a read page is its own" {
+  set_time_limit(120s)
+  var rng = random.new(each(1, 2, 3)), readings = 0
+  (tab, fresh) = (open_comic("v2.monday.goat1.ball7"), open_tab("/", browser: "another"))
+  tab.set_frame_rate(2)
+  tab.click("Peek")
+  for _ in 0..60 {
+    press_any_control(tab, edit rng)
+    if tab.is_visible("Skip to the end") { tab.click("Skip to the end") }
+
+    // The other browser has the same comic, and has never had a draft.
+    code = save_of(tab) else panic("the comic is saved")
+    fresh.store(:local, "comic", "\"{code}\"")
+    is_peeking_at_change =
+      tab.is_visible("Keep it as it was") and tab.attribute("Peek", "aria-pressed") == "true"
+    if not is_peeking_at_change { expect tickets(tab) == tickets(fresh) }
+    if tab.is_visible("Watch again") {
+      expect_only_its_own(tab, code)
+      readings += 1
+    }
+  }
+
+  expect readings >= 5
 }
