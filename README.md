@@ -60,6 +60,8 @@ four endings. Your comic is kept in the browser, and a finished one can be print
 - **Undo this change** brings back exactly the comic that you had. It and the list last until the
   comic next changes, or a reload. Letting him stumble with the same detail isn't a change.
 - While you change a page, Peek also makes the row show the comic as it would be, marked "Preview".
+  A page that you're only reading shows nothing of your draft, and "In the ring" describes only a
+  prop that's in that ring.
 - When no detail can save him on the first undrawn page, a *way out* is a change to one earlier page
   that saves him there, loses no rescue on a later page, and lets some detail save him on the
   undrawn one. Hint names the latest page that has one, and the first prop in the box that makes

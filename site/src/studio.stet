@@ -56,8 +56,9 @@ pub live peeked = if @is_peeking and @draft is some(detail) {
   none
 }
 
-// This is the whole comic that a change would lead to, if the reader has asked to see it.
-pub live preview = if @peeked is some(page) and @reading is some(index) {
+// This is the whole comic that a change would lead to, if the reader has asked to see it. While a
+// page is only being read, the draft is the undrawn page's, and no change to this one.
+pub live preview = if @is_changing and @peeked is some(page) and @reading is some(index) {
   changed(@comic, index, page.detail)
 } else {
   none

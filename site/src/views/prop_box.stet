@@ -18,7 +18,8 @@ pub view PropBox(title: Str, props: [Prop]) {
       for prop in props { <Card prop={prop}/> }
     </div>
     <p class="properties">
-      if studio.inspected is some(prop) {
+      // It may have been picked on another page, whose props aren't all here.
+      if studio.inspected is some(prop) and props.has(prop) {
         {properties(prop, studio.comic.edition)}
       } else {
         "A card shows what sets the prop off ▸ and what it gives to the next one."
