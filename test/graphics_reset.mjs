@@ -123,6 +123,23 @@ try {
   await expectParrotWaiting();
   await expectPicturesBack("a page that's being planned");
   await expectParrotWaiting();
+
+  // These are all the other screens. A picture that has changed has to come back as it is now.
+  await press("Mop", "Spot 9");
+  await expectPicturesBack("the same page with another draft");
+  await press("Page 1", "Try another detail", "Parrot", "Spot 10");
+  await expectPicturesBack("a page that's being changed, with its preview");
+  await press("New comic");
+  await expectPicturesBack("the choice of nights");
+
+  const finished = "v2.monday.goat1.ball7.elephant3.balloon1.mouse5.mop1";
+  await inPage((code) => localStorage.setItem("comic", JSON.stringify(code)), finished);
+  await visit("/");
+  await expectPicturesBack("the ending");
+  await press("Read your whole comic");
+  await expectPicturesBack("the whole comic");
+  await visit(`/?comic=${finished}`);
+  await expectPicturesBack("a friend's comic");
 } finally {
   chromium.kill();
   await closed;
