@@ -10,6 +10,7 @@ one has only been tried in Chromium.
 
     stet run --watch    # serves it at http://127.0.0.1:8080, and needs Node 22.15 or later
     stet test           # runs the tests, of which the page's need Chromium
+    stet test --scripts # runs the script in test/ too
     stet prove          # proves the claims
     stet release        # writes the site to site/dist
 
@@ -90,6 +91,8 @@ four endings. Your comic is kept in the browser, and a finished one can be print
   their faint copies. A prop has a faint copy if the spot where it began is now empty. If another
   has taken that spot, the arrows go to where the prop ended up, so they may be longer than a card's
   reach, or run the other way.
+- If the browser resets its graphics, every picture comes back by itself, and no draft is lost. So
+  paint any new canvas through `keep_painted`.
 - Nothing covers an arrow's number, in Peek or in a page's last picture.
 - Every button is whole from 320 pixels wide up. On a phone, the cards are a row that scrolls, and
   the line above Hint and Peek is set apart from the numbered list.
@@ -211,6 +214,10 @@ scene is both won and lost.
   screen that's 640 pixels high.
 - The buttons for planning, changing and reading a page, and the ending's, are whole at ten widths
   from 320 to 1366, in the tests' fonts.
+- Through 180 random presses, the row of pages matches the save except during a peek at a change,
+  and a page that's being read shows its own ring and describes no other prop.
+- Every canvas on every screen is painted again as it was, after a script (test/graphics_reset.mjs)
+  wipes it and sends the browser's events. A real restart of the GPU process was tried by hand.
 - With any length of chain, a printed page fits one sheet of US Letter, in the tests' fonts.
 
 No test knows whether the goat looks like a goat. The sounds' timing is tested, but nobody has

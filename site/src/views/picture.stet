@@ -1,6 +1,15 @@
 import browser
 import ../art/shots { Shot, paint }
 
+// Paints a canvas now, and again each time that the browser restores it, blank, after a reset of
+// its graphics. It goes on until the caller's task is stopped.
+pub fn keep_painted(canvas: HTMLCanvasElement, repaint: fn()) {
+  loop {
+    repaint()
+    _ = await canvas.next_contextrestored()
+  }
+}
+
 // A canvas that shows a shot, and is painted again whenever that changes. One with no label is left
 // to its caption to describe.
 pub view Picture(shot: Shot, width: Int, height: Int, label: Str) {
@@ -9,7 +18,7 @@ pub view Picture(shot: Shot, width: Int, height: Int, label: Str) {
   task repaint {
     restart on shot, @canvas
 
-    if @canvas is some(canvas) { paint(canvas, shot) }
+    if @canvas is some(canvas) { await keep_painted(canvas, () => paint(canvas, shot)) }
   }
 
   <canvas

@@ -12,6 +12,7 @@ import ../rules/story { Scene }
 import ../script { lines }
 import ../studio
 import ./chips { ForceIcon }
+import ./picture { keep_painted }
 
 pub view Program() {
   live known = studio.preview else known_comic()
@@ -93,6 +94,6 @@ view Thumbnail(scene: Scene) {
     width="128"
     height="112"
     aria-hidden="true"
-    on.mount={paint_thumbnail(element, scene)}
+    on.mount={await keep_painted(element, () => paint_thumbnail(element, scene))}
   ></canvas>
 }

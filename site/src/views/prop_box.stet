@@ -7,6 +7,7 @@ import ../rules/props { Force, Prop }
 import ../studio
 import ../words { capitalized, properties }
 import ./chips { ForceName, Recipe }
+import ./picture { keep_painted }
 
 pub view PropBox(title: Str, props: [Prop]) {
   <aside class="box prop-box" aria-label={title}>
@@ -58,6 +59,6 @@ pub view Portrait(prop: Prop) {
     width="160"
     height="160"
     aria-hidden="true"
-    on.mount={paint_portrait(element, prop)}
+    on.mount={await keep_painted(element, () => paint_portrait(element, prop))}
   ></canvas>
 }
