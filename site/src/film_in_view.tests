@@ -1,6 +1,8 @@
 // These check that a film can be seen and skipped without scrolling, in any window from 320 by 300.
-import test_tabs { BoundingBox, BrowserTab, becomes_true, css, wait }
+import test_tabs { BoundingBox, BrowserTab, css, open_blank_tab, wait }
 import ./app { start_film }
+import ./changing { open_comic, open_page }
+import ./rules/changes { star_code }
 import ./unicycle { new_comic }
 
 with test_tabs
@@ -74,4 +76,49 @@ test "on an upright phone and on a laptop, the film is in full view at its full 
   start_film(tab, "Unicycle", 5)
   wait(500ms)
   expect faults(tab, width, height) == [] and is_full_size(tab)
+}
+
+// Says how far the picture is from the bottom of the window, or from the box that's in front of it.
+fn room_below(tab: BrowserTab, height: Int) -> F64 {
+  (picture, box) = (tab.bounding_box(css(".film canvas")), tab.bounding_box(css(".closing")))
+  is_beside = box.x >= picture.x + picture.width
+  (if is_beside { F64(height) } else { box.y }) - (picture.y + picture.height)
+}
+
+// This comic's last page has all eight cards, beside a strip that's only one low row.
+const short_strip_code = "wednesday.drum10.parrot1.balloon5.goat9.barrel7.cat8"
+
+test "in any window, a film begins in full view, and is made no smaller than it has to be" {
+  set_time_limit(120s)
+  (code, has_touch) = each((star_code, true), (short_strip_code, false))
+  tab = open_blank_tab()
+  if has_touch { tab.add_touch_screen() }
+  tab.visit("/")
+  tab.set_frame_rate(2)
+  tab.store(:local, "comic", "\"{code}\"")
+  open_page(tab, 6)
+
+  // These are the narrowest and the widest of each layout.
+  for width in [320, 480, 481, 640, 641, 1040, 1041, 1920] {
+    for height in [300, 420, 620, 680] {
+      tab.resize(width, height)
+      tab.click("Watch again")
+      wait(500ms)
+      expect (width, height, faults(tab, width, height)) == (width, height, [])
+      expect (width, height, is_full_size(tab) or room_below(tab, height) <= 4.0)
+        == (width, height, true)
+      tab.click("Skip to the end")
+    }
+  }
+}
+
+test "in the lowest windows, a film stays in full view as its captions grow and shrink" {
+  set_time_limit(120s)
+  width = each(320, 480, 641)
+  tab = open_comic(star_code)
+  tab.set_frame_rate(4)
+  open_page(tab, 6)
+  tab.resize(width, 300)
+  tab.click("Watch again")
+  expect watch_in_full_view(tab, width, 300).size == 9
 }
