@@ -85,6 +85,9 @@ four endings. Your comic is kept in the browser, and a finished one can be print
   page alone. Another press gives any warning.
 - When nothing can save him and there's no way out, Hint says so. It adds "Plant something for
   later!" on every page but the last.
+- In any window from 320 by 300 up, a film begins with its caption, its whole picture and "Skip to
+  the end" in view. The picture shrinks only if it has to, and keeps its shape. It stays that size
+  until you leave the page, so nothing jumps as the film ends.
 - When a film ends or is skipped, the focus goes to "Turn the page" only if it was on "Skip to the
   end" or on no control. Otherwise it stays where the reader put it.
 - In a page's last picture, each arrow starts and ends at the props that its caption names, or at
@@ -214,6 +217,8 @@ scene is both won and lost.
   screen that's 640 pixels high.
 - The buttons for planning, changing and reading a page, and the ending's, are whole at ten widths
   from 320 to 1366, in the tests' fonts.
+- A film begins in full view at 32 sizes of window, with and without touch, and is no smaller than
+  it has to be. At nine more it's watched to its end. That's in Chromium, and not on a real phone.
 - Through 180 random presses, the row of pages matches the save except during a peek at a change,
   and a page that's being read shows its own ring and describes no other prop.
 - Every canvas on every screen is painted again as it was, after a script (test/graphics_reset.mjs)

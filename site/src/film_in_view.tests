@@ -66,7 +66,11 @@ test "on a phone that's on its side, the film is in full view throughout, and wh
 fn is_full_size(tab: BrowserTab) -> Bool {
   (film, earlier) =
     (tab.bounding_box(css(".film canvas")), tab.bounding_box(css(".earlier canvas")))
-  film.x == earlier.x and film.width == earlier.width and film.height.is_near(earlier.height, 0.1)
+
+  // A width that's worked out from a height is rounded to a 64th of a pixel.
+  film.x.is_near(earlier.x, 0.1)
+    and film.width.is_near(earlier.width, 0.1)
+    and film.height.is_near(earlier.height, 0.1)
 }
 
 test "on an upright phone and on a laptop, the film is in full view at its full size" {

@@ -2,6 +2,16 @@
 .film .caption { font-weight: 700 }
 .film.saved .caption { color: white; background: #077d6b }
 
+/* The picture shrinks if it would end below the window, or behind what covers the window's foot. Only
+   the panel's frame may go there, so 2px of the 8px above it are given back. */
+@media screen {
+  .fitted .film { display: flex; flex-direction: column; max-height: calc(100svh - 6px - var(--covered, 0px)); background: var(--ink) }
+  .fitted .film :global(canvas) { align-self: center; width: auto; max-width: 100%; min-height: 0; object-fit: contain }
+}
+
+/* As the picture shrank, the browser would scroll to hold what's under it still. */
+:global(.desk):has(.fitted) { overflow-anchor: none }
+
 .strip { display: flex; flex-wrap: wrap; gap: 10px; margin: 0; padding: 0; list-style: none }
 
 .strip li {
@@ -37,8 +47,15 @@
 .closing button { flex: 1 1 auto }
 .closing .primary { flex-basis: 100% }
 
+/* Beside the page, the boxes can't hang below its foot. With eight cards and a low strip, that would
+   push Skip off the top of a short window. */
+@media screen and (min-width: 1041px) and (max-height: 42rem) {
+  .fitted .strip { align-content: start; min-height: 21rem }
+}
+
 /* Here the box changes height, so Skip keeps to the first column, and what changes a page to the second. */
 @media screen and (max-width: 1040px) {
+  .fitted { --covered: calc(var(--skip-box-height) + 6px) }
   .closing { position: sticky; bottom: 6px; z-index: 2; min-height: 0 }
   .closing { display: grid; grid-template-columns: repeat(3, minmax(0, 1fr)); align-items: center }
   .closing p, .closing ul { grid-column: 1 / -1 }
