@@ -8,11 +8,11 @@ panel for each link. Props stay where they end up, and each rescue makes the nex
 It's a web page written in Stet, and drawn on 2D canvases. Stet's pages are experimental, and this
 one has only been tried in Chromium.
 
-    stet run --watch    # serves it at http://127.0.0.1:8080, and needs Node 22.15 or later
-    stet test           # runs the tests, of which the page's need Chromium
-    stet test --scripts # runs the script in test/ too
-    stet prove          # proves the claims
-    stet release        # writes the site to site/dist
+    stet run --watch     # serves it at http://127.0.0.1:8080, and needs Node 22.15 or later
+    stet test            # runs the tests, of which the page's need Chromium
+    stet test --scripts  # runs the scripts in test/ too, which drive Chromium from Node
+    stet prove           # proves the claims
+    stet release         # writes the site to site/dist
 
 ## How to play
 
@@ -218,7 +218,8 @@ scene is both won and lost.
 - The buttons for planning, changing and reading a page, and the ending's, are whole at ten widths
   from 320 to 1366, in the tests' fonts.
 - A film begins in full view at 32 sizes of window, with and without touch, and is no smaller than
-  it has to be. At nine more it's watched to its end. That's in Chromium, and not on a real phone.
+  it has to be. At nine sizes it's watched to its end. It also comes into view when a script presses
+  its button. That's all in Chromium, and not on a real phone.
 - Through 180 random presses, the row of pages matches the save except during a peek at a change,
   and a page that's being read shows its own ring and describes no other prop.
 - Every canvas on every screen is painted again as it was, after a script (test/graphics_reset.mjs)

@@ -1,4 +1,5 @@
 // The page's state: the comic so far, and the detail that the reader is thinking of adding.
+import browser
 import json
 import storage
 import ./projector
@@ -144,7 +145,9 @@ action scroll_to(id: Text) {
   restart if running
 
   await next_draw()
-  Window.scroll_to(id)
+
+  // Window.scroll_to does nothing if a script pressed the button, and the button has since gone.
+  document.get_element_by_id(id)?.scroll_into_view()
 }
 
 // An index past the drawn pages opens the one that's being planned.

@@ -66,7 +66,9 @@ pub view Reading(page: Page, index: Int) {
         }
       } else {
         // The film may end just as this is pressed, so nothing that changes a page takes its place.
-        <button autofocus on.click={projector.stop()} on.mount={measure_skip_box(element)}>"Skip to the end"</button>
+        <button autofocus on.click={projector.stop()} on.mount={measure_skip_box(element)}>
+          "Skip to the end"
+        </button>
         <p>"The crowd holds its breath…"</p>
       }
     </section>
