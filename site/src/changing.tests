@@ -2,6 +2,7 @@
 import test_tabs { BrowserTab, becomes_true, css, open_tab, wait }
 import ./app { headline, play, ring_shown, start_film, status, tickets }
 import ./rules/changes { star_code }
+import ./unicycle { new_comic }
 
 with test_tabs
 
@@ -79,6 +80,26 @@ test "a change's draft is dropped by another page, and the undrawn page's own dr
   play(tab, "Parrot", 2)
   open_page(tab, 3)
   expect status(tab) == ["Save him with one harmless detail. Pick a prop!"]
+}
+
+test "a spot with no prop waits on the undrawn page too, while a change is tried and given up" {
+  tab = new_comic("Monday", [("Goat", 1)])
+  tab.click("Turn the page")
+  tab.click("Spot 9")
+  change_page(tab, 1)
+  for control in ["Mouse", "Spot 2", "Keep it as it was", "Turn the page"] { tab.click(control) }
+  expect status(tab) == ["Now pick a prop for spot 9."]
+}
+
+test "the same detail again plays the film, but is no change, so the undrawn page keeps its draft" {
+  tab = new_comic("Monday", [("Goat", 1)])
+  for control in ["Turn the page", "Parrot", "Spot 10"] { tab.click(control) }
+  change_page(tab, 1)
+  tab.click("Let him stumble!")
+  tab.click("Skip to the end")
+  expect not tab.is_visible("Undo this change")
+  tab.click("Turn the page")
+  expect status(tab) == ["The parrot is on spot 10."]
 }
 
 test "a change's draft is dropped when another tab adds a page" {

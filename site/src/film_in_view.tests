@@ -1,5 +1,5 @@
 // These check that a film can be seen and skipped without scrolling, in any window from 320 by 300.
-import test_tabs { BoundingBox, BrowserTab, css, open_blank_tab, wait }
+import test_tabs { BoundingBox, BrowserTab, becomes_true, css, open_blank_tab, wait }
 import ./app { start_film }
 import ./changing { open_comic, open_page }
 import ./rules/changes { star_code }
@@ -80,6 +80,21 @@ test "on an upright phone and on a laptop, the film is in full view at its full 
   start_film(tab, "Unicycle", 5)
   wait(500ms)
   expect faults(tab, width, height) == [] and is_full_size(tab)
+}
+
+test "a picture that has shrunk keeps its size and place after the film, until she leaves the page" {
+  tab = new_comic("Thursday", [])
+  tab.resize(844, 390)
+  tab.set_frame_rate(4)
+  start_film(tab, "Unicycle", 5)
+  wait(500ms)
+  fitted = tab.bounding_box(css(".film canvas"))
+  expect fitted.width < tab.bounding_box(css(".earlier canvas")).width
+  expect becomes_true(10s, () => tab.is_visible("Turn the page"))
+  expect tab.bounding_box(css(".film canvas")) == fitted
+  tab.click("Turn the page")
+  open_page(tab, 1)
+  expect is_full_size(tab)
 }
 
 // Says how far the picture is from the bottom of the window, or from the box that's in front of it.

@@ -1,7 +1,7 @@
 // These read back what Hint says of the pages after the open one.
 import test_tabs { BrowserTab }
 import ./app { ring_shown, status }
-import ./changing { change_page, news }
+import ./changing { change_page, news, open_page }
 import ./unicycle { new_comic }
 
 with test_tabs
@@ -83,4 +83,34 @@ test "Hint looks as far as the last page, and gives only the first warning that'
   change_page(tab, 2)
   expect hinted_with(tab, "Elephant", 8)
     == ["Psst… the elephant on spot 8 will save him! But nothing could save him on the next page."]
+}
+
+test "a spot that Hint picks itself gets its warning on the next press" {
+  set_time_limit(120s)
+  tab = new_comic("Monday", [
+    ("Goat", 1), ("Beach ball", 7), ("Elephant", 3), ("Balloon", 1), ("Mouse", 5), ("Mop", 1),
+  ])
+  change_page(tab, 1)
+  tab.click("Mouse")
+  tab.click("Spot 10")
+  expect hinted(tab) == ["Psst… the mouse would work on spot 2."]
+  expect hinted(tab)
+    == ["Psst… the mouse on spot 2 will save him! But page 6 would then land him in the net."]
+}
+
+test "Hint's words and its way back outlast reading a page, but not trying another detail on it" {
+  set_time_limit(120s)
+  way_back = "Nothing can save him here. Psst… try the elephant on page 1."
+  tab = new_comic("Monday", [("Elephant", 8), ("Balloon", 7)])
+  tab.click("Turn the page")
+  expect hinted(tab) == [way_back]
+  open_page(tab, 2)
+  tab.click("Turn the page")
+  expect status(tab) == [way_back] and tab.is_visible("Go back to page 1")
+
+  change_page(tab, 2)
+  tab.click("Keep it as it was")
+  tab.click("Turn the page")
+  expect status(tab) == ["Save him with one harmless detail. Pick a prop!"]
+  expect not tab.is_visible("Go back to page 1")
 }

@@ -1,7 +1,7 @@
 // These read a drawn page while a draft for another one waits.
 import random
 import test_tabs { BrowserTab, css, open_tab }
-import ./app { ring_shown, tickets }
+import ./app { ring_shown, status, tickets }
 import ./changing { open_comic, open_page, save_of }
 import ./rules/changes { read_comic }
 import ./unicycle { new_comic }
@@ -42,6 +42,16 @@ test "a page that's only read doesn't describe the prop that waits" {
   expect tab.texts(css(".properties")) == [no_prop_described]
   expect not tab.screen().lower_ascii().contains("parrot")
   tab.click("Cat")
+  expect tab.has_text(css(".properties"), "If the cat is")
+}
+
+test "a card that's pressed on a read page is still described on the next, and the draft stays" {
+  tab = new_comic("Monday", [("Goat", 1)])
+  for control in ["Turn the page", "Parrot", "Spot 10"] { tab.click(control) }
+  open_page(tab, 1)
+  tab.click("Cat")
+  tab.click("Turn the page")
+  expect status(tab) == ["The parrot is on spot 10."]
   expect tab.has_text(css(".properties"), "If the cat is")
 }
 

@@ -1,4 +1,6 @@
 import test_tabs { BrowserTab, css, open_blank_tab }
+import ../app { ring_shown }
+import ../changing { open_comic, save_of }
 import ../rules/codes { to_code }
 import ../rules/props { Edition }
 import ../rules/tours { toured_comics }
@@ -44,4 +46,13 @@ test "a page prints on one sheet whatever the length of its chain, even under th
   // The ring never holds more than eight props, or three on the first page.
   for links in 0..=8 { expect tried.has((links, false)) }
   for links in 1..=3 { expect tried.has((links, true)) }
+}
+
+test "an old Friday comic's ending leads on to Monday's show, in the newest edition" {
+  tab = open_comic("friday.parrot5.unicycle4.jack7.elephant2.cat10.mouse6")
+  expect tab.texts(css(".finale h2")) == ["Nothing but Net"]
+  tab.click("Play Monday’s show")
+  tab.click("Start")
+  expect ring_shown(tab) == "In the ring: cat on spot 4, drum on spot 6."
+  expect save_of(tab) == "v2.monday"
 }
