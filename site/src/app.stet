@@ -39,16 +39,18 @@ view OwnComic() {
     </p>
   }
 
-  if studio.is_book_open {
-    <Book comic={studio.comic} is_own={true}>
+  match studio.screen {
+    :next_page | :changing(_, _) => if studio.setup is some(setup) {
+      <Planning setup={setup}/>
+    } else if studio.comic.ending() is some(ending) {
+      <TheEnd key={to_code(studio.comic)} comic={studio.comic} ending={ending}/>
+    }
+    :reading(index) => if studio.comic.pages.get(index) is some(page) {
+      <Reading key={(index, page.detail)} page={page} index={index}/>
+    }
+    :book => <Book comic={studio.comic} is_own={true}>
       <ShareButton comic={studio.comic}/>
       <button autofocus on.click={studio.turn_to(studio.comic.pages.size)}>"Back"</button>
     </Book>
-  } else if studio.is_planning and studio.setup is some(setup) {
-    <Planning setup={setup}/>
-  } else if studio.open_page is some(page) and studio.reading is some(index) {
-    <Reading key={(index, page.detail)} page={page} index={index}/>
-  } else if studio.comic.ending() is some(ending) {
-    <TheEnd key={to_code(studio.comic)} comic={studio.comic} ending={ending}/>
   }
 }

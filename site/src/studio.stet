@@ -1,4 +1,4 @@
-// The page's state: the comic so far, and the detail that the reader is thinking of adding.
+// The page's state: the comic so far, the screen that's open, and the reader's drafts.
 import browser
 import json
 import storage
@@ -11,6 +11,19 @@ import ./rules/props { Prop }
 import ./rules/ring { Detail, Ring, Spot }
 import ./rules/story { Show }
 
+pub type Screen =
+  // What follows the drawn pages: the first undrawn one to plan, or else the ending.
+  | next_page
+  // A drawn page, with its film.
+  | reading(index: Int)
+  // A drawn page that's being planned again. It has a draft of its own, which goes when it does.
+  | changing(index: Int, draft: Draft)
+  // The whole comic, from cover to cover.
+  | book
+
+// The two halves of a detail, which can be chosen in either order.
+pub data Draft { prop: Prop? = none, spot: Spot? = none }
+
 // The page with this index was changed, in the comic `before`.
 pub data Change { index: Int, before: Comic }
 
@@ -20,23 +33,13 @@ live saved = storage.slot("comic", "", from_text: read_save, on.outside_change: 
 pub live comic = comic_from(@saved.value)
 pub live is_save_unreadable = @saved.is_unreadable
 
-// This is the index of the drawn page that's open. It's none while the next one is being planned.
-pub var reading: Int? = none
+pub var screen = Screen.next_page
 
-// While this is true, the open page is being planned again, and the draft is for that page.
-pub var is_changing = false
-
-// This is the draft for the undrawn page, which waits while an earlier one is being changed.
-var waiting: (Prop?, Spot?) = (none, none)
+// This waits while other screens are open, until the comic changes.
+var next_page_draft = Draft {}
 
 // This can be undone, until the comic next changes.
 pub var last_change: Change? = none
-
-pub var is_book_open = false
-
-// The two halves of a detail, which can be chosen in either order.
-pub var held: Prop? = none
-pub var spot: Spot? = none
 
 // This is the prop whose properties are spelled out. It may already be in the ring.
 pub var inspected: Prop? = none
@@ -45,28 +48,44 @@ pub var inspected: Prop? = none
 pub var tip: Advice? = none
 pub var is_peeking = false
 
-pub live open_page = @comic.pages.get(@reading else -1)
-pub live setup = if @is_changing { @open_page?.setup } else { @comic.setup() }
-pub live is_planning = @is_changing or (@open_page is none and @setup is not none)
-pub live draft = draft_of(@held, @spot)
+// This is the index of the drawn page that's open, to be read or to be changed.
+pub live open_index: Int? = match @screen {
+  :reading(index) | :changing(index, _) => index
+  :next_page | :book => none
+}
+
+// This is what the page that's being planned starts from. It's none on any other screen.
+pub live setup = match @screen {
+  :next_page => @comic.setup()
+  :changing(index, _) => @comic.pages.get(index)?.setup
+  :reading(_) | :book => none
+}
+
+pub live is_planning = @setup is not none
+pub live draft = if @screen is :changing(_, own) { own } else { @next_page_draft }
 
 // This is the page that the draft would lead to, if the reader has asked to see it.
-pub live peeked = if @is_peeking and @draft is some(detail) {
+pub live peeked = if @is_peeking and @draft.detail() is some(detail) {
   @setup?.page_with(detail)
 } else {
   none
 }
 
-// This is the whole comic that a change would lead to, if the reader has asked to see it. While a
-// page is only being read, the draft is the undrawn page's, and no change to this one.
-pub live preview = if @is_changing and @peeked is some(page) and @reading is some(index) {
+// This is the whole comic that a change would lead to, if the reader has asked to see it.
+pub live preview = if @screen is :changing(index, _) and @peeked is some(page) {
   changed(@comic, index, page.detail)
 } else {
   none
 }
 
 // This is the earlier panel as the reader has it now, with their draft in it.
-pub live draft_ring = Ring.of((@setup?.ring.details() else []) + (@draft.map(it => [it]) else []))
+pub live draft_ring =
+  Ring.of((@setup?.ring.details() else []) + (@draft.detail().map(it => [it]) else []))
+
+fn Draft.of(detail: Detail) -> Draft { Draft { prop: detail.prop, spot: detail.spot } }
+
+// Returns none until both halves have been chosen.
+pub fn Draft.detail(self) -> Detail? { Detail { prop: try @prop, spot: try @spot } }
 
 // What this refuses, the slot copies to "comic.unread" before it saves over it.
 fn read_save(text: Str) -> Text? {
@@ -80,27 +99,34 @@ fn comic_from(code: Str) -> Comic {
   if kept.pages.is_empty() { Comic(kept.show) } else { kept }
 }
 
-fn draft_of(prop: Prop?, place: Spot?) -> Detail? { Detail { prop: try prop, spot: try place } }
-
 pub fn pick_prop(prop: Prop) {
+  if @setup?.ring.has(prop) == false { set_draft(Draft { ..@draft, prop }) }
   @inspected = prop
-  if @is_planning and @setup?.ring.has(prop) == false { (@held, @tip) = (prop, none) }
 }
 
-pub fn pick_spot(place: Spot) {
+pub fn pick_spot(spot: Spot) {
   ring = @setup?.ring else return
-  if ring.is_free(place) { (@spot, @tip) = (place, none) }
-  @inspected = ring.prop_at(place) else @held
+  if ring.is_free(spot) { set_draft(Draft { ..@draft, spot }) }
+  @inspected = ring.prop_at(spot) else @draft.prop
 }
 
-fn set_draft(detail: Detail?) {
-  (@held, @spot, @inspected) = (detail?.prop, detail?.spot, detail?.prop)
-  @tip = none
+fn set_draft(newer: Draft) {
+  if edit @screen is :changing(_, own) { own = newer } else { @next_page_draft = newer }
+  follow_draft()
+}
+
+// Whenever the draft is altered or swapped, its prop is the one described, and Hint's words go.
+fn follow_draft() { (@inspected, @tip) = (@draft.prop, none) }
+
+fn set_screen(newer: Screen) {
+  swaps_draft = @screen is :changing(_, _) or newer is :changing(_, _)
+  @screen = newer
+  if swaps_draft { follow_draft() }
 }
 
 pub fn draw_page() {
-  detail = @draft else return
-  if @reading is some(index) { save_change(index, detail) } else { save_new_page(detail) }
+  detail = @draft.detail() else return
+  if @screen is :changing(index, _) { save_change(index, detail) } else { save_new_page(detail) }
   if not projector.prefers_stillness() { watch() }
   scroll_to("film")
 }
@@ -109,12 +135,12 @@ fn save_new_page(detail: Detail) {
   var longer = copy @comic
   if not longer.add(detail) { return }
   save(longer)
-  @reading = @comic.pages.size - 1
+  set_screen(:reading(@comic.pages.size - 1))
 }
 
 fn save_change(index: Int, detail: Detail) {
   redrawn = changed(@comic, index, detail) else return
-  stop_changing()
+  set_screen(:reading(index))
   if redrawn == @comic { return }
   change = Change { index, before: @comic }
   save(redrawn)
@@ -132,12 +158,12 @@ fn save(newer: Comic) {
 }
 
 fn forget_old_comic() {
-  set_draft(none)
-  @last_change = none
+  (@next_page_draft, @last_change) = (Draft {}, none)
+  follow_draft()
 }
 
 pub fn watch() {
-  if @open_page is some(page) { projector.play(page) }
+  if @screen is :reading(index) { projector.play(@comic.pages[index]) }
   scroll_to("film")
 }
 
@@ -150,19 +176,27 @@ action scroll_to(id: Text) {
   document.get_element_by_id(id)?.scroll_into_view()
 }
 
-// An index past the drawn pages opens the one that's being planned.
-pub fn turn_to(index: Int) {
+fn go_to(newer: Screen) {
   projector.stop()
-  stop_changing()
-  @is_book_open = false
+  set_screen(newer)
   scroll_to("top")
-  @reading = if index < @comic.pages.size { index } else { none }
 }
 
-pub fn open_book() {
-  turn_to(@comic.pages.size)
-  @is_book_open = true
+// An index past the drawn pages opens what follows them.
+pub fn turn_to(index: Int) {
+  go_to(if index < @comic.pages.size { :reading(index) } else { :next_page })
 }
+
+pub fn open_book() { go_to(:book) }
+
+// Opens a drawn page for planning, with its detail in place.
+pub fn change_page(index: Int) {
+  page = @comic.pages.get(index) else return
+  go_to(:changing(index, Draft.of(page.detail)))
+}
+
+// Opens a drawn page for planning, with just this prop in hand.
+pub fn go_back(index: Int, prop: Prop) { go_to(:changing(index, Draft { prop })) }
 
 pub fn start(show: Show) {
   @saved.set(to_code(Comic(show)))
@@ -170,37 +204,16 @@ pub fn start(show: Show) {
 }
 
 fn catch_up() {
-  turn_to(@comic.pages.size)
+  go_to(:next_page)
   forget_old_comic()
-}
-
-// Opens a drawn page for planning, with its detail in place.
-pub fn change_page(index: Int) {
-  page = @comic.pages.get(index) else return
-  turn_to(index)
-  (@is_changing, @waiting) = (true, (@held, @spot))
-  set_draft(page.detail)
-}
-
-fn stop_changing() {
-  if not @is_changing { return }
-  (@held, @spot) = @waiting
-  (@is_changing, @inspected, @tip) = (false, @held, none)
 }
 
 pub fn toggle_peek() { (@is_peeking, @tip) = (not @is_peeking, none) }
 
 pub fn ask_for_hint() {
   if not @is_planning { return }
-  advice = advise(@comic, @reading else @comic.pages.size, @held, @spot)
-  if advice is :place(detail) { set_draft(detail) }
-  if advice is :pick(prop) { hand_over(prop) }
+  advice = advise(@comic, @open_index else @comic.pages.size, @draft.prop, @draft.spot)
+  if advice is :place(detail) { set_draft(Draft.of(detail)) }
+  if advice is :pick(prop) { set_draft(Draft { prop }) }
   @tip = advice
 }
-
-pub fn go_back(index: Int, prop: Prop) {
-  change_page(index)
-  hand_over(prop)
-}
-
-fn hand_over(prop: Prop) { (@held, @spot, @inspected) = (prop, none, prop) }

@@ -39,7 +39,10 @@ pub view Planning(setup: Setup) {
       }}
       label={ring_description(studio.draft_ring)}
     >
-      <div class="spots" class.inviting={studio.held is not none and studio.spot is none}>
+      <div
+        class="spots"
+        class.inviting={studio.draft.prop is not none and studio.draft.spot is none}
+      >
         for spot in 1..=spot_count { <SpotButton spot={spot}/> }
       </div>
     </EarlierPanel>
@@ -76,7 +79,7 @@ view SpotButton(spot: Spot) {
     class="plain spot"
     class.free={@prop is none}
     aria-label="Spot {spot}{@prop.map(it => ", {it.noun}") else ""}"
-    aria-pressed={studio.spot == spot}
+    aria-pressed={studio.draft.spot == spot}
     on.click={studio.pick_spot(spot)}
     on.dragover={event.prevent_default()}
     on.drop.prevent={studio.pick_spot(spot)}
@@ -116,7 +119,7 @@ view Forecast(setup: Setup) {
 fn instruction() -> Text {
   if studio.tip is some(tip) { return whisper(tip) }
   if studio.peeked is some(page) { return outcome(page) }
-  match (studio.held, studio.spot) {
+  match (studio.draft.prop, studio.draft.spot) {
     (none, none) if studio.is_peeking => "Add a prop, and you’ll see what it would do."
     (none, none) => "Save him with one harmless detail. Pick a prop!"
     (some(prop), none) => "Now pick a spot for the {prop.noun}."
@@ -132,10 +135,10 @@ view Controls() {
     <button aria-pressed={studio.is_peeking} on.click={studio.toggle_peek()}>
       <Icon name={icons.eye}/>"Peek"
     </button>
-    <button class="primary" disabled={studio.draft is none} on.click={studio.draw_page()}>
+    <button class="primary" disabled={studio.draft.detail() is none} on.click={studio.draw_page()}>
       "Let him stumble!"
     </button>
-    if studio.reading is some(index) {
+    if studio.screen is :changing(index, _) {
       <button class="aside" on.click={studio.turn_to(index)}>"Keep it as it was"</button>
     }
     if studio.tip is some(:go_back(index, prop)) {

@@ -39,14 +39,14 @@ pub view Program() {
 
 // While the film of a new or a changed page plays, the program mustn't give away what comes of it.
 fn known_comic() -> Comic {
-  index = studio.reading else return studio.comic
+  :reading(index) = studio.screen else return studio.comic
   is_news = index == studio.comic.pages.size - 1 or index == studio.last_change?.index
   if is_news and projector.time is not none { studio.comic.up_to(index) } else { studio.comic }
 }
 
 view Ticket(scene: Scene, stumble: Stumble, drawn: Page?, can_open: Bool, is_preview: Bool) {
   (index, start) = (scene.page - 1, stumble.start)
-  is_being_changed = studio.is_changing and studio.reading == index
+  is_being_changed = studio.screen is :changing(open, _) and open == index
   needs = "a {start.force.name} from spot {start.from}, a fall at spot {stumble.falls_at}, and {stumble.need} props"
   summary = "{lines(scene).title}: {drawn.map(result_of) else needs}"
 
@@ -58,7 +58,11 @@ view Ticket(scene: Scene, stumble: Stumble, drawn: Page?, can_open: Bool, is_pre
     aria-label="{if is_preview { "Preview: " } else { "" }}Page {scene.page}, {summary}"
     data-tip={if drawn is none { some(summary) } else { none }}
     aria-current={
-      if drawn is none { can_open and studio.reading is none } else { studio.reading == index }
+      if drawn is none {
+        can_open and studio.open_index is none
+      } else {
+        studio.open_index == index
+      }
     }
     aria-disabled={not can_open}
     on.click={if can_open and not is_being_changed { studio.turn_to(index) }}

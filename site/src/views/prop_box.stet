@@ -30,13 +30,13 @@ pub view PropBox(title: Str, props: [Prop]) {
 }
 
 view Card(prop: Prop) {
-  live is_in_ring = studio.is_planning and studio.setup?.ring.has(prop) == true
+  live is_in_ring = studio.setup?.ring.has(prop) == true
 
   <button
     class="plain prop-card"
     class.in-ring={@is_in_ring}
     aria-label="{capitalized(prop.noun)}{if @is_in_ring { ", in the ring" } else { "" }}"
-    aria-pressed={studio.is_planning and studio.held == prop}
+    aria-pressed={studio.is_planning and studio.draft.prop == prop}
     draggable={if studio.is_planning and not @is_in_ring { "true" } else { "false" }}
     on.click={studio.pick_prop(prop)}
     on.dragstart={studio.pick_prop(prop)}
