@@ -1,23 +1,7 @@
-import test_tabs { BrowserTab, becomes_true, css, open_blank_tab, open_tab, wait }
+import test_tabs { becomes_true, css, open_blank_tab, open_tab, wait }
+import ./helpers { headline, play, ring_shown, start_film, status, tickets }
 
 with test_tabs
-
-pub fn ring_shown(tab: BrowserTab) -> Text { tab.name_of(css(".earlier canvas")) }
-
-pub fn status(tab: BrowserTab) -> List<Text> { tab.texts(css(".controls [role=status]")) }
-
-pub fn start_film(tab: BrowserTab, card: Str, spot: Int) {
-  tab.click(card)
-  tab.click("Spot {spot}")
-  tab.click("Let him stumble!")
-}
-
-pub fn play(tab: BrowserTab, card: Str, spot: Int) {
-  start_film(tab, card, spot)
-  tab.click("Skip to the end")
-}
-
-pub fn headline(tab: BrowserTab) -> List<Text> { tab.texts(css(".film .caption")) }
 
 test "a card states its prop's properties" {
   tab = open_tab("/")
@@ -207,10 +191,6 @@ test "a peek follows the draft, and draws no page" {
   expect status(tab) == ["That’s only 1 prop, and this stumble takes 2."]
   tab.click("Peek")
   expect status(tab) == ["The mop is on spot 2."]
-}
-
-pub fn tickets(tab: BrowserTab) -> List<Text> {
-  List.filled_by(6, i => tab.name_of(css("nav li:nth-child({i + 1}) button")))
 }
 
 test "the program shows how each page went, and what the rest will need" {

@@ -1,7 +1,6 @@
 // These check that no button is cut off, at any width from 320 up.
 import test_tabs { BrowserTab, css }
-import ./changing { change_page, open_comic, open_page }
-import ./rules/changes { star_code }
+import ./helpers { change_page, open_comic, open_page, star_code }
 
 with test_tabs
 

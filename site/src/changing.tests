@@ -1,31 +1,11 @@
 // These go back to a drawn page, and change it.
 import test_tabs { BrowserTab, becomes_true, css, open_tab, wait }
-import ./app { headline, play, ring_shown, start_film, status, tickets }
-import ./rules/changes { star_code }
-import ./unicycle { new_comic }
+import ./helpers {
+  change_page, headline, new_comic, news, open_comic, open_page, play, results, ring_shown, save_of,
+  star_code, start_film, status, tickets,
+}
 
 with test_tabs
-
-pub fn open_comic(code: Str) -> BrowserTab {
-  tab = open_tab("/")
-  tab.store(:local, "comic", "\"{code}\"")
-  tab
-}
-
-pub fn open_page(tab: BrowserTab, number: Int) {
-  tab.click(css("nav li:nth-child({number}) button"))
-}
-
-pub fn change_page(tab: BrowserTab, number: Int) {
-  open_page(tab, number)
-  tab.click("Try another detail")
-}
-
-pub fn save_of(tab: BrowserTab) -> Text? {
-  tab.stored(:local, "comic").map(it => it.replace("\"", ""))
-}
-
-pub fn results(tab: BrowserTab) -> List<Text> { tab.texts(css(".ticket:not(.coming) small")) }
 
 const star_results: List<Text> = List.filled_by(6, i => "Saved by {i + 2}")
 
@@ -140,8 +120,6 @@ test "another tab's new comic stops a changed page's film" {
   expect ring_shown(tab) == "In the ring: goat on spot 3, beach ball on spot 8."
   expect tickets(tab)[0].starts_with("Page 1, The Wrong Ladder: a fright")
 }
-
-pub fn news(tab: BrowserTab) -> List<Text> { tab.texts(css(".closing li")) }
 
 fn ending_shown(tab: BrowserTab) -> List<Text> {
   open_page(tab, 6)

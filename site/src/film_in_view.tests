@@ -1,9 +1,6 @@
 // These check that a film can be seen and skipped without scrolling, in any window from 320 by 300.
 import test_tabs { BoundingBox, BrowserTab, becomes_true, css, open_blank_tab, wait }
-import ./app { start_film }
-import ./changing { open_comic, open_page }
-import ./rules/changes { star_code }
-import ./unicycle { new_comic }
+import ./helpers { new_comic, open_comic, open_page, star_code, start_film }
 
 with test_tabs
 

@@ -1,8 +1,6 @@
 // These read back what Hint says of the pages after the open one.
 import test_tabs { BrowserTab }
-import ./app { ring_shown, status }
-import ./changing { change_page, news, open_page }
-import ./unicycle { new_comic }
+import ./helpers { change_page, new_comic, news, open_page, ring_shown, status }
 
 with test_tabs
 

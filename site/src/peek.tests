@@ -1,7 +1,6 @@
 // Peek shows what a draft would do, before he stumbles.
 import test_tabs
-import ./app { play, status }
-import ./unicycle { new_comic }
+import ./helpers { new_comic, play, status }
 
 with test_tabs
 

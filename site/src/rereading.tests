@@ -1,10 +1,9 @@
 // These read a drawn page while a draft for another one waits.
 import random
 import test_tabs { BrowserTab, css, open_tab }
-import ./app { ring_shown, status, tickets }
-import ./changing { open_comic, open_page, save_of }
-import ./rules/changes { read_comic }
-import ./unicycle { new_comic }
+import ./helpers {
+  new_comic, open_comic, open_page, read_comic, ring_shown, save_of, status, tickets,
+}
 import ./words { properties, ring_description }
 
 with test_tabs

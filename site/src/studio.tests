@@ -1,6 +1,6 @@
 // These test what's kept: across a reload, between tabs, and in a link.
 import test_tabs { css, open_blank_tab, open_tab, role }
-import ./app { headline, play, ring_shown, start_film, status }
+import ./helpers { headline, play, ring_shown, start_film, status }
 
 with test_tabs
 

@@ -1,30 +1,14 @@
 // A bounce sets off the unicycle in a new comic, and doesn't in one from the first edition.
 import test_tabs { BrowserTab, css, open_tab }
-import ./app { headline, play, ring_shown, status }
-import ./changing { change_page, news, open_comic, open_page, results, save_of }
-import ./views/prop_box { recipe }
+import ./helpers {
+  change_page, headline, new_comic, news, open_comic, open_page, play, recipe, results, ring_shown,
+  save_of, start_night, status,
+}
 
 with test_tabs
 
 const new_sentence = "If the unicycle is pushed or bounced on, it freewheels, and gives a push up to 5 spots away. It stays wherever it ends up."
 const old_sentence = "If the unicycle is pushed, it freewheels, and gives a push up to 5 spots away. It stays wherever it ends up."
-
-fn start_night(tab: BrowserTab, night: Str) {
-  tab.click("New comic")
-  tab.click(night)
-}
-
-// Plays these details on a new comic, and stays on the last page.
-pub fn new_comic(night: Str, details: [(Str, Int)]) -> BrowserTab {
-  tab = open_tab("/")
-  start_night(tab, night)
-  for i, (card, spot) in details {
-    if i > 0 { tab.click("Turn the page") }
-    play(tab, card, spot)
-  }
-
-  tab
-}
 
 fn card_signs(tab: BrowserTab) -> Text { recipe(tab, "[aria-label^=Unicycle]") }
 

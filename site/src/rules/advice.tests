@@ -1,4 +1,5 @@
-import ./changes { model_change, read_comic }
+import ../helpers { read_comic }
+import ./changes { model_change }
 import ./comic { Comic, comic_of }
 import ./ring { ring_of }
 import ./story { Ending, Show }

@@ -1,12 +1,9 @@
+import ../helpers { read_comic, star_code }
 import ./codes { from_code, to_code }
 import ./props { Edition }
 import ./ring { Spot }
 import ./story { Show }
 import ./tours { every_page, tour }
-
-pub const star_code = "monday.goat1.ball7.elephant3.balloon1.mouse5.mop1"
-
-pub fn read_comic(code: Str) -> Comic { from_code(code) else panic("{code} can't be read") }
 
 fn code_after(code: Str, page: Int, prop: Prop, spot: Spot) -> Text? {
   changed(read_comic(code), page - 1, Detail { prop, spot }).map(to_code)

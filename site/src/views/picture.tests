@@ -1,13 +1,11 @@
 // These read pixels back from the canvases. Positions are in the tent's units, 1200 across.
 import test_tabs { BrowserTab, TestColor, css, open_tab }
-import ../app { play }
 import ../art/arrows { trace_of }
 import ../art/badges { Badge, badges_for }
 import ../art/pencil { ghost_drop }
-import ../changing { open_comic }
 import ../film/frames { frame }
 import ../film/timing { last_moment }
-import ../rules/changes { read_comic }
+import ../helpers { open_comic, play, read_comic }
 
 with test_tabs
 

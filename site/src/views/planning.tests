@@ -1,6 +1,5 @@
 import test_tabs { css, open_tab }
-import ../app { ring_shown }
-import ../changing { change_page, open_comic }
+import ../helpers { change_page, open_comic, ring_shown }
 
 with test_tabs
 

@@ -1,6 +1,5 @@
 import test_tabs { BrowserTab, css }
-import ../changing { open_page, results }
-import ../unicycle { new_comic }
+import ../helpers { new_comic, open_page, results }
 
 with test_tabs
 

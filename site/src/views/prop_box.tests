@@ -1,16 +1,9 @@
 // These read back what a reader is told about each prop. The answers are written out by hand, so
 // that they don't come from the table that the cards are made from.
-import test_tabs { BrowserTab, css, open_tab }
+import test_tabs { css, open_tab }
+import ../helpers { recipe }
 
 with test_tabs
-
-fn signs(tab: BrowserTab, selector: Str) -> Text {
-  ["push", "fright", "bounce"].filter(it => tab.count(css("{selector}.{it}")) == 1).join(" or ")
-}
-
-pub fn recipe(tab: BrowserTab, within: Str) -> Text {
-  "{signs(tab, "{within} .causes > ")} ▸ {signs(tab, "{within} .recipe > ")}"
-}
 
 test "every card states its prop's properties, and so does its tag in the ring" {
   set_time_limit(120s)

@@ -1,5 +1,5 @@
 import test_tabs { BrowserTab, becomes_true, css, open_tab, role, wait }
-import ../app { start_film }
+import ../helpers { start_film }
 
 with test_tabs
 

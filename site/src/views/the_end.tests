@@ -1,6 +1,5 @@
 import test_tabs { BrowserTab, css, open_blank_tab }
-import ../app { ring_shown }
-import ../changing { open_comic, save_of }
+import ../helpers { open_comic, ring_shown, save_of }
 import ../rules/codes { to_code }
 import ../rules/props { Edition }
 import ../rules/tours { toured_comics }
