@@ -1,5 +1,8 @@
 import test_tabs { becomes_true, css, open_blank_tab, open_tab, wait }
-import ./helpers { headline, play, ring_shown, start_film, status, tickets }
+import ./helpers {
+  headline, open_comic, open_page, play, ring_shown, save_of, start_film, start_night, status,
+  tickets,
+}
 
 with test_tabs
 
@@ -88,11 +91,10 @@ test "trying another detail puts the ring back as it was" {
 }
 
 test "trying another detail keeps the night and the earlier pages, and frees only its own chain" {
-  tab = open_tab("/")
-  tab.store(:local, "comic", `"wednesday.drum10.parrot1"`)
+  tab = open_comic("wednesday.drum10.parrot1")
   play(tab, "Balloon", 5)
   tab.click("Try another detail")
-  expect tab.stored(:local, "comic") == `"wednesday.drum10.parrot1.balloon5"`
+  expect save_of(tab) == "wednesday.drum10.parrot1.balloon5"
   tab.click("Let him stumble!")
   tab.click("Skip to the end")
   expect tickets(tab)[2] == "Page 3, Out of His Depth: Saved by 3"
@@ -156,8 +158,7 @@ test "Hint leaves a detail that will save him, and says what that leaves for the
     ),
   )
 
-  tab = open_tab("/")
-  tab.store(:local, "comic", "\"{code}\"")
+  tab = open_comic(code)
   tab.click(card)
   tab.click("Spot {spot}")
   ring = ring_shown(tab)
@@ -219,11 +220,11 @@ test "an old page can be read again, and the draft waits meanwhile" {
   expect tab.is_visible("Try another detail")
   tab.click("Turn the page")
   tab.click("Goat")
-  tab.click(css("nav li:nth-child(1) button"))
+  open_page(tab, 1)
   expect ring_shown(tab) == "In the ring: mouse on spot 2, cat on spot 4, drum on spot 6."
   expect tab.is_visible("Try another detail")
   tab.click("Mouse")
-  tab.click(css("nav li:nth-child(3) button"))
+  open_page(tab, 3)
   expect status(tab) == ["Now pick a spot for the goat."]
 }
 
@@ -268,8 +269,7 @@ test "a new comic stops the film and drops the old one, unless it's kept" {
   tab.click("New comic")
   tab.click("Keep this comic")
   expect tab.is_visible("Skip to the end")
-  tab.click("New comic")
-  tab.click("Friday")
+  start_night(tab, "Friday")
   expect ring_shown(tab) == "In the ring: goat on spot 3, beach ball on spot 8."
   expect status(tab) == ["Save him with one harmless detail. Pick a prop!"]
 }
@@ -311,7 +311,7 @@ test "a double click draws one page, and stays on it" {
   tab.double_click("Let him stumble!")
   tab.double_click("Skip to the end")
   expect headline(tab) == ["Saved by the background!"]
-  expect tab.stored(:local, "comic") == `"v2.monday.mouse2"`
+  expect save_of(tab) == "v2.monday.mouse2"
 }
 
 test "on a phone, a press that's too late to skip the film doesn't reopen the page" {
@@ -324,8 +324,7 @@ test "on a phone, a press that's too late to skip the film doesn't reopen the pa
   expect becomes_true(10s, () => tab.is_visible("Turn the page"))
   tab.pointer_down()
   tab.pointer_up()
-  expect tab.stored(:local, "comic") == `"v2.monday.mouse2"`
-    and not tab.is_visible("Keep it as it was")
+  expect save_of(tab) == "v2.monday.mouse2" and not tab.is_visible("Keep it as it was")
 }
 
 test "at no size does the button that changes a page take the place of Skip" {
@@ -379,6 +378,6 @@ test "turning to another page stops the film" {
   play(tab, "Mouse", 2)
   tab.click("Turn the page")
   start_film(tab, "Mop", 1)
-  tab.click(css("nav li:nth-child(1) button"))
+  open_page(tab, 1)
   expect headline(tab) == ["Saved by the background!"] and tab.is_visible("Turn the page")
 }

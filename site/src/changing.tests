@@ -2,7 +2,7 @@
 import test_tabs { BrowserTab, becomes_true, css, open_tab, wait }
 import ./helpers {
   change_page, headline, new_comic, news, open_comic, open_page, play, results, ring_shown, save_of,
-  star_code, start_film, status, tickets,
+  star_code, start_film, status, store_comic, tickets,
 }
 
 with test_tabs
@@ -116,7 +116,7 @@ test "another tab's new comic stops a changed page's film" {
   tab = open_comic(star_code)
   change_page(tab, 3)
   start_film(tab, "Parrot", 10)
-  tab.store(:local, "comic", `"friday"`)
+  store_comic(tab, "friday")
   expect ring_shown(tab) == "In the ring: goat on spot 3, beach ball on spot 8."
   expect tickets(tab)[0].starts_with("Page 1, The Wrong Ladder: a fright")
 }
@@ -332,7 +332,7 @@ test "the way back goes with Hint's words, as when another tab changes the comic
   expect not tab.is_visible("Go back to page 2")
   tab.click("Hint")
   expect tab.is_visible("Go back to page 2")
-  tab.store(:local, "comic", `"friday.mop6.mouse3"`)
+  store_comic(tab, "friday.mop6.mouse3")
   expect not tab.is_visible("Go back to page 2")
 }
 

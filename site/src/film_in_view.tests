@@ -1,6 +1,6 @@
 // These check that a film can be seen and skipped without scrolling, in any window from 320 by 300.
 import test_tabs { BoundingBox, BrowserTab, becomes_true, css, open_blank_tab, wait }
-import ./helpers { new_comic, open_comic, open_page, star_code, start_film }
+import ./helpers { new_comic, open_comic, open_page, star_code, start_film, store_comic }
 
 with test_tabs
 
@@ -111,7 +111,7 @@ test "in any window, a film begins in full view, and is made no smaller than it 
   if has_touch { tab.add_touch_screen() }
   tab.visit("/")
   tab.set_frame_rate(2)
-  tab.store(:local, "comic", "\"{code}\"")
+  store_comic(tab, code)
   open_page(tab, 6)
 
   // These are the narrowest and the widest of each layout.

@@ -1,6 +1,6 @@
 // Peek shows what a draft would do, before he stumbles.
 import test_tabs
-import ./helpers { new_comic, play, status }
+import ./helpers { new_comic, play, start_night, status }
 
 with test_tabs
 
@@ -11,8 +11,7 @@ test "Peek stays on for the next page and the next comic, but not after a reload
   play(tab, "Goat", 1)
   tab.click("Turn the page")
   expect tab.attribute("Peek", "aria-pressed") == "true" and status(tab) == [invitation]
-  tab.click("New comic")
-  tab.click("Friday")
+  start_night(tab, "Friday")
   expect tab.attribute("Peek", "aria-pressed") == "true" and status(tab) == [invitation]
   tab.reload()
   expect tab.attribute("Peek", "aria-pressed") == "false"

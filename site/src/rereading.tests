@@ -2,7 +2,7 @@
 import random
 import test_tabs { BrowserTab, css, open_tab }
 import ./helpers {
-  new_comic, open_comic, open_page, read_comic, ring_shown, save_of, status, tickets,
+  new_comic, open_comic, open_page, read_comic, ring_shown, save_of, status, store_comic, tickets,
 }
 import ./words { properties, ring_description }
 
@@ -104,7 +104,7 @@ test "whatever she presses, only a peek at a change alters the row, and a read p
 
     // The other browser has the same comic, and has never had a draft.
     code = save_of(tab) else panic("the comic is saved")
-    fresh.store(:local, "comic", "\"{code}\"")
+    store_comic(fresh, code)
     is_peeking_at_change =
       tab.is_visible("Keep it as it was") and tab.attribute("Peek", "aria-pressed") == "true"
     if not is_peeking_at_change { expect tickets(tab) == tickets(fresh) }

@@ -1,10 +1,11 @@
 // These test what's kept: across a reload, between tabs, and in a link.
 import test_tabs { css, open_blank_tab, open_tab, role }
-import ./helpers { headline, play, ring_shown, start_film, status }
+import ./helpers {
+  headline, open_comic, play, ring_shown, save_of, star_code, start_film, start_night, status,
+  store_comic,
+}
 
 with test_tabs
-
-const perfect = "monday.goat1.ball7.elephant3.balloon1.mouse5.mop1"
 
 test "a reload in the middle of a film keeps the page, and goes on from its leftovers" {
   tab = open_tab("/")
@@ -21,19 +22,18 @@ test "a second tab drops its draft when the first draws a page, and they share o
   expect ring_shown(second) == "In the ring: mouse on spot 3, cat on spot 5, drum on spot 6."
   expect second.is_disabled("Let him stumble!")
   play(second, "Mop", 1)
-  expect first.stored(:local, "comic") == `"v2.monday.mouse2.mop1"`
+  expect save_of(first) == "v2.monday.mouse2.mop1"
   expect first.is_visible("The goldfish is called Gerald. Gerald does not like heights.")
 }
 
 test "a yes to rubbing out a finished comic doesn't rub out one begun since in another tab" {
   (first, second) = (open_tab("/"), open_tab("/"))
-  first.store(:local, "comic", "\"{perfect}\"")
+  store_comic(first, star_code)
   first.click("Play Tuesday’s show")
-  second.click("New comic")
-  second.click("Friday")
+  start_night(second, "Friday")
   play(second, "Parrot", 5)
   if first.is_visible("Start") { first.click("Start") }
-  expect second.stored(:local, "comic") == `"v2.friday.parrot5"`
+  expect save_of(second) == "v2.friday.parrot5"
 }
 
 test "whatever another tab does, an open dialog goes or warns of the comic as it is now" {
@@ -41,16 +41,16 @@ test "whatever another tab does, an open dialog goes or warns of the comic as it
   lost = "friday.parrot5.unicycle4.jack7.elephant2.cat10.mouse6"
   tab = open_tab("/")
   for newer in ["friday", "friday.parrot5", "monday.goat1.ball7.elephant3.balloon1.mouse5", lost] {
-    tab.store(:local, "comic", "\"{perfect}\"")
+    store_comic(tab, star_code)
     tab.click("Play Tuesday’s show")
     expect tab.is_visible(role(:dialog))
-    tab.store(:local, "comic", "\"{newer}\"")
+    store_comic(tab, newer)
     expect not tab.is_visible(role(:dialog))
-    expect tab.stored(:local, "comic") == "\"{newer}\""
+    expect save_of(tab) == newer
 
-    tab.store(:local, "comic", `"monday"`)
+    store_comic(tab, "monday")
     tab.click("New comic")
-    tab.store(:local, "comic", "\"{newer}\"")
+    store_comic(tab, newer)
     expect tab.has_text(role(:dialog), "This rubs out the comic that you have now.")
       == newer.has('.')
     tab.click("Keep this comic")
@@ -65,15 +65,13 @@ test "the story goes on when nothing can be saved" {
 }
 
 test "a damaged save starts a new comic" {
-  tab = open_tab("/")
-  tab.store(:local, "comic", `"friday.goat3"`)
+  tab = open_comic("friday.goat3")
   tab.reload()
   expect ring_shown(tab) == "In the ring: cat on spot 4, drum on spot 6."
 }
 
 test "a save that can't be read is owned up to, and outlasts the next page" {
-  tab = open_tab("/")
-  tab.store(:local, "comic", `"friday.parrot5.yak4"`)
+  tab = open_comic("friday.parrot5.yak4")
   tab.reload()
   warnings = tab.texts(role(:alert))
   play(tab, "Mouse", 2)
@@ -95,21 +93,16 @@ test "whatever was saved, it's either opened, or owned up to and kept through an
     (`"monday.goat1.yak2"`, false),
     (`"monday.goat1.ball11"`, false),
     (`"monday.goat1.ball6"`, false),
-    ("\"{perfect}.jack10\"", false),
+    ("\"{star_code}.jack10\"", false),
     (`"monday.goa`, false),
     (`{"night":"monday"}`, false),
   ] {
     tab.store(:local, "comic.unread", none)
-    tab.store(:local, "comic", `"monday"`)
+    store_comic(tab, "monday")
     tab.store(:local, "comic", text)
     if is_reloaded { tab.reload() }
     expect (text, tab.is_visible(role(:alert))) == (text, not is_readable)
-    if saves_by == "drawing" {
-      start_film(tab, "Mop", 10)
-    } else {
-      tab.click("New comic")
-      tab.click("Friday")
-    }
+    if saves_by == "drawing" { start_film(tab, "Mop", 10) } else { start_night(tab, "Friday") }
 
     expect tab.stored(:local, "comic.unread") == if is_readable { none } else { some(text) }
     expect not tab.is_visible(role(:alert))
@@ -118,15 +111,14 @@ test "whatever was saved, it's either opened, or owned up to and kept through an
 
 test "a link shows a friend the whole comic, and leaves their own alone" {
   set_time_limit(120s)
-  author = open_tab("/")
-  author.store(:local, "comic", "\"{perfect}\"")
+  author = open_comic(star_code)
   author.click("Copy a link for a friend")
-  expect author.copied()?.ends_with("/?comic={perfect}") == true
+  expect author.copied()?.ends_with("/?comic={star_code}") == true
     and author.is_visible("Link copied!")
 
   friend = open_tab("/", browser: "friend")
   play(friend, "Mouse", 2)
-  friend.visit("/?comic={perfect}")
+  friend.visit("/?comic={star_code}")
   expect friend.count(css(".book h3")) == 6 and friend.is_visible("A Star Is Born")
   friend.click("Make your own")
   expect ring_shown(friend) == "In the ring: mouse on spot 3, cat on spot 5, drum on spot 6."
@@ -165,7 +157,7 @@ test "muting lasts through a reload" {
 
 test "each of the four endings can be reached, and the bulb is dark in just one" {
   (code, title, picture, tally) = each(
-    (perfect, "A Star Is Born", "The new bulb shines.", "6 rescues and 0 falls into the net."),
+    (star_code, "A Star Is Born", "The new bulb shines.", "6 rescues and 0 falls into the net."),
     (
       "monday.mop10.jack1.unicycle2.barrel8.goat9.elephant5",
       "A Job Well Done",
@@ -186,15 +178,13 @@ test "each of the four endings can be reached, and the bulb is dark in just one"
     ),
   )
 
-  tab = open_tab("/")
-  tab.store(:local, "comic", "\"{code}\"")
+  tab = open_comic(code)
   expect tab.texts(css(".finale h2")) == [title] and tab.name_of(css(".finale canvas")) == picture
   expect tab.texts(css(".score"))[0] == tally
 }
 
 test "Hint owns up when the leftovers can't save him" {
-  tab = open_tab("/")
-  tab.store(:local, "comic", `"friday.mop6.parrot4"`)
+  tab = open_comic("friday.mop6.parrot4")
   tab.click("Hint")
   expect status(tab) == ["Nothing can save him here. Psst… try the mouse on page 2."]
 }

@@ -2,7 +2,7 @@
 import test_tabs { BrowserTab, css, open_tab }
 import ./helpers {
   change_page, headline, new_comic, news, open_comic, open_page, play, recipe, results, ring_shown,
-  save_of, start_night, status,
+  save_of, start_night, status, store_comic,
 }
 
 with test_tabs
@@ -181,7 +181,7 @@ test "a link is sent and read in its own edition, whichever the friend's own com
   expect tab.copied()?.ends_with("/?comic={code}") == true
 
   friend = open_tab("/", browser: "friend")
-  friend.store(:local, "comic", "\"{friends_code}\"")
+  store_comic(friend, friends_code)
   friend.visit("/?comic={code}")
   expect friend.texts(css(".book article:nth-of-type(3) [data-link='1']")) == [first_link]
   expect save_of(friend) == friends_code

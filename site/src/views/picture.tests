@@ -5,7 +5,7 @@ import ../art/badges { Badge, badges_for }
 import ../art/pencil { ghost_drop }
 import ../film/frames { frame }
 import ../film/timing { last_moment }
-import ../helpers { open_comic, play, read_comic }
+import ../helpers { open_comic, open_page, play, read_comic, star_code }
 
 with test_tabs
 
@@ -96,9 +96,8 @@ test "the arrows and the glow take in the prop that's being tried" {
 }
 
 test "WHOOPS! is painted in the stumble's panel, and doesn't run off the edge of the next" {
-  tab = open_tab("/")
-  tab.store(:local, "comic", `"monday.goat1.ball7.elephant3.balloon1.mouse5.mop1"`)
-  tab.click(css("nav li:nth-child(6) button"))
+  tab = open_comic(star_code)
+  open_page(tab, 6)
   expect has_lettering(tab, ".strip li:nth-child(1)", 900)
   expect not has_lettering(tab, ".strip li:nth-child(2)", 1190)
 }

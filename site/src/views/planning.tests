@@ -1,5 +1,5 @@
 import test_tabs { css, open_tab }
-import ../helpers { change_page, open_comic, ring_shown }
+import ../helpers { change_page, open_comic, ring_shown, store_comic }
 
 with test_tabs
 
@@ -27,7 +27,7 @@ test "each scene's forecast and ticket state its own stumble" {
     ("thursday.barrel6.balloon4.drum8.mop10", "All at Sea", "push", 3, 7, 4, 3),
     ("friday.parrot5.unicycle4.jack7.elephant2.cat10", "A Whale of a Time", "fright", 3, 5, 2, 9),
   ] {
-    tab.store(:local, "comic", "\"{code}\"")
+    store_comic(tab, code)
     expect tab.texts(css(".facts li")) == [
       "That gives a {force} up to {reach} spots from spot {from}.",
       "Chain {need} props or more, each setting off the next.",

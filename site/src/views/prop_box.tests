@@ -1,7 +1,7 @@
 // These read back what a reader is told about each prop. The answers are written out by hand, so
 // that they don't come from the table that the cards are made from.
 import test_tabs { css, open_tab }
-import ../helpers { recipe }
+import ../helpers { open_comic, open_page, recipe }
 
 with test_tabs
 
@@ -44,9 +44,8 @@ test "pressing any card spells out that prop's properties" {
 }
 
 test "a drawn page has the cards of just the props in its earlier panel" {
-  tab = open_tab("/")
-  tab.store(:local, "comic", `"monday.mouse2.goat1"`)
-  tab.click(css("nav li:nth-child(1) button"))
+  tab = open_comic("monday.mouse2.goat1")
+  open_page(tab, 1)
   expect tab.texts(css(".prop-card strong")) == ["Mouse", "Cat", "Drum"]
 }
 

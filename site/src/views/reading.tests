@@ -1,5 +1,5 @@
 import test_tabs { BrowserTab, becomes_true, css, open_tab, role, wait }
-import ../helpers { start_film }
+import ../helpers { open_comic, open_page, start_film }
 
 with test_tabs
 
@@ -155,10 +155,9 @@ test "a ticket that keeps the focus through a fall doesn't go on showing its old
 }
 
 test "a page that's opened without its film gives Turn the page the focus" {
-  tab = open_tab("/")
-  tab.store(:local, "comic", `"monday.mouse2.mop1"`)
+  tab = open_comic("monday.mouse2.mop1")
   for number in [1, 2] {
-    tab.click(css("nav li:nth-child({number}) button"))
+    open_page(tab, number)
     expect tab.is_focused("Turn the page")
   }
 }

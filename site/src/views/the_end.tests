@@ -1,5 +1,5 @@
 import test_tabs { BrowserTab, css, open_blank_tab }
-import ../helpers { open_comic, ring_shown, save_of }
+import ../helpers { open_comic, ring_shown, save_of, star_code }
 import ../rules/codes { to_code }
 import ../rules/props { Edition }
 import ../rules/tours { toured_comics }
@@ -27,7 +27,7 @@ fn overlong_pages(tab: BrowserTab, code: Str) -> List<Int> {
 }
 
 test "each page of a perfect comic prints on one sheet" {
-  expect overlong_pages(open_blank_tab(), "monday.goat1.ball7.elephant3.balloon1.mouse5.mop1") == []
+  expect overlong_pages(open_blank_tab(), star_code) == []
 }
 
 test "a page prints on one sheet whatever the length of its chain, even under the title" {
