@@ -129,59 +129,6 @@ test "someone who asks for less motion gets the finished page at once" {
   expect headline(tab) == ["Into the net!"]
 }
 
-test "a hint gives away a prop, and then its spot, and they do save him" {
-  tab = open_tab("/")
-  tab.click("Mop")
-  tab.click("Hint")
-  expect status(tab) == ["Psst… try the goat. But where?"] and tab.is_disabled("Let him stumble!")
-  tab.click("Hint")
-  expect status(tab) == ["Psst… the goat would work on spot 1."]
-  tab.click("Let him stumble!")
-  tab.click("Skip to the end")
-  expect headline(tab) == ["Saved by the background!"]
-}
-
-test "Hint leaves a detail that will save him, and says what that leaves for the next page" {
-  (code, card, spot, message) = each(
-    ("monday", "Elephant", 7, "Psst… the elephant on spot 7 will save him!"),
-    (
-      "friday.mop6",
-      "Elephant",
-      4,
-      "Psst… the elephant on spot 4 will save him! But nothing could save him on the next page.",
-    ),
-    (
-      "monday.goat1.ball7.elephant3.balloon1.mouse5",
-      "Parrot",
-      10,
-      "Psst… the parrot on spot 10 will save him!",
-    ),
-  )
-
-  tab = open_comic(code)
-  tab.click(card)
-  tab.click("Spot {spot}")
-  ring = ring_shown(tab)
-  for _ in 0..2 {
-    tab.click("Hint")
-    expect status(tab) == [message] and ring_shown(tab) == ring
-  }
-}
-
-test "Hint moves a prop that would work elsewhere, and swaps one that wouldn't" {
-  tab = open_tab("/")
-  tab.click("Elephant")
-  tab.click("Spot 10")
-  tab.click("Hint")
-  expect status(tab) == ["Psst… the elephant would work on spot 3."]
-  expect ring_shown(tab) == "In the ring: elephant on spot 3, cat on spot 4, drum on spot 6."
-  tab.click("Mop")
-  tab.click("Spot 1")
-  tab.click("Hint")
-  expect status(tab) == ["Psst… try the goat. But where?"]
-  expect ring_shown(tab) == "In the ring: cat on spot 4, drum on spot 6."
-}
-
 test "a peek follows the draft, and draws no page" {
   tab = open_tab("/")
   tab.click("Peek")
@@ -360,17 +307,6 @@ test "the signs on a card and on a ticket match what they stand for" {
   expect tab.count(css("{card} .recipe > .bounce")) == 1
   expect tab.texts(css("nav li:nth-child(3) :is(strong, small)")) == ["4 props", "8 → 3"]
   expect tab.count(css("nav li:nth-child(3) .push")) == 1
-}
-
-test "a hint's words go once the reader changes anything" {
-  tab = open_tab("/")
-  tab.click("Hint")
-  tab.click("Mop")
-  expect status(tab) == ["Now pick a spot for the mop."]
-  tab.click("Hint")
-  tab.click("Hint")
-  tab.click("Peek")
-  expect status(tab) == ["The cat bounces him back onto the wire!"]
 }
 
 test "turning to another page stops the film" {

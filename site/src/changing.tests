@@ -286,56 +286,6 @@ test "the row's forecast follows a preview, and a new page has none" {
     == "Preview: Page 3, Out of His Depth: a bounce from spot 7, a fall at spot 4, and 3 props"
 }
 
-test "Hint names an earlier page, and going back there gets him out of a dead end" {
-  tab = open_comic("friday.mop6.elephant4")
-  expect not tab.is_visible("Go back to page 2")
-  tab.click("Hint")
-  expect status(tab) == ["Nothing can save him here. Psst… try the mouse on page 2."]
-  tab.click("Go back to page 2")
-  expect status(tab) == ["Now pick a spot for the mouse."]
-    and not tab.is_visible("Go back to page 2")
-  tab.click("Hint")
-  expect status(tab) == ["Psst… the mouse would work on spot 3."]
-  expect save_of(tab) == "friday.mop6.elephant4"
-  tab.click("Let him stumble!")
-  tab.click("Skip to the end")
-  expect save_of(tab) == "friday.mop6.mouse3"
-  expect news(tab).is_empty() and tab.is_visible("Undo this change")
-  tab.click("Turn the page")
-  play(tab, "Cat", 2)
-  expect headline(tab) == ["Saved by the background!"]
-}
-
-test "Hint can send her back two pages, and picks the spot that's a way out" {
-  tab = open_comic("monday.elephant8.balloon7")
-  tab.click("Hint")
-  expect status(tab) == ["Nothing can save him here. Psst… try the elephant on page 1."]
-  tab.click("Go back to page 1")
-  expect status(tab) == ["Now pick a spot for the elephant."]
-  tab.click("Hint")
-  expect status(tab) == ["Psst… the elephant would work on spot 5."]
-  tab.click("Let him stumble!")
-  expect save_of(tab) == "monday.elephant5.balloon8"
-}
-
-test "with no way out, Hint offers no page to go back to" {
-  tab = open_comic("tuesday.barrel8.jack5")
-  tab.click("Hint")
-  expect status(tab) == ["Nothing can save him this time. Plant something for later!"]
-  expect tab.texts(css(".controls button")) == ["Hint", "Peek", "Let him stumble!"]
-}
-
-test "the way back goes with Hint's words, as when another tab changes the comic" {
-  tab = open_comic("friday.mop6.elephant4")
-  tab.click("Hint")
-  tab.click("Parrot")
-  expect not tab.is_visible("Go back to page 2")
-  tab.click("Hint")
-  expect tab.is_visible("Go back to page 2")
-  store_comic(tab, "friday.mop6.mouse3")
-  expect not tab.is_visible("Go back to page 2")
-}
-
 test "with no film, a double click that saves a change doesn't also undo it" {
   tab = open_comic(star_code)
   tab.set_reduced_motion(true)

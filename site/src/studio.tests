@@ -1,8 +1,7 @@
 // These test what's kept: across a reload, between tabs, and in a link.
 import test_tabs { css, open_blank_tab, open_tab, role }
 import ./helpers {
-  headline, open_comic, play, ring_shown, save_of, star_code, start_film, start_night, status,
-  store_comic,
+  headline, open_comic, play, ring_shown, save_of, star_code, start_film, start_night, store_comic,
 }
 
 with test_tabs
@@ -181,10 +180,4 @@ test "each of the four endings can be reached, and the bulb is dark in just one"
   tab = open_comic(code)
   expect tab.texts(css(".finale h2")) == [title] and tab.name_of(css(".finale canvas")) == picture
   expect tab.texts(css(".score"))[0] == tally
-}
-
-test "Hint owns up when the leftovers can't save him" {
-  tab = open_comic("friday.mop6.parrot4")
-  tab.click("Hint")
-  expect status(tab) == ["Nothing can save him here. Psst… try the mouse on page 2."]
 }

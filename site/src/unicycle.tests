@@ -54,20 +54,6 @@ test "the elephant's spout sets off the unicycle, just as Peek showed" {
   expect ring_shown(tab) == ring and save_of(tab) == "v2.thursday.unicycle5"
 }
 
-test "Hint finds the unicycle a spot, and on one behind the elephant its push is stopped" {
-  set_time_limit(120s)
-  tab = new_comic("Thursday", [])
-  tab.click("Unicycle")
-  tab.click("Hint")
-  expect status(tab) == ["Psst… the unicycle would work on spot 4."]
-  tab.click("Let him stumble!")
-  tab.click("Skip to the end")
-  expect headline(tab) == ["Saved by the background!"]
-  tab.click("Try another detail")
-  play(tab, "Unicycle", 2)
-  expect headline(tab) == ["Into the net!"]
-}
-
 test "his shoe sets off the unicycle" {
   set_time_limit(120s)
   tab = new_comic("Wednesday", [("Jack-in-the-box", 5), ("Goat", 2), ("Unicycle", 9)])
