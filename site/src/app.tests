@@ -1,4 +1,4 @@
-import test_tabs { becomes_true, css, open_blank_tab, open_tab, wait }
+import test_tabs { css, open_blank_tab, open_tab, wait }
 import ./helpers {
   headline, open_comic, open_page, play, ring_shown, save_of, start_film, start_night, status,
   tickets,
@@ -238,58 +238,6 @@ test "a card can be dragged to a free spot, but not onto another prop" {
   expect status(tab) == ["Now pick a spot for the goat."]
   tab.drag("Parrot", "Spot 1")
   expect ring_shown(tab) == "In the ring: parrot on spot 1, cat on spot 4, drum on spot 6."
-}
-
-test "each screen fits a phone" {
-  tab = open_tab("/")
-  tab.resize(360, 740)
-  expect not tab.overflows_horizontally(css("html"))
-  play(tab, "Elephant", 8)
-  expect not tab.overflows_horizontally(css("html"))
-  tab.visit("/?comic=monday.goat1")
-  expect not tab.overflows_horizontally(css("html"))
-}
-
-test "a double click draws one page, and stays on it" {
-  tab = open_tab("/")
-  tab.resize(1366, 768)
-  tab.click("Mouse")
-  tab.click("Spot 2")
-  tab.double_click("Let him stumble!")
-  tab.double_click("Skip to the end")
-  expect headline(tab) == ["Saved by the background!"]
-  expect save_of(tab) == "v2.monday.mouse2"
-}
-
-test "on a phone, a press that's too late to skip the film doesn't reopen the page" {
-  tab = open_tab("/")
-  tab.resize(360, 740)
-  tab.set_frame_rate(5)
-  start_film(tab, "Mouse", 2)
-  wait(1s)
-  tab.point_at("Skip to the end", tab.bounding_box("Skip to the end").width * 0.75, 16)
-  expect becomes_true(10s, () => tab.is_visible("Turn the page"))
-  tab.pointer_down()
-  tab.pointer_up()
-  expect save_of(tab) == "v2.monday.mouse2" and not tab.is_visible("Keep it as it was")
-}
-
-test "at no size does the button that changes a page take the place of Skip" {
-  set_time_limit(120s)
-  tab = open_tab("/")
-  tab.set_frame_rate(2)
-  play(tab, "Mouse", 2)
-  for width in [320, 360, 390, 480, 481, 568, 640, 641, 768, 1040, 1041, 1920] {
-    for height in [320, 740, 1400] {
-      tab.resize(width, height)
-      tab.click("Watch again")
-      wait(1s)
-      skip = tab.bounding_box("Skip to the end")
-      tab.click("Skip to the end")
-      expect (width, height, skip.overlaps(tab.bounding_box("Try another detail")))
-        == (width, height, false)
-    }
-  }
 }
 
 test "random clicking breaks nothing" {

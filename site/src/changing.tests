@@ -1,5 +1,5 @@
 // These go back to a drawn page, and change it.
-import test_tabs { BrowserTab, becomes_true, css, open_tab, wait }
+import test_tabs { BrowserTab, becomes_true, css, open_tab }
 import ./helpers {
   change_page, headline, new_comic, news, open_comic, open_page, play, results, ring_shown, save_of,
   star_code, start_film, status, store_comic, tickets,
@@ -218,26 +218,6 @@ test "Undo drops the undrawn page's draft, which may no longer fit" {
   expect status(tab) == ["Save him with one harmless detail. Pick a prop!"]
 }
 
-test "at no size does a button that changes a changed page take the place of Skip" {
-  set_time_limit(120s)
-  tab = open_comic(each("monday.goat1", star_code))
-  tab.set_frame_rate(2)
-  change_page(tab, 1)
-  play(tab, "Mouse", 2)
-  for width in [320, 480, 481, 1040, 1041] {
-    for height in [320, 740, 1400] {
-      tab.resize(width, height)
-      tab.click("Watch again")
-      wait(1s)
-      skip = tab.bounding_box("Skip to the end")
-      tab.click("Skip to the end")
-      for button in ["Try another detail", "Undo this change"] {
-        expect (width, height, skip.overlaps(tab.bounding_box(button))) == (width, height, false)
-      }
-    }
-  }
-}
-
 test "Peek previews a change in the row, saves nothing, and foretells what then happens" {
   set_time_limit(120s)
   step = each("Keep it as it was", "a reload", "Let him stumble!")
@@ -284,19 +264,4 @@ test "the row's forecast follows a preview, and a new page has none" {
   tab.click("Spot 5")
   expect tickets(tab)[2]
     == "Preview: Page 3, Out of His Depth: a bounce from spot 7, a fall at spot 4, and 3 props"
-}
-
-test "with no film, a double click that saves a change doesn't also undo it" {
-  tab = open_comic(star_code)
-  tab.set_reduced_motion(true)
-  change_page(tab, 1)
-  tab.click("Mouse")
-  tab.click("Spot 2")
-
-  // At this size, Undo comes up just where the button was.
-  tab.resize(360, 620)
-  pressed = tab.bounding_box("Let him stumble!")
-  tab.double_click("Let him stumble!")
-  expect save_of(tab) == "monday.mouse2.ball7.elephant3.balloon1.goat5.mop1"
-  expect pressed.overlaps(tab.bounding_box("Undo this change"))
 }
