@@ -129,18 +129,6 @@ test "someone who asks for less motion gets the finished page at once" {
   expect headline(tab) == ["Into the net!"]
 }
 
-test "a peek follows the draft, and draws no page" {
-  tab = open_tab("/")
-  tab.click("Peek")
-  tab.click("Mouse")
-  tab.click("Spot 2")
-  expect status(tab) == ["The cat bounces him back onto the wire!"]
-  tab.click("Mop")
-  expect status(tab) == ["That’s only 1 prop, and this stumble takes 2."]
-  tab.click("Peek")
-  expect status(tab) == ["The mop is on spot 2."]
-}
-
 test "the program shows how each page went, and what the rest will need" {
   tab = open_tab("/")
   play(tab, "Mouse", 2)

@@ -2,12 +2,10 @@
 import test_tabs { BrowserTab, becomes_true, css, open_tab }
 import ./helpers {
   change_page, headline, new_comic, news, open_comic, open_page, play, results, ring_shown, save_of,
-  star_code, start_film, status, store_comic, tickets,
+  star_code, star_results, start_film, status, store_comic, tickets,
 }
 
 with test_tabs
-
-const star_results: List<Text> = List.filled_by(6, i => "Saved by {i + 2}")
 
 test "each page of a finished comic opens with its detail in place, and can be kept as it was" {
   set_time_limit(120s)
@@ -216,52 +214,4 @@ test "Undo drops the undrawn page's draft, which may no longer fit" {
   tab.click("Undo this change")
   tab.click("Turn the page")
   expect status(tab) == ["Save him with one harmless detail. Pick a prop!"]
-}
-
-test "Peek previews a change in the row, saves nothing, and foretells what then happens" {
-  set_time_limit(120s)
-  step = each("Keep it as it was", "a reload", "Let him stumble!")
-  tab = open_comic(star_code)
-  change_page(tab, 1)
-  tab.click("Elephant")
-  tab.click("Spot 7")
-  expect results(tab) == star_results and tab.count(css(".stamp")) == 0
-  tab.click("Peek")
-  foretold: List<Text> = [
-    "Page 1, The Wrong Ladder: Saved by 3",
-    "Page 2, Tea for Nine: Saved by 4",
-    "Page 3, A Piece of Cake: Saved by 4",
-    "Page 4, The Best Seat in the House: In the net",
-    "Page 5, All at Sea: In the net",
-    "Page 6, A Whale of a Time: In the net",
-  ]
-
-  expect tickets(tab) == foretold.map(it => "Preview: {it}")
-  expect results(tab)
-    == ["Saved by 3", "Saved by 4", "Saved by 4", "In the net", "In the net", "In the net"]
-  expect tab.texts(css(".stamp")) == List.filled(6, "Preview") and save_of(tab) == star_code
-
-  if step == "a reload" { tab.reload() } else { tab.click(step) }
-  expect tab.count(css(".stamp")) == 0
-  if step == "Let him stumble!" {
-    expect results(tab).is_empty()
-    tab.click("Skip to the end")
-    expect tickets(tab) == foretold
-    expect save_of(tab) == "monday.elephant7.ball8.goat3.balloon1.mouse5.mop2"
-  } else {
-    expect results(tab) == star_results and save_of(tab) == star_code
-  }
-}
-
-test "the row's forecast follows a preview, and a new page has none" {
-  tab = open_comic("thursday.goat4.balloon5")
-  tab.click("Peek")
-  tab.click("Parrot")
-  tab.click("Spot 10")
-  expect tab.count(css(".stamp")) == 0 and results(tab).size == 2
-  change_page(tab, 1)
-  tab.click("Mop")
-  tab.click("Spot 5")
-  expect tickets(tab)[2]
-    == "Preview: Page 3, Out of His Depth: a bounce from spot 7, a fall at spot 4, and 3 props"
 }

@@ -6,6 +6,7 @@ import ./rules/comic { Comic }
 
 // He's saved on all six pages of this comic.
 pub const star_code = "monday.goat1.ball7.elephant3.balloon1.mouse5.mop1"
+pub const star_results: List<Text> = List.filled_by(6, i => "Saved by {i + 2}")
 
 pub fn read_comic(code: Str) -> Comic { from_code(code) else panic("{code} can't be read") }
 

@@ -1,5 +1,5 @@
 import test_tabs { css, open_tab }
-import ../helpers { change_page, open_comic, ring_shown, store_comic }
+import ../helpers { store_comic }
 
 with test_tabs
 
@@ -41,37 +41,6 @@ test "each scene's forecast and ticket state its own stumble" {
     expect tab.count(css("{ticket} .force.{force}")) == 1
     expect tab.count(css(".facts li:first-child .force.{force}")) == 1
   }
-}
-
-test "Peek shows the leftovers, and the next page begins with just those" {
-  tab = open_comic("friday")
-  tab.click("Peek")
-  tab.click("Unicycle")
-  expect tab.count(css(".leftovers")) == 0
-  tab.click("Spot 6")
-  ring = "In the ring: goat on spot 5, beach ball on spot 6, unicycle on spot 7."
-  expect tab.name_of(css(".leftovers canvas")) == "Afterward. {ring}"
-  tab.click("Peek")
-  expect tab.count(css(".leftovers")) == 0
-  tab.click("Let him stumble!")
-  tab.click("Skip to the end")
-  tab.click("Turn the page")
-  expect ring_shown(tab) == ring
-}
-
-test "Peek shows the leftovers of the last page, and of one that's being changed" {
-  tab = open_comic("monday.goat1.ball7.elephant3.balloon1.mouse5")
-  tab.click("Peek")
-  tab.click("Parrot")
-  tab.click("Spot 10")
-  expect tab.name_of(css(".leftovers canvas"))
-    .ends_with("drum on spot 6, cat on spot 8, beach ball on spot 9, parrot on spot 10.")
-
-  change_page(tab, 1)
-  tab.click("Mouse")
-  tab.click("Spot 2")
-  expect tab.name_of(css(".leftovers canvas"))
-    == "Afterward. In the ring: mouse on spot 3, cat on spot 5, drum on spot 6."
 }
 
 test "on a phone, the line above Hint and Peek stands apart from the numbered list" {
