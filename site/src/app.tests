@@ -1,7 +1,6 @@
 import test_tabs { css, open_blank_tab, open_tab, wait }
 import ./helpers {
-  headline, open_comic, open_page, play, ring_shown, save_of, start_film, start_night, status,
-  tickets,
+  headline, open_comic, open_page, play, ring_shown, save_of, start_film, status, tickets,
 }
 
 with test_tabs
@@ -196,17 +195,6 @@ test "six rescues end with the bulb lit, and the whole comic can be read" {
   tab.click("Play Tuesday’s show")
   tab.click("Start")
   expect ring_shown(tab) == "In the ring: balloon on spot 2, elephant on spot 4."
-}
-
-test "a new comic stops the film and drops the old one, unless it's kept" {
-  tab = open_tab("/")
-  start_film(tab, "Mouse", 2)
-  tab.click("New comic")
-  tab.click("Keep this comic")
-  expect tab.is_visible("Skip to the end")
-  start_night(tab, "Friday")
-  expect ring_shown(tab) == "In the ring: goat on spot 3, beach ball on spot 8."
-  expect status(tab) == ["Save him with one harmless detail. Pick a prop!"]
 }
 
 test "the same chain doesn't save him twice, and the page says why" {

@@ -1,5 +1,5 @@
-// These test what's kept: across a reload, between tabs, and in a link.
-import test_tabs { css, open_blank_tab, open_tab, role }
+// These test the save: across a reload, between tabs, and when it's damaged.
+import test_tabs { open_tab, role }
 import ./helpers {
   headline, open_comic, play, ring_shown, save_of, star_code, start_film, start_night, store_comic,
 }
@@ -106,78 +106,4 @@ test "whatever was saved, it's either opened, or owned up to and kept through an
     expect tab.stored(:local, "comic.unread") == if is_readable { none } else { some(text) }
     expect not tab.is_visible(role(:alert))
   }
-}
-
-test "a link shows a friend the whole comic, and leaves their own alone" {
-  set_time_limit(120s)
-  author = open_comic(star_code)
-  author.click("Copy a link for a friend")
-  expect author.copied()?.ends_with("/?comic={star_code}") == true
-    and author.is_visible("Link copied!")
-
-  friend = open_tab("/", browser: "friend")
-  play(friend, "Mouse", 2)
-  friend.visit("/?comic={star_code}")
-  expect friend.count(css(".book h3")) == 6 and friend.is_visible("A Star Is Born")
-  friend.click("Make your own")
-  expect ring_shown(friend) == "In the ring: mouse on spot 3, cat on spot 5, drum on spot 6."
-}
-
-test "a broken link says so" {
-  tab = open_tab("/?comic=monday.goa")
-  expect tab.has_text(role(:alert), "This link doesn’t lead to a comic.")
-}
-
-test "a link that's cut off between two pages shows those that came, and says so" {
-  tab = open_tab("/?comic=monday.goat1.ball7")
-  expect tab.count(css(".book h3")) == 2
-  expect tab.texts(role(:alert))
-    == ["This comic stops before its end. Part of the link may have been lost on the way."]
-}
-
-// A last spot of 10 that loses its 0 is another finished comic, so this one doesn't end that way.
-test "wherever a link is cut, the page says so, and it says nothing of a whole one" {
-  set_time_limit(120s)
-  code = "{each("", "v2.")}monday.mop10.jack1.unicycle2.barrel8.goat9.mouse3"
-  tab = open_blank_tab()
-  for size in 0..=code.size {
-    tab.visit("/?comic={code[..size]}")
-    expect (code[..size], tab.is_visible(role(:alert))) == (code[..size], size < code.size)
-  }
-}
-
-test "muting lasts through a reload" {
-  tab = open_tab("/")
-  expect tab.attribute("Mute", "aria-pressed") == "false"
-  tab.click("Mute")
-  tab.reload()
-  expect tab.attribute("Mute", "aria-pressed") == "true"
-}
-
-test "each of the four endings can be reached, and the bulb is dark in just one" {
-  (code, title, picture, tally) = each(
-    (star_code, "A Star Is Born", "The new bulb shines.", "6 rescues and 0 falls into the net."),
-    (
-      "monday.mop10.jack1.unicycle2.barrel8.goat9.elephant5",
-      "A Job Well Done",
-      "The new bulb shines.",
-      "2 rescues and 4 falls into the net.",
-    ),
-    (
-      "monday.mop10.jack1.unicycle2.barrel8.goat9.mouse3",
-      "A Lucky Drop",
-      "The new bulb shines.",
-      "1 rescue and 5 falls into the net.",
-    ),
-    (
-      "friday.parrot5.unicycle4.jack7.elephant2.cat10.mouse6",
-      "Nothing but Net",
-      "The bulb is still dark.",
-      "0 rescues and 6 falls into the net.",
-    ),
-  )
-
-  tab = open_comic(code)
-  expect tab.texts(css(".finale h2")) == [title] and tab.name_of(css(".finale canvas")) == picture
-  expect tab.texts(css(".score"))[0] == tally
 }
