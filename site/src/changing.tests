@@ -7,6 +7,31 @@ import ./helpers {
 
 with test_tabs
 
+test "trying another detail puts the ring back as it was" {
+  tab = open_tab("/")
+  play(tab, "Mouse", 2)
+  tab.click("Try another detail")
+  expect ring_shown(tab) == "In the ring: mouse on spot 2, cat on spot 4, drum on spot 6."
+  tab.click("Parrot")
+  expect ring_shown(tab) == "In the ring: parrot on spot 2, cat on spot 4, drum on spot 6."
+}
+
+test "trying another detail keeps the night and the earlier pages, and frees only its own chain" {
+  tab = open_comic("wednesday.drum10.parrot1")
+  play(tab, "Balloon", 5)
+  tab.click("Try another detail")
+  expect save_of(tab) == "wednesday.drum10.parrot1.balloon5"
+  tab.click("Let him stumble!")
+  tab.click("Skip to the end")
+  expect tickets(tab)[2] == "Page 3, Out of His Depth: Saved by 3"
+
+  tab.click("Turn the page")
+  play(tab, "Goat", 9)
+  tab.click("Try another detail")
+  tab.click("Peek")
+  expect status(tab) == ["This very chain has saved him before, and no accident works twice."]
+}
+
 test "each page of a finished comic opens with its detail in place, and can be kept as it was" {
   set_time_limit(120s)
   tab = open_comic(star_code)

@@ -2,11 +2,28 @@
 import random
 import test_tabs { BrowserTab, css, open_tab }
 import ./helpers {
-  new_comic, open_comic, open_page, read_comic, ring_shown, save_of, status, store_comic, tickets,
+  new_comic, open_comic, open_page, play, read_comic, ring_shown, save_of, status, store_comic,
+  tickets,
 }
 import ./words { properties, ring_description }
 
 with test_tabs
+
+test "an old page can be read again, and the draft waits meanwhile" {
+  tab = open_tab("/")
+  play(tab, "Mouse", 2)
+  tab.click("Turn the page")
+  play(tab, "Mop", 1)
+  expect tab.is_visible("Try another detail")
+  tab.click("Turn the page")
+  tab.click("Goat")
+  open_page(tab, 1)
+  expect ring_shown(tab) == "In the ring: mouse on spot 2, cat on spot 4, drum on spot 6."
+  expect tab.is_visible("Try another detail")
+  tab.click("Mouse")
+  open_page(tab, 3)
+  expect status(tab) == ["Now pick a spot for the goat."]
+}
 
 const no_prop_described = "A card shows what sets the prop off ▸ and what it gives to the next one."
 

@@ -1,7 +1,40 @@
 import test_tabs { css, open_tab }
-import ../helpers { store_comic }
+import ../helpers { ring_shown, status, store_comic }
 
 with test_tabs
+
+test "a prop and a spot can be picked in either order, and only one detail is ever added" {
+  tab = open_tab("/")
+  expect ring_shown(tab) == "In the ring: cat on spot 4, drum on spot 6."
+  tab.click("Spot 2")
+  expect status(tab) == ["Now pick a prop for spot 2."] and tab.is_disabled("Let him stumble!")
+  tab.click("Goat")
+  expect ring_shown(tab) == "In the ring: goat on spot 2, cat on spot 4, drum on spot 6."
+  tab.click("Mop")
+  tab.click("Spot 9")
+  expect ring_shown(tab) == "In the ring: cat on spot 4, drum on spot 6, mop on spot 9."
+  expect tab.is_enabled("Let him stumble!")
+}
+
+test "a prop that's in the ring can be read about, but not moved or stood on" {
+  tab = open_tab("/")
+  tab.click("Cat, in the ring")
+  expect status(tab) == ["Save him with one harmless detail. Pick a prop!"]
+  expect tab.has_text(css(".properties"), "If the cat is")
+  tab.click("Goat")
+  tab.click("Spot 6, drum")
+  expect status(tab) == ["Now pick a spot for the goat."] and tab.is_disabled("Let him stumble!")
+  expect tab.has_text(css(".properties"), "If the drum is")
+}
+
+test "a card can be dragged to a free spot, but not onto another prop" {
+  tab = open_tab("/")
+  tab.resize(1366, 768)
+  tab.drag("Goat", "Spot 4, cat")
+  expect status(tab) == ["Now pick a spot for the goat."]
+  tab.drag("Parrot", "Spot 1")
+  expect ring_shown(tab) == "In the ring: parrot on spot 1, cat on spot 4, drum on spot 6."
+}
 
 test "each scene's forecast and ticket state its own stumble" {
   set_time_limit(120s)

@@ -5,6 +5,22 @@ import ../helpers { open_comic, open_page, recipe }
 
 with test_tabs
 
+test "a card states its prop's properties" {
+  tab = open_tab("/")
+  tab.click("Mop")
+  expect tab.texts(css(".prop-card[aria-pressed=true] small")) == ["Reach 2 · stays"]
+  expect tab.has_text(css(".properties"), "If the mop is pushed or bounced on, it topples")
+}
+
+test "the signs on a card and on a ticket match what they stand for" {
+  tab = open_tab("/")
+  card = "[aria-label^=Cat]"
+  expect ["push", "fright", "bounce"].map(it => tab.count(css("{card} .causes .{it}"))) == [1, 1, 0]
+  expect tab.count(css("{card} .recipe > .bounce")) == 1
+  expect tab.texts(css("nav li:nth-child(3) :is(strong, small)")) == ["4 props", "8 → 3"]
+  expect tab.count(css("nav li:nth-child(3) .push")) == 1
+}
+
 test "every card states its prop's properties, and so does its tag in the ring" {
   set_time_limit(120s)
   tab = open_tab("/")
