@@ -1,9 +1,9 @@
 // The marks that are penciled on the earlier panel while the reader plans.
-import ../rules/advice { targets }
 import ../rules/comic { Setup }
 import ../rules/props { Prop }
 import ../rules/rescue { can_catch }
 import ../rules/ring { Ring, spot_count }
+import ../rules/targets { targets }
 import ./arrows { arrow_between, arrow_from_wire, arrow_to_wire }
 import ./effects { Effect }
 import ./layout { direction, on_floor, on_wire, wire_y }

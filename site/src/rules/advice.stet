@@ -1,56 +1,10 @@
-// Helps the reader to plan: what sets off what, what's coming, and which detail would work.
+// What Hint has to say.
 import ./changes { changed }
 import ./comic { Comic, Setup }
-import ./props { Edition, Prop }
-import ./rescue { Stumble, is_rescue }
-import ./ring { Detail, Nudge, Ring, Spot, spot_count }
-import ./story { Scene, is_stumble_of, page_count }
-
-// Lists the props that a nudge could set off, as the ring stands now.
-pub fn targets(ring: Ring, nudge: Nudge, sender: Prop?, edition: Edition) -> List<Detail> {
-  claim every detail: Detail {
-    result.has(detail)
-      == (ring.shows(detail)
-        and detail.prop != sender
-        and detail.prop.is_set_off_by(nudge.force, edition)
-        and ring.carries(nudge, detail.spot, sender))
-  }
-
-  ring.details().filter(detail => {
-    detail.prop != sender
-      and detail.prop.is_set_off_by(nudge.force, edition)
-      and ring.carries(nudge, detail.spot, sender)
-  })
-}
-
-// Lists this page's disaster and the later ones, as they'll be if he's saved every time.
-pub fn forecast(setup: Setup) -> List<(Scene, Stumble)> {
-  claim result.size == page_count - setup.scene.page + 1
-  claim every i, (scene, stumble) in result {
-    is_ahead(scene, setup.scene, i) and is_stumble_of(stumble, scene, setup.spent.size + i)
-  }
-
-  var coming = List<(Scene, Stumble)>(), next: Scene? = setup.scene
-  while next is some(scene) {
-    invariant match next {
-      some(ahead) => is_ahead(ahead, setup.scene, coming.size)
-      none => coming.size == page_count - setup.scene.page + 1
-    }
-
-    coming.push((scene, scene.stumble(setup.spent.size + coming.size)))
-    next = scene.next(true)
-  }
-
-  coming
-}
-
-spec fn is_ahead(scene: Scene, current: Scene, pages: Int) -> Bool {
-  if pages == 0 {
-    scene == current
-  } else {
-    scene.page == current.page + pages and not scene.is_after_net
-  }
-}
+import ./props { Prop }
+import ./rescue { is_rescue }
+import ./ring { Detail, Spot, spot_count }
+import ./story { page_count }
 
 // What a detail that saves him would cost on a later page. On a doomed page, nothing could save
 // him.

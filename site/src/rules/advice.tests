@@ -1,15 +1,9 @@
 import ../helpers { read_comic }
 import ./changes { model_change }
 import ./comic { Comic, comic_of }
-import ./ring { ring_of }
+import ./props { Edition }
 import ./story { Ending, Show }
 import ./tours { every_page, toured_comics }
-
-test "a prop's targets mind its force, and are in reach with nothing in the way" {
-  ring = ring_of([(:mouse, 1), (:drum, 3), (:goat, 4), (:ball, 6), (:jack, 7)])
-  nudge = Detail { prop: :goat, spot: 4 }.nudge()
-  expect targets(ring, nudge, :goat, each(Edition.all)) == [Detail { prop: :ball, spot: 6 }]
-}
 
 test "there's no hint for a prop that can't help" {
   setup = Comic(:monday).setup() else panic("a new comic has a first page")

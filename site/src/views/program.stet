@@ -5,8 +5,8 @@ import ../art/pen { Pen }
 import ../art/point { Point }
 import ../art/tent { draw_bulb }
 import ../projector
-import ../rules/advice { forecast }
 import ../rules/comic { Comic, Page }
+import ../rules/forecast { forecast }
 import ../rules/rescue { Stumble }
 import ../rules/story { Scene }
 import ../script { lines }
