@@ -6,8 +6,7 @@ import ./rescue { is_rescue }
 import ./ring { Detail, Spot, spot_count }
 import ./story { page_count }
 
-// What a detail that saves him would cost on a later page. On a doomed page, nothing could save
-// him.
+// What a detail that saves him would cost on a later page.
 pub type Warning = next_page_doomed | rescue_lost(index: Int) | undrawn_page_doomed(index: Int)
 
 // What a press of Hint has to say.
@@ -43,7 +42,7 @@ pub fn advise(comic: Comic, index: Int, held: Prop?, spot: Spot?) -> Advice {
       and is_first_warning(warning, comic, index, detail)
     :place(detail) => held == detail.prop and saves(start, detail)
     :pick(prop) => any detail: Detail { detail.prop == prop and saves(start, detail) }
-    :go_back(_, _) | :give_up(_) => every detail: Detail { not saves(start, detail) }
+    :go_back(_, _) | :give_up(_) => is_doomed(start)
   }
 
   // A detail that it approves with no warning costs her no rescue on any page.
@@ -96,12 +95,12 @@ pub fn advise(comic: Comic, index: Int, held: Prop?, spot: Spot?) -> Advice {
       return :keep(detail, warning_for(comic, index, detail))
     }
 
-    if (way_out(comic, index, [prop]) else hint(setup, [prop])) is some(detail) {
+    if (way_out(comic, index, [prop]) else saving_detail(setup, [prop])) is some(detail) {
       return :place(detail)
     }
   }
 
-  if (way_out(comic, index, Prop.all) else hint(setup, Prop.all)) is some(detail) {
+  if (way_out(comic, index, Prop.all) else saving_detail(setup, Prop.all)) is some(detail) {
     return :pick(detail.prop)
   }
 
@@ -118,8 +117,6 @@ pub fn advise(comic: Comic, index: Int, held: Prop?, spot: Spot?) -> Advice {
 spec fn is_first_warning(warning: Warning?, comic: Comic, index: Int, detail: Detail) -> Bool {
   if dooms_next_page(comic.setup_at(index), detail) { return warning == :next_page_doomed }
   after = changed(comic, index, detail) else return warning is none
-  is_undrawn_page_doomed = after.setup() is some(next)
-    and every other: Detail { not saves(next, other) }
   match warning {
     some(:next_page_doomed) => false
     some(:rescue_lost(lost)) => index < lost < comic.pages.size
@@ -127,9 +124,10 @@ spec fn is_first_warning(warning: Warning?, comic: Comic, index: Int, detail: De
       and after.pages[lost].verdict != :saved
       and keeps_rescues(comic, after, index + 1, lost)
     some(:undrawn_page_doomed(undrawn)) => undrawn == comic.pages.size
-      and is_undrawn_page_doomed
+      and is_undrawn_page_doomed(after)
       and keeps_rescues(comic, after, index + 1, comic.pages.size)
-    none => not is_undrawn_page_doomed and keeps_rescues(comic, after, index + 1, comic.pages.size)
+    none =>
+      not is_undrawn_page_doomed(after) and keeps_rescues(comic, after, index + 1, comic.pages.size)
   }
 }
 
@@ -145,7 +143,7 @@ fn warning_for(comic: Comic, index: Int, detail: Detail) -> Warning? {
   require comic.setup_at(index).ring.has_room_for(detail)
   claim is_first_warning(result, comic, index, detail)
 
-  if not leaves_a_way(comic.setup_at(index), detail) { return :next_page_doomed }
+  if not spares_next_page(comic.setup_at(index), detail) { return :next_page_doomed }
 
   // The undrawn page has no drawn ones after it to change.
   redrawn = try changed(comic, index, detail)
@@ -174,16 +172,16 @@ fn first_lost_rescue(before: Comic, after: Comic, index: Int) -> Int? {
 // rescue, and lets some detail save him on the undrawn one.
 spec fn is_way_out(comic: Comic, index: Int, detail: Detail) -> Bool {
   after = changed(comic, index, detail) else return false
-  comic.setup() is some(stuck)
-    and (every other: Detail { not saves(stuck, other) })
+  is_undrawn_page_doomed(comic)
     and after.pages[index].verdict == :saved
-    and is_way_clear(comic, after, index)
+    and is_undrawn_page_freed(comic, after, index)
 }
 
-spec fn is_way_clear(before: Comic, after: Comic, index: Int) -> Bool {
+// Some detail can now save him on the undrawn page, and no rescue after this index was lost.
+spec fn is_undrawn_page_freed(before: Comic, after: Comic, index: Int) -> Bool {
   keeps_rescues(before, after, index + 1, before.pages.size)
     and after.setup() is some(freed)
-    and any other: Detail { saves(freed, other) }
+    and not is_doomed(freed)
 }
 
 spec fn has_way_out(comic: Comic, index: Int) -> Bool {
@@ -215,13 +213,13 @@ fn way_out(comic: Comic, index: Int, props: [Prop]) -> Detail? {
   page = try comic.pages.get(index)
   if can_be_saved(try comic.setup()) { return none }
   ways = details_of(props)
-    .filter(detail => saves(page.setup, detail) and clears_the_way(comic, index, detail))
+    .filter(detail => saves(page.setup, detail) and frees_undrawn_page(comic, index, detail))
   prove every other: Detail {
     if props.has(other.prop) and is_way_out(comic, index, other) { ways.has(other) }
   } by {
     if props.has(other.prop) and is_way_out(comic, index, other) {
       prove saves(page.setup, other)
-      prove clears_the_way(comic, index, other)
+      prove frees_undrawn_page(comic, index, other)
     }
   }
 
@@ -229,9 +227,9 @@ fn way_out(comic: Comic, index: Int, props: [Prop]) -> Detail? {
 }
 
 // Says whether a change loses no rescue, and lets some detail save him on the undrawn page.
-fn clears_the_way(comic: Comic, index: Int, detail: Detail) -> Bool {
+fn frees_undrawn_page(comic: Comic, index: Int, detail: Detail) -> Bool {
   claim result
-    == (changed(comic, index, detail) is some(after) and is_way_clear(comic, after, index))
+    == (changed(comic, index, detail) is some(after) and is_undrawn_page_freed(comic, after, index))
 
   redrawn = changed(comic, index, detail) else return false
   first_lost_rescue(comic, redrawn, index) is none
@@ -239,15 +237,9 @@ fn clears_the_way(comic: Comic, index: Int, detail: Detail) -> Bool {
     and can_be_saved(next)
 }
 
-spec fn dooms_next_page(setup: Setup, detail: Detail) -> Bool {
-  setup.scene.page < page_count and every other: Detail {
-    not (setup.page_with(detail)?.next_setup() is some(next) and saves(next, other))
-  }
-}
-
 // Returns a detail that saves him, using one of these props. It prefers one that leaves a way to
 // save him on the next page too.
-fn hint(setup: Setup, props: [Prop]) -> Detail? {
+fn saving_detail(setup: Setup, props: [Prop]) -> Detail? {
   claim terminates
   claim never panics
   claim match result {
@@ -256,7 +248,7 @@ fn hint(setup: Setup, props: [Prop]) -> Detail? {
   }
 
   working = details_of(props).filter(detail => saves(setup, detail))
-  working.first_where(detail => leaves_a_way(setup, detail)) else working.first()
+  working.first_where(detail => spares_next_page(setup, detail)) else working.first()
 }
 
 fn saves(setup: Setup, detail: Detail) -> Bool {
@@ -267,13 +259,14 @@ fn saves(setup: Setup, detail: Detail) -> Bool {
   setup.page_with(detail)?.verdict == :saved
 }
 
-fn leaves_a_way(setup: Setup, detail: Detail) -> Bool {
+// Says whether some detail could then save him on the next page, if there is one.
+fn spares_next_page(setup: Setup, detail: Detail) -> Bool {
   next = setup.page_with(detail)?.next_setup() else return true
   can_be_saved(next)
 }
 
 fn can_be_saved(setup: Setup) -> Bool {
-  claim result == any detail: Detail { saves(setup, detail) }
+  claim result == not is_doomed(setup)
 
   details_of(Prop.all).any(detail => saves(setup, detail))
 }
@@ -294,4 +287,20 @@ fn details_of(props: [Prop]) -> List<Detail> {
   }
 
   details
+}
+
+// Nothing can save him on this page.
+spec fn is_doomed(setup: Setup) -> Bool {
+  every detail: Detail { not saves(setup, detail) }
+}
+
+spec fn is_undrawn_page_doomed(comic: Comic) -> Bool {
+  comic.setup() is some(undrawn) and is_doomed(undrawn)
+}
+
+spec fn dooms_next_page(setup: Setup, detail: Detail) -> Bool {
+  setup.scene.page < page_count and match setup.page_with(detail)?.next_setup() {
+    some(next) => is_doomed(next)
+    none => true
+  }
 }

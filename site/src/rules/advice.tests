@@ -5,24 +5,19 @@ import ./props { Edition }
 import ./story { Ending, Show }
 import ./tours { every_page, toured_comics }
 
-test "there's no hint for a prop that can't help" {
+test "there's no saving detail with a prop that can't help" {
   setup = Comic(:monday).setup() else panic("a new comic has a first page")
-  expect hint(setup, [:mop]) is none
-  expect hint(setup, [:mouse]) is not none
+  expect saving_detail(setup, [:mop]) is none
+  expect saving_detail(setup, [:mouse]) is not none
 }
 
-// Follows the hints for a whole show.
-pub fn hinted_comic(show: Show, edition: Edition) -> Comic {
-  var comic = Comic(show, edition: edition)
-  while comic.setup() is some(setup) and hint(setup, Prop.all) is some(detail) {
+test "taking the preferred detail each time saves him on every page of every show" {
+  var comic = Comic(each(Show.all), edition: each(Edition.all))
+  while comic.setup() is some(setup) and saving_detail(setup, Prop.all) is some(detail) {
     _ = comic.add(detail)
   }
 
-  comic
-}
-
-test "following the hints saves him on every page of every show" {
-  expect hinted_comic(each(Show.all), each(Edition.all)).ending() == :star
+  expect comic.ending() == :star
 }
 
 test "pressing Hint twice on each page, as a reader does, saves him on all six" {
@@ -38,7 +33,7 @@ test "pressing Hint twice on each page, as a reader does, saves him on all six" 
 
 test "on a page that's being changed, a way out comes before a spot that only saves him" {
   comic = read_comic("monday.elephant8.balloon7")
-  expect hint(comic.setup_at(0), [:elephant]) == Detail { prop: :elephant, spot: 3 }
+  expect saving_detail(comic.setup_at(0), [:elephant]) == Detail { prop: :elephant, spot: 3 }
   expect advise(comic, 0, :elephant, none) == :place(Detail { prop: :elephant, spot: 5 })
   expect advise(comic, 0, none, none) == :pick(:elephant)
   expect advise(comic, 0, :elephant, 3)
@@ -84,7 +79,7 @@ test "Hint agrees with the model on every way out, and is as it was where there'
       }
 
       for index, page in comic.pages {
-        first = ways[index].first() else hint(page.setup, Prop.all)
+        first = ways[index].first() else saving_detail(page.setup, Prop.all)
         expect advise(comic, index, none, none)
           == (first.map(it => Advice.pick(it.prop)) else :give_up(true))
         for way in ways[index] {
