@@ -1,10 +1,11 @@
 // Puts the rules into sentences. These are built from the table of props, so they can't drift from
 // what the props do.
-import ./rules/advice { Advice, Warning }
+import ./rules/advice { Advice }
 import ./rules/comic { Comic, Page }
 import ./rules/props { Edition, Force, Prop }
 import ./rules/ring { Ring, distance }
 import ./rules/story { Slip }
+import ./rules/warnings { Warning }
 
 table deed(prop: Prop) -> Str {
   :goat     => "charges"

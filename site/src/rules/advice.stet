@@ -1,15 +1,13 @@
 // What Hint has to say.
 import ./changes { changed }
-import ./comic { Comic, Setup }
+import ./comic { Comic }
 import ./props { Prop }
-import ./rescue { is_rescue }
-import ./ring { Detail, Spot, spot_count }
+import ./prospects { is_doomed, saves, saving_detail }
+import ./ring { Detail, Spot }
 import ./story { page_count }
+import ./warnings { Warning, is_first_warning, warning_for }
+import ./ways_out { has_way_out, is_first_way_out, is_way_out, way_out }
 
-// What a detail that saves him would cost on a later page.
-pub type Warning = next_page_doomed | rescue_lost(index: Int) | undrawn_page_doomed(index: Int)
-
-// What a press of Hint has to say.
 pub type Advice =
   | keep(detail: Detail, warning: Warning?)
   | place(detail: Detail)
@@ -111,196 +109,4 @@ pub fn advise(comic: Comic, index: Int, held: Prop?, spot: Spot?) -> Advice {
   }
 
   :give_up(has_later_page)
-}
-
-// The warning is true, and none that comes before it is. With no warning, none is true.
-spec fn is_first_warning(warning: Warning?, comic: Comic, index: Int, detail: Detail) -> Bool {
-  if dooms_next_page(comic.setup_at(index), detail) { return warning == :next_page_doomed }
-  after = changed(comic, index, detail) else return warning is none
-  match warning {
-    some(:next_page_doomed) => false
-    some(:rescue_lost(lost)) => index < lost < comic.pages.size
-      and comic.pages[lost].verdict == :saved
-      and after.pages[lost].verdict != :saved
-      and keeps_rescues(comic, after, index + 1, lost)
-    some(:undrawn_page_doomed(undrawn)) => undrawn == comic.pages.size
-      and is_undrawn_page_doomed(after)
-      and keeps_rescues(comic, after, index + 1, comic.pages.size)
-    none =>
-      not is_undrawn_page_doomed(after) and keeps_rescues(comic, after, index + 1, comic.pages.size)
-  }
-}
-
-spec fn keeps_rescues(before: Comic, after: Comic, from: Int, to: Int) -> Bool {
-  every i in from..to {
-    before.pages[i].verdict != :saved or after.pages[i].verdict == :saved
-  }
-}
-
-// Returns the first warning that's true of this detail on the page with this index.
-fn warning_for(comic: Comic, index: Int, detail: Detail) -> Warning? {
-  require 0 <= index <= comic.pages.size and index < page_count
-  require comic.setup_at(index).ring.has_room_for(detail)
-  claim is_first_warning(result, comic, index, detail)
-
-  if not spares_next_page(comic.setup_at(index), detail) { return :next_page_doomed }
-
-  // The undrawn page has no drawn ones after it to change.
-  redrawn = try changed(comic, index, detail)
-  if first_lost_rescue(comic, redrawn, index) is some(lost) { return :rescue_lost(lost) }
-  if can_be_saved(try redrawn.setup()) { none } else { :undrawn_page_doomed(comic.pages.size) }
-}
-
-// Returns the index of the first page after this one whose rescue has become a fall.
-fn first_lost_rescue(before: Comic, after: Comic, index: Int) -> Int? {
-  require 0 <= index and before.pages.size == after.pages.size
-  claim keeps_rescues(before, after, index + 1, result else before.pages.size)
-  claim if result is some(lost) {
-    index < lost < before.pages.size
-      and before.pages[lost].verdict == :saved
-      and after.pages[lost].verdict != :saved
-  }
-
-  for later in index + 1..before.pages.size {
-    if before.pages[later].is_saved() and not after.pages[later].is_saved() { return later }
-  }
-
-  none
-}
-
-// Nothing can save him on the undrawn page. This change saves him on its own page, loses no later
-// rescue, and lets some detail save him on the undrawn one.
-spec fn is_way_out(comic: Comic, index: Int, detail: Detail) -> Bool {
-  after = changed(comic, index, detail) else return false
-  is_undrawn_page_doomed(comic)
-    and after.pages[index].verdict == :saved
-    and is_undrawn_page_freed(comic, after, index)
-}
-
-// Some detail can now save him on the undrawn page, and no rescue after this index was lost.
-spec fn is_undrawn_page_freed(before: Comic, after: Comic, index: Int) -> Bool {
-  keeps_rescues(before, after, index + 1, before.pages.size)
-    and after.setup() is some(freed)
-    and not is_doomed(freed)
-}
-
-spec fn has_way_out(comic: Comic, index: Int) -> Bool {
-  any detail: Detail { is_way_out(comic, index, detail) }
-}
-
-// The prop makes a way out on this page, and none before it in the prop box does.
-spec fn is_first_way_out(comic: Comic, index: Int, prop: Prop) -> Bool {
-  (any detail: Detail { detail.prop == prop and is_way_out(comic, index, detail) })
-    and every other: Detail {
-      Int(other.prop) >= Int(prop) or not is_way_out(comic, index, other)
-    }
-}
-
-// Returns a way out on the page with this index, using the first of these props that makes one, on
-// the leftmost spot that does. There's none unless the undrawn page needs one.
-fn way_out(comic: Comic, index: Int, props: [Prop]) -> Detail? {
-  claim terminates
-  claim never panics
-  claim if result is some(detail) { props.has(detail.prop) and is_way_out(comic, index, detail) }
-  claim every other: Detail {
-    if props.has(other.prop) and is_way_out(comic, index, other) {
-      result is some(detail)
-        and (Int(detail.prop) < Int(other.prop)
-          or (detail.prop == other.prop and detail.spot <= other.spot))
-    }
-  }
-
-  page = try comic.pages.get(index)
-  if can_be_saved(try comic.setup()) { return none }
-  ways = details_of(props)
-    .filter(detail => saves(page.setup, detail) and frees_undrawn_page(comic, index, detail))
-  prove every other: Detail {
-    if props.has(other.prop) and is_way_out(comic, index, other) { ways.has(other) }
-  } by {
-    if props.has(other.prop) and is_way_out(comic, index, other) {
-      prove saves(page.setup, other)
-      prove frees_undrawn_page(comic, index, other)
-    }
-  }
-
-  ways.min_by(detail => (Int(detail.prop), detail.spot))
-}
-
-// Says whether a change loses no rescue, and lets some detail save him on the undrawn page.
-fn frees_undrawn_page(comic: Comic, index: Int, detail: Detail) -> Bool {
-  claim result
-    == (changed(comic, index, detail) is some(after) and is_undrawn_page_freed(comic, after, index))
-
-  redrawn = changed(comic, index, detail) else return false
-  first_lost_rescue(comic, redrawn, index) is none
-    and redrawn.setup() is some(next)
-    and can_be_saved(next)
-}
-
-// Returns a detail that saves him, using one of these props. It prefers one that leaves a way to
-// save him on the next page too.
-fn saving_detail(setup: Setup, props: [Prop]) -> Detail? {
-  claim terminates
-  claim never panics
-  claim match result {
-    some(detail) => props.has(detail.prop) and saves(setup, detail)
-    none => every detail: Detail { not (props.has(detail.prop) and saves(setup, detail)) }
-  }
-
-  working = details_of(props).filter(detail => saves(setup, detail))
-  working.first_where(detail => spares_next_page(setup, detail)) else working.first()
-}
-
-fn saves(setup: Setup, detail: Detail) -> Bool {
-  claim result
-    == (setup.page_with(detail) is some(page)
-      and is_rescue(page.accident, setup.stumble, setup.spent))
-
-  setup.page_with(detail)?.verdict == :saved
-}
-
-// Says whether some detail could then save him on the next page, if there is one.
-fn spares_next_page(setup: Setup, detail: Detail) -> Bool {
-  next = setup.page_with(detail)?.next_setup() else return true
-  can_be_saved(next)
-}
-
-fn can_be_saved(setup: Setup) -> Bool {
-  claim result == not is_doomed(setup)
-
-  details_of(Prop.all).any(detail => saves(setup, detail))
-}
-
-fn details_of(props: [Prop]) -> List<Detail> {
-  claim every detail: Detail { result.has(detail) == props.has(detail.prop) }
-
-  var details = List<Detail>()
-  for i, prop in props {
-    for spot in 1..=spot_count {
-      invariant every detail: Detail {
-        details.has(detail)
-          == (props[..i].has(detail.prop) or (detail.prop == prop and detail.spot < spot))
-      }
-
-      details.push(Detail { prop, spot })
-    }
-  }
-
-  details
-}
-
-// Nothing can save him on this page.
-spec fn is_doomed(setup: Setup) -> Bool {
-  every detail: Detail { not saves(setup, detail) }
-}
-
-spec fn is_undrawn_page_doomed(comic: Comic) -> Bool {
-  comic.setup() is some(undrawn) and is_doomed(undrawn)
-}
-
-spec fn dooms_next_page(setup: Setup, detail: Detail) -> Bool {
-  setup.scene.page < page_count and match setup.page_with(detail)?.next_setup() {
-    some(next) => is_doomed(next)
-    none => true
-  }
 }

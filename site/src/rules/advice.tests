@@ -1,24 +1,9 @@
 import ../helpers { read_comic }
 import ./changes { model_change }
-import ./comic { Comic, comic_of }
+import ./comic { Comic }
 import ./props { Edition }
-import ./story { Ending, Show }
+import ./story { Show }
 import ./tours { every_page, toured_comics }
-
-test "there's no saving detail with a prop that can't help" {
-  setup = Comic(:monday).setup() else panic("a new comic has a first page")
-  expect saving_detail(setup, [:mop]) is none
-  expect saving_detail(setup, [:mouse]) is not none
-}
-
-test "taking the preferred detail each time saves him on every page of every show" {
-  var comic = Comic(each(Show.all), edition: each(Edition.all))
-  while comic.setup() is some(setup) and saving_detail(setup, Prop.all) is some(detail) {
-    _ = comic.add(detail)
-  }
-
-  expect comic.ending() == :star
-}
 
 test "pressing Hint twice on each page, as a reader does, saves him on all six" {
   var comic = Comic(each(Show.all), edition: each(Edition.all))

@@ -67,6 +67,29 @@ pub fn changed(comic: Comic, index: Int, detail: Detail) -> Comic? {
   redrawn
 }
 
+// Returns the index of the first page after this one whose rescue has become a fall.
+pub fn first_lost_rescue(before: Comic, after: Comic, index: Int) -> Int? {
+  require 0 <= index and before.pages.size == after.pages.size
+  claim keeps_rescues(before, after, index + 1, result else before.pages.size)
+  claim if result is some(lost) {
+    index < lost < before.pages.size
+      and before.pages[lost].verdict == :saved
+      and after.pages[lost].verdict != :saved
+  }
+
+  for later in index + 1..before.pages.size {
+    if before.pages[later].is_saved() and not after.pages[later].is_saved() { return later }
+  }
+
+  none
+}
+
+pub spec fn keeps_rescues(before: Comic, after: Comic, from: Int, to: Int) -> Bool {
+  every i in from..to {
+    before.pages[i].verdict != :saved or after.pages[i].verdict == :saved
+  }
+}
+
 spec fn is_carried_over(own: Detail, page: Page, taken: Prop, given_up: Prop) -> Bool {
   page.detail.prop == (if own.prop == taken { given_up } else { own.prop })
     and page.setup.ring.is_nearest_free(page.detail.spot, own.spot)
