@@ -6,6 +6,7 @@ import ./rules/props { Edition, Force, Prop }
 import ./rules/ring { Ring, distance }
 import ./rules/story { Slip }
 import ./rules/warnings { Warning }
+import ./script { lines }
 
 table deed(prop: Prop) -> Str {
   :goat     => "charges"
@@ -87,6 +88,11 @@ pub fn outcome(page: Page) -> Text {
     :fizzled =>
       "The {noun}’s {last.prop.gives.name} sets nothing off, and only a bounce can save him."
   }
+}
+
+pub fn closing_line(page: Page) -> Text {
+  script = lines(page.setup.scene)
+  if page.is_saved() { script.if_saved } else { script.if_netted }
 }
 
 fn warning_sentence(warning: Warning) -> Text {

@@ -1,44 +1,14 @@
-.film { scroll-margin-top: 8px }
-.film .caption { font-weight: 700 }
-.film.saved .caption { color: white; background: #077d6b }
+.sheet :global(.film) { scroll-margin-top: 8px }
 
 /* The picture shrinks if it would end below the window, or behind what covers the window's foot. Only
    the panel's frame may go there, so 2px of the 8px above it are given back. */
 @media screen {
-  .fitted .film { display: flex; flex-direction: column; max-height: calc(100svh - 6px - var(--covered, 0px)); background: var(--ink) }
-  .fitted .film :global(canvas) { align-self: center; width: auto; max-width: 100%; min-height: 0; object-fit: contain }
+  .fitted :global(.film) { display: flex; flex-direction: column; max-height: calc(100svh - 6px - var(--covered, 0px)); background: var(--ink) }
+  .fitted :global(.film canvas) { align-self: center; width: auto; max-width: 100%; min-height: 0; object-fit: contain }
 }
 
 /* As the picture shrank, the browser would scroll to hold what's under it still. */
 :global(.desk):has(.fitted) { overflow-anchor: none }
-
-.strip { display: flex; flex-wrap: wrap; gap: 10px; margin: 0; padding: 0; list-style: none }
-
-.strip li {
-  flex: 1 1 calc(100% / var(--across) - 10px);
-  min-width: 0;
-  margin: 0;
-  background: var(--caption);
-  transition: scale 200ms cubic-bezier(0.3, 1.8, 0.6, 1);
-  break-inside: avoid;
-}
-
-/* A panel keeps its place while it waits, so that the page doesn't jump as the film plays. */
-.strip .waiting { visibility: hidden; scale: 0.85 }
-.strip p { margin: 0; padding: 5px 8px; border-top: 2px solid var(--ink); font-size: 0.86rem; line-height: 1.25 }
-
-/* This is the link's number on the large panel. */
-.strip p[data-link]::before {
-  content: attr(data-link);
-  display: inline-block;
-  width: 1.25em;
-  margin-right: 0.3em;
-  border-radius: 50%;
-  color: white;
-  background: var(--ink);
-  font-weight: 800;
-  text-align: center;
-}
 
 .closing { display: flex; flex-wrap: wrap; align-content: space-between; gap: 8px; min-height: 11rem }
 .closing p { flex: 1 1 100%; margin: 0; font-size: 1.05rem; font-weight: 700; line-height: 1.3 }
@@ -50,7 +20,7 @@
 /* Beside the page, the boxes can't hang below its foot. With eight cards and a low strip, that would
    push Skip off the top of a short window. */
 @media screen and (min-width: 1041px) and (max-height: 42rem) {
-  .fitted .strip { align-content: start; min-height: 21rem }
+  .fitted :global(.strip) { align-content: start; min-height: 21rem }
 }
 
 /* Here the box changes height, so Skip keeps to the first column, and what changes a page to the second. */
@@ -73,7 +43,6 @@
 }
 
 @media screen and (max-width: 640px) {
-  .strip li { flex-basis: 40% }
   .closing p, .closing ul { font-size: 0.9rem }
 }
 

@@ -7,9 +7,9 @@ import ../rules/comic { Comic }
 import ../rules/story { Ending, Show }
 import ../script { farewell, lines }
 import ../studio
-import ../words { longest_rescue, score }
+import ../words { closing_line, longest_rescue, score }
+import ./drawn_panels { DrawnPanels }
 import ./panels { WidePicture }
-import ./reading { DrawnPanels, closing_line }
 import ./sharing { ShareButton }
 
 pub view TheEnd(comic: Comic, ending: Ending) {
