@@ -1,18 +1,14 @@
 // A page that has been drawn, with its film.
 import browser
-import ../film/timing { last_moment }
 import ../projector
 import ../rules/comic { Page }
 import ../studio
 import ../words { closing_line, later_changes }
-import ./drawn_panels { DrawnPanels }
+import ./film_fit { FittedPage }
 import ./prop_box { PropBox }
 
 pub view Reading(page: Page, index: Int) {
   var may_take_focus = true
-
-  // A film is fitted above this box, and keeps that size afterward, so that the page doesn't jump.
-  var skip_box_height: F64? = none
   live change = if studio.last_change?.index == index { studio.last_change } else { none }
   live news = @change.map(it => later_changes(it.before, studio.comic, index)) else []
 
@@ -29,19 +25,7 @@ pub view Reading(page: Page, index: Int) {
     }
   }
 
-  // The box's height depends on the reader's fonts, and on whether they have a touch screen.
-  fn measure_skip_box(skip: HTMLElement) {
-    box = skip.parent_element else return
-    ResizeObserver(_ => @skip_box_height = box.get_bounding_client_rect().height).observe(box)
-  }
-
-  <article
-    class="sheet"
-    class.fitted={@skip_box_height is not none}
-    style.--skip-box-height="{@skip_box_height else 0.0}px"
-  >
-    <DrawnPanels page={page} time={projector.time else last_moment(page)} film_id="film"/>
-  </article>
+  <FittedPage page={page}/>
   <div class="side">
     <section class="box closing" aria-label="What next">
       if projector.time is none {
@@ -61,9 +45,7 @@ pub view Reading(page: Page, index: Int) {
         }
       } else {
         // The film may end just as this is pressed, so nothing that changes a page takes its place.
-        <button autofocus on.click={projector.stop()} on.mount={measure_skip_box(element)}>
-          "Skip to the end"
-        </button>
+        <button autofocus on.click={projector.stop()}>"Skip to the end"</button>
         <p>"The crowd holds its breath…"</p>
       }
     </section>

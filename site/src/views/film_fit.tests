@@ -1,6 +1,6 @@
 // These check that a film can be seen and skipped without scrolling, in any window from 320 by 300.
 import test_tabs { BoundingBox, BrowserTab, becomes_true, css, open_blank_tab, wait }
-import ./helpers { new_comic, open_comic, open_page, star_code, start_film, store_comic }
+import ../helpers { new_comic, open_comic, open_page, star_code, start_film, store_comic }
 
 with test_tabs
 
@@ -137,4 +137,17 @@ test "in the lowest windows, a film stays in full view as its captions grow and 
   tab.resize(width, 300)
   tab.click("Watch again")
   expect watch_in_full_view(tab, width, 300).size == 9
+}
+
+test "a film is fitted afresh if the box with Skip changes its height as it plays" {
+  tab = new_comic("Thursday", [])
+  tab.resize(1280, 390)
+  start_film(tab, "Unicycle", 5)
+  wait(500ms)
+  tab.resize(844, 390)
+  wait(500ms)
+  (film, box) = (tab.bounding_box(css(".film")), tab.bounding_box(css(".closing")))
+
+  // The gaps above the film and below the box take 14 pixels, and the film's frame gives back 2.
+  expect (film.height + box.height).is_near(390.0 - 12.0, 0.1)
 }
