@@ -1,62 +1,16 @@
-// A page that has been drawn, with its film.
-import browser
-import ../projector
+// A page that has been drawn, with the boxes that go beside it.
 import ../rules/comic { Page }
-import ../studio
-import ../words { closing_line, later_changes }
 import ./film_fit { FittedPage }
 import ./prop_box { PropBox }
+import ./what_next { WhatNext }
 
 pub view Reading(page: Page, index: Int) {
-  var may_take_focus = true
-  live change = if studio.last_change?.index == index { studio.last_change } else { none }
-  live news = @change.map(it => later_changes(it.before, studio.comic, index)) else []
-
-  // "Turn the page" takes the focus as a page opens, but after a film only if no control has it.
-  task leave_focus_to_reader {
-    loop {
-      await until projector.time is not none
-      @may_take_focus = false
-      await until projector.time is none
-
-      // If Skip had the focus, it loses it in this draw.
-      await next_draw()
-      @may_take_focus = not is_control_focused()
-    }
-  }
-
   <FittedPage page={page}/>
   <div class="side">
-    <section class="box closing" aria-label="What next">
-      if projector.time is none {
-        <p>{closing_line(page)}</p>
-        if not @news.is_empty() {
-          <ul aria-label="What changed on later pages">
-            for sentence in @news { <li>{sentence}</li> }
-          </ul>
-        }
-        <button class="primary" autofocus={@may_take_focus} on.click={studio.turn_to(index + 1)}>
-          "Turn the page"
-        </button>
-        <button on.click={studio.watch()}>"Watch again"</button>
-        <button on.click={studio.change_page(index)}>"Try another detail"</button>
-        if @change is not none {
-          <button class="undo" on.click={studio.undo_change()}>"Undo this change"</button>
-        }
-      } else {
-        // The film may end just as this is pressed, so nothing that changes a page takes its place.
-        <button autofocus on.click={projector.stop()}>"Skip to the end"</button>
-        <p>"The crowd holds its breath…"</p>
-      }
-    </section>
+    <WhatNext page={page} index={index}/>
     <PropBox
       title="In the ring"
       props={page.accident.earlier.details().map(detail => detail.prop)}
     />
   </div>
-}
-
-// A control is anything that Tab can reach.
-fn is_control_focused() -> Bool {
-  document.active_element?.as<HTMLElement>() is some(focused) and focused.tab_index >= 0
 }

@@ -1,3 +1,4 @@
+// These check who has the focus when a film ends, or a page opens.
 import test_tabs { BrowserTab, becomes_true, css, open_tab, role, wait }
 import ../helpers { open_comic, open_page, start_film }
 
