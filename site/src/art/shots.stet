@@ -81,7 +81,7 @@ pub fn leftovers_shot(page: Page) -> Shot {
   Shot { ..earlier_shot(page.setup, page.leftovers, 0), camera }
 }
 
-pub fn paint(canvas: HTMLCanvasElement, shot: Shot) {
+pub fn paint_shot(canvas: HTMLCanvasElement, shot: Shot) {
   pen = Pen.on(canvas, shot.camera.center, shot.camera.width) else return
   draw_tent(pen, shot.seconds, if shot.is_cheering { 14.0 } else { 0.0 })
   draw_net(pen, shot.clown.at.x, shot.net_dip)

@@ -51,7 +51,7 @@ fn panels_across(count: Int) -> Int {
 
 view SmallPanel(shot: Shot, caption: Str, is_shown: Bool, number: Int? = none) {
   <li class="panel" class.waiting={not is_shown}>
-    <Picture shot={shot} width={520} height={390} label=""/>
+    <Picture subject={:shot(shot)} width={520} height={390}/>
     <p data-link={number.map(it => "{it}")}>{caption}</p>
   </li>
 }

@@ -6,7 +6,7 @@ import ../script { lines }
 import ./picture { Picture }
 
 pub view WidePicture(shot: Shot, label: Str) {
-  <Picture shot={shot} width={1680} height={896} label={label}/>
+  <Picture subject={:shot(shot)} width={1680} height={896} label={label}/>
 }
 
 // The children are laid over the picture.

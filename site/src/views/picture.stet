@@ -1,24 +1,20 @@
+// The page's only canvas. Every picture is one of these.
 import browser
-import ../art/shots { Shot, paint }
+import ../art/subjects { Subject, paint }
 
-// Paints a canvas now, and again each time that the browser restores it, blank, after a reset of
-// its graphics. It goes on until the caller's task is stopped.
-pub fn keep_painted(canvas: HTMLCanvasElement, repaint: fn()) {
-  loop {
-    repaint()
-    _ = await canvas.next_contextrestored()
-  }
-}
-
-// A canvas that shows a shot, and is painted again whenever that changes. One with no label is left
-// to its caption to describe.
-pub view Picture(shot: Shot, width: Int, height: Int, label: Str) {
+// A picture with no label is left to the words beside it to describe.
+pub view Picture(subject: Subject, width: Int, height: Int, label: Str = "") {
   var canvas: HTMLCanvasElement? = none
 
-  task repaint {
-    restart on shot, @canvas
+  task keep_painted {
+    restart on subject, @canvas
 
-    if @canvas is some(canvas) { await keep_painted(canvas, () => paint(canvas, shot)) }
+    while @canvas is some(canvas) {
+      paint(canvas, subject)
+
+      // After a reset of its graphics, the browser restores the canvas blank.
+      _ = await canvas.next_contextrestored()
+    }
   }
 
   <canvas

@@ -61,7 +61,7 @@ view Leftovers(page: Page) {
   <figure class="panel leftovers">
     <figcaption class="caption">"The leftovers will be…"</figcaption>
     <Picture
-      shot={leftovers_shot(page)}
+      subject={:shot(leftovers_shot(page))}
       width={1040}
       height={140}
       label={leftovers_description(page)}

@@ -23,7 +23,7 @@ li::before { content: none }
   white-space: nowrap;
 }
 
-.ticket canvas { grid-row: span 2 }
+.ticket :global(canvas) { grid-row: span 2 }
 .ticket small { color: inherit; font-size: 0.95em }
 .saved { background: #c4efe0 }
 .coming { background: white }
@@ -41,7 +41,7 @@ li::before { content: none }
 
 @media (max-width: 760px) {
   .ticket { grid-template-columns: 1fr; justify-items: center; padding: 2px 0; font-size: 0.68rem }
-  .ticket canvas { width: 30px }
+  .ticket :global(canvas) { width: 30px }
   .ticket small { font-size: 0.88em }
   .stamp { right: 50%; translate: 50% }
 }

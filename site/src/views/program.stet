@@ -1,9 +1,4 @@
 // The row of six pages along the top: how the drawn ones went, and what the rest will need.
-import browser
-import ../art/loads { draw_load }
-import ../art/pen { Pen }
-import ../art/point { Point }
-import ../art/tent { draw_bulb }
 import ../projector
 import ../rules/comic { Comic, Page }
 import ../rules/forecast { forecast }
@@ -12,7 +7,7 @@ import ../rules/story { Scene }
 import ../script { lines }
 import ../studio
 import ./chips { ForceIcon }
-import ./picture { keep_painted }
+import ./picture { Picture }
 
 pub view Program() {
   live known = studio.preview else known_comic()
@@ -67,7 +62,7 @@ view Ticket(scene: Scene, stumble: Stumble, drawn: Page?, can_open: Bool, is_pre
     aria-disabled={not can_open}
     on.click={if can_open and not is_being_changed { studio.turn_to(index) }}
   >
-    <Thumbnail scene={scene}/>
+    <Picture subject={:thumbnail(scene)} width={128} height={112}/>
     if is_preview { <span class="stamp">"Preview"</span> }
     if drawn is some(page) {
       <strong>"Page {scene.page}"</strong>
@@ -81,23 +76,4 @@ view Ticket(scene: Scene, stumble: Stumble, drawn: Page?, can_open: Bool, is_pre
 
 fn result_of(page: Page) -> Text {
   if page.is_saved() { "Saved by {page.accident.links.size}" } else { "In the net" }
-}
-
-fn paint_thumbnail(canvas: HTMLCanvasElement, scene: Scene) {
-  pen = Pen.on(canvas, Point(0, -62), 110.0 + F64(scene.page).powi(2) * 5.0) else return
-  if scene == :bulb {
-    pen.at(Point(0, -66), () => draw_bulb(pen, "#fff36b"), tilt: 3.14, size: 2.0)
-  }
-
-  pen.at(Point(0, if scene.page == 2 { -28.0 } else { 0.0 }), () => draw_load(pen, scene))
-}
-
-view Thumbnail(scene: Scene) {
-  <canvas
-    key={scene}
-    width="128"
-    height="112"
-    aria-hidden="true"
-    on.mount={await keep_painted(element, () => paint_thumbnail(element, scene))}
-  ></canvas>
 }

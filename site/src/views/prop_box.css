@@ -21,7 +21,7 @@ h2 { margin: 0 auto 0 0; font-size: 1.1rem; font-weight: 800 }
   transition: rotate 120ms, background 120ms;
 }
 
-.prop-card canvas { grid-row: span 3 }
+.prop-card :global(canvas) { grid-row: span 3 }
 .prop-card strong { max-width: 100%; overflow: hidden; font-size: 0.84rem; text-overflow: ellipsis }
 .prop-card small { font-size: 0.74rem; color: var(--pencil) }
 .prop-card:hover { background: var(--caption) }
@@ -29,7 +29,7 @@ h2 { margin: 0 auto 0 0; font-size: 1.1rem; font-weight: 800 }
 .prop-card[aria-pressed="true"] small { color: inherit }
 
 .prop-card.in-ring { position: relative; border-style: dashed; border-color: var(--pencil); background: none }
-.in-ring canvas { opacity: 0.4 }
+.in-ring :global(canvas) { opacity: 0.4 }
 
 .in-ring::after {
   content: "in the ring";
@@ -51,7 +51,7 @@ h2 { margin: 0 auto 0 0; font-size: 1.1rem; font-weight: 800 }
   .prop-box { gap: 4px }
   .cards { display: flex; padding: 4px 4px 8px; overflow-x: auto }
   .prop-card { flex: 0 0 6rem; grid-template-columns: minmax(0, 1fr); justify-items: center; padding: 3px 2px }
-  .prop-card canvas { width: 48px }
+  .prop-card :global(canvas) { width: 48px }
   .prop-card strong { font-size: 0.74rem }
   .prop-card small { font-size: 0.68rem }
   .in-ring::after { top: 20%; left: 18% }

@@ -1,13 +1,9 @@
 // The cards that the reader chooses a prop from.
-import browser
-import ../art/figures { Figure, draw_figure }
-import ../art/pen { Pen }
-import ../art/point { Point }
 import ../rules/props { Force, Prop }
 import ../studio
 import ../words { capitalized, properties }
 import ./chips { ForceName, Recipe }
-import ./picture { keep_painted }
+import ./picture { Picture }
 
 pub view PropBox(title: Str, props: [Prop]) {
   <aside class="box prop-box" aria-label={title}>
@@ -48,17 +44,6 @@ view Card(prop: Prop) {
   </button>
 }
 
-fn paint_portrait(canvas: HTMLCanvasElement, prop: Prop) {
-  pen = Pen.on(canvas, Point(0, -53), 118) else return
-  draw_figure(pen, Figure { prop })
-}
-
 pub view Portrait(prop: Prop) {
-  <canvas
-    key={prop}
-    width="160"
-    height="160"
-    aria-hidden="true"
-    on.mount={await keep_painted(element, () => paint_portrait(element, prop))}
-  ></canvas>
+  <Picture subject={:portrait(prop)} width={160} height={160}/>
 }
