@@ -79,6 +79,8 @@ body { color: inherit; background: none }
   text-align: left;
 }
 
+.big-title { margin: 0; color: var(--red); font-size: 1.7rem; font-weight: 900; text-shadow: 2px 2px 0 var(--gold) }
+
 button:not(.plain) {
   border: 2px solid var(--ink);
   border-radius: 10px;

@@ -6,11 +6,12 @@ import widgets/tooltips
 import ./projector
 import ./rules/codes { to_code }
 import ./studio
+import ./views/book { Book }
 import ./views/planning { Planning }
 import ./views/program { Program }
 import ./views/reading { Reading }
 import ./views/sharing { ShareButton, SharedComic }
-import ./views/the_end { Book, TheEnd }
+import ./views/the_end { TheEnd }
 import ./views/toolbar { Toolbar }
 
 const config = site.Config { base: "./" }

@@ -4,7 +4,7 @@ import icons { Icon }
 import router
 import ../rules/codes { from_code, to_code }
 import ../rules/comic { Comic }
-import ./the_end { Book }
+import ./book { Book }
 
 // If the browser won't copy the link, it's shown so that it can be copied by hand.
 pub view ShareButton(comic: Comic) {
