@@ -71,7 +71,7 @@ fn bang(pen: Pen) {
 // Its number is left to badges.stet.
 fn arrow(pen: Pen, force: Force, arc: Arc) {
   color = force_color(force)
-  length = (arc.to.x - arc.from.x).hypot(arc.to.y - arc.from.y) + arc.lift
+  length = arc.from.distance_to(arc.to) + arc.lift
   var points = arc.points(1, (length / 13.0).to_int_clamped(4, 80))
   heading = arc.to - arc.at(0.95)
   if force == :fright {

@@ -85,7 +85,7 @@ fn bang_at(point: Point, time: F64) -> List<Effect> {
 }
 
 fn noise_between(from: Point, to: Point, time: F64) -> Effect {
-  :noise(from, 20.0 + (to.x - from.x).hypot(to.y - from.y) * progress(time, launch, impact))
+  :noise(from, 20.0 + from.distance_to(to) * progress(time, launch, impact))
 }
 
 fn turn_effects(turn: Turn, at: Point, time: F64) -> List<Effect> {
