@@ -1,9 +1,27 @@
 // These play the story from page to page. Every other subject has a file of its own, here or
 // beside its view, and what they share is in helpers.tests.
 import test_tabs { css, open_tab }
-import ./helpers { headline, play, ring_shown, status }
+import ./helpers { headline, play, ring_shown, star_code, status }
 
 with test_tabs
+
+test "README's example works as shown, and its link opens a finished comic" {
+  tab = open_tab("/")
+  expect ring_shown(tab) == "In the ring: cat on spot 4, drum on spot 6."
+  play(tab, "Goat", 1)
+  expect tab.texts(css(".strip p")) == [
+    "The dust up here tickles his nose.",
+    "The noise frightens the goat, which charges.",
+    "The goat pushes the cat, which leaps.",
+    "The cat bounces him back onto the wire!",
+  ]
+
+  tab.click("Turn the page")
+  expect ring_shown(tab) == "In the ring: goat on spot 3, cat on spot 5, drum on spot 6."
+  expect tab.is_visible("3 props or more")
+  tab.visit("/?comic=v2.{star_code}")
+  expect tab.texts(css(".finale h2")) == ["A Star Is Born"]
+}
 
 test "a rescue is told link by link, and the next page has its leftovers" {
   tab = open_tab("/")
